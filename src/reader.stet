@@ -1,0 +1,155 @@
+// Reads a sheet from its text. A line that can't be understood refuses the whole sheet, since
+// skipping it could drop a reading.
+import ./fields { Field, Mistake, check_names, named }
+import ./heat { Body }
+import ./sheet { Center, Diameter, Hole, Limits, Sheet }
+import ./units { Coordinate, Expansion, Limit }
+
+data Expansions { part: Expansion, gauge: Expansion }
+data Conditions { part: Body, gauge: Body }
+
+// The sheet as far as it has been read.
+type Draft {
+  alignment: Limit? = none,
+  expansions: Expansions? = none,
+  conditions: Conditions? = none,  // From the current hole's latest temperature line.
+  holes: List<Hole> = [],
+}
+
+pub fn read(text: Str) -> Sheet {
+  var draft = Draft {}
+  for index, line in text.trim_prefix("\u{feff}").lines() {
+    draft.add_line(index + 1, line) catch e {
+      fail Mistake { message: "line {index + 1}: {e.message}" }
+    }
+  }
+
+  if draft.holes.is_empty() { fail Mistake { message: "the sheet has no holes" } }
+  alignment = draft.alignment else fail Mistake { message: "the sheet has no alignment line" }
+  Sheet { alignment, holes: draft.holes }
+}
+
+fn Draft.add_line(edit self, number: Int, line: Str) {
+  // Some editors would show what follows it as a new line, even after a comment.
+  if line.has('\r') {
+    fail Mistake { message: "a carriage return is in the middle of the line" }
+  }
+
+  words = line.cut('#').0.words().list()
+  keyword = words.first() else return
+  values = words[1..]
+  match keyword {
+    "alignment" => @set_alignment(values)
+    "expansion" => @set_expansions(values)
+    "hole" => @add_hole(values)
+    "temperature" => @set_temperatures(values)
+    "diameter" => @add_diameter(number, values)
+    "center" => @add_center(number, values)
+    else => fail Mistake {
+      message: "\"{keyword}\" isn't alignment, expansion, hole, temperature, diameter or center",
+    }
+  }
+}
+
+fn Draft.set_alignment(edit self, values: [Str]) {
+  [limit] = values else fail Mistake { message: "expected: alignment LIMIT" }
+  if @alignment is not none { fail Mistake { message: "alignment is given twice" } }
+  @alignment = Field { name: "alignment", text: limit }.limit()
+}
+
+fn Draft.set_expansions(edit self, values: [Str]) {
+  check_names(values, ["part", "gauge"])
+  if @expansions is not none { fail Mistake { message: "expansion is given twice" } }
+  @expansions = Expansions {
+    part: named(values, "part").expansion(),
+    gauge: named(values, "gauge").expansion(),
+  }
+}
+
+fn Draft.add_hole(edit self, values: [Str]) {
+  hole = read_hole(values)
+  for other in @holes {
+    if other.name == hole.name {
+      fail Mistake { message: "there's already a hole {hole.name}" }
+    }
+
+    if overlap(hole, other) {
+      fail Mistake { message: "{hole.name} overlaps {other.name}" }
+    }
+  }
+
+  @holes.push(hole)
+  @conditions = none  // A freshly cut hole can be much warmer than the one before it.
+}
+
+fn read_hole(values: [Str]) -> Hole {
+  name = values.first() else fail Mistake { message: "the hole needs a name" }
+  if name.has('=') or name.char_list().any(c => c.is_unsafe_to_print()) {
+    fail Mistake { message: "the hole needs a name, with no = or control character in it" }
+  }
+
+  settings = values[1..]
+  check_names(settings, ["at", "length", "min", "max", "taper", "ovality"])
+  position = named(settings, "at").coordinate()
+  length = named(settings, "length").length()
+  limits = Limits {
+    min: named(settings, "min").limit(),
+    max: named(settings, "max").limit(),
+    taper: named(settings, "taper").limit(),
+    ovality: named(settings, "ovality").limit(),
+  }
+
+  if limits.min > limits.max { fail Mistake { message: "min is above max" } }
+  Hole { name, position, length, limits }
+}
+
+fn overlap(a: Hole, b: Hole) -> Bool {
+  a.position < b.position + b.length and b.position < a.position + a.length
+}
+
+fn Draft.set_temperatures(edit self, values: [Str]) {
+  check_names(values, ["part", "gauge"])
+  if @holes.is_empty() { fail Mistake { message: "a hole line has to come first" } }
+  expansions = @expansions else fail Mistake { message: "an expansion line has to come first" }
+  @conditions = Conditions {
+    part: Body { expansion: expansions.part, temperature: named(values, "part").temperature() },
+    gauge: Body { expansion: expansions.gauge, temperature: named(values, "gauge").temperature() },
+  }
+}
+
+fn Draft.add_diameter(edit self, line: Int, values: [Str]) {
+  [depth, angle, size] = values else fail Mistake { message: "expected: diameter DEPTH ANGLE SIZE" }
+  edit hole = @holes.last() else fail Mistake { message: "a hole line has to come first" }
+  conditions = @conditions
+    else fail Mistake { message: "this hole's temperature line has to come first" }
+  diameter = Diameter {
+    line,
+    depth: read_depth(depth, hole),
+    angle: Field { name: "the angle", text: angle }.angle(),
+    measured: Field { name: "the size", text: size }.length(),
+    part: conditions.part,
+    gauge: conditions.gauge,
+  }
+
+  hole.diameters.push(diameter)
+}
+
+fn Draft.add_center(edit self, line: Int, values: [Str]) {
+  [depth, x, y] = values else fail Mistake { message: "expected: center DEPTH X Y" }
+  edit hole = @holes.last() else fail Mistake { message: "a hole line has to come first" }
+  center = Center {
+    line,
+    depth: read_depth(depth, hole),
+    x: Field { name: "x", text: x }.coordinate(),
+    y: Field { name: "y", text: y }.coordinate(),
+  }
+
+  hole.centers.push(center)
+}
+
+fn read_depth(text: Str, hole: Hole) -> Coordinate {
+  field = Field { name: "the depth", text }
+  depth = field.coordinate()
+  if not (0 <= depth <= hole.length) { fail field.must_be("from 0 to the hole's length") }
+  depth
+}

@@ -1,0 +1,87 @@
+const start = """
+  alignment 0.025
+  expansion part=11.5 gauge=8
+  hole A at=0 length=80 min=100 max=100.054 taper=0.02 ovality=0.015
+  temperature part=31.5 gauge=22
+  """
+
+fn refusal(text: Str) -> Text {
+  _ = read(text) catch e { return e.message }
+  "accepted"
+}
+
+fn refusal_of_line(line: Str) -> Text { refusal("{start}\n{line}").trim_prefix("line 5: ") }
+
+test "every kind of line is read" {
+  job = read("\u{feff}{start}\r\n\r\n\tdiameter 10 270 100.0312 # again\r\ncenter 70 0.01 -0.02")
+  part = Body { expansion: 11.5, temperature: 31.5 }
+  gauge = Body { expansion: 8, temperature: 22 }
+  hole = Hole {
+    name: "A",
+    position: 0,
+    length: 80,
+    limits: Limits { min: 100, max: 100.054, taper: 0.02, ovality: 0.015 },
+    diameters: [Diameter { line: 6, depth: 10, angle: 90, measured: 100.0312, part, gauge }],
+    centers: [Center { line: 7, depth: 70, x: 0.01, y: -0.02 }],
+  }
+
+  expect job == Sheet { alignment: 0.025, holes: [hole] }
+}
+
+test "a temperature holds until the next one, and never into the next hole" {
+  job = read("{start}\ndiameter 1 0 100\ntemperature gauge=20 part=25\ndiameter 1 0 100")
+  expect job.holes[0].diameters.map(diameter => diameter.part.temperature.text())
+    == ["31.50", "25.00"]
+  expect refusal("{start}\nhole B at=80 length=9 min=1 max=2 taper=1 ovality=1\ndiameter 1 0 1")
+    == "line 6: this hole's temperature line has to come first"
+}
+
+test "a reading that can't be understood is refused, and not skipped" {
+  expect refusal_of_line("diamter 10 0 100").starts_with("\"diamter\" isn't alignment, ")
+  expect refusal_of_line("diameter 10 0 100 100.1") == "expected: diameter DEPTH ANGLE SIZE"
+  expect refusal_of_line("center 10 0") == "expected: center DEPTH X Y"
+  expect refusal_of_line("# note\rcenter 10 0 9")
+    == "a carriage return is in the middle of the line"
+  expect refusal_of_line("diameter 10 0 100,02")
+    == `the size must be a number with at most 6 decimal places, but it's "100,02"`
+}
+
+test "a number outside its range is refused" {
+  expect refusal_of_line("diameter 80 360 100") == "accepted"
+  expect refusal_of_line("diameter 80.1 0 100").starts_with("the depth must be from 0 to the hole")
+  expect refusal_of_line("center -1 0 0").starts_with("the depth must be from 0 to the hole")
+  expect refusal_of_line("diameter 10 361 100").starts_with("the angle must be from 0 to 360")
+  expect refusal_of_line("diameter 10 -1 100").starts_with("the angle must be from 0 to 360")
+  expect refusal_of_line("diameter 10 0 0").starts_with("the size must be above 0")
+  expect refusal_of_line("center 10 1e7 0").starts_with("x must be from -1000000")
+  expect refusal_of_line("temperature part=-300 gauge=20").starts_with("part must be from -273")
+  expect refusal("expansion part=1 gauge=501").starts_with("line 1: gauge must be from -100")
+  expect refusal("alignment -1").starts_with("line 1: alignment must be from 0")
+  expect refusal("alignment 0.0255").contains("at most 3 decimal places")
+}
+
+test "a hole is described in full, and only once" {
+  rest = "length=80 min=1 max=2 taper=1 ovality=1"
+  expect refusal_of_line("hole B at=-80 {rest}") == "accepted"
+  expect refusal_of_line("hole B at=79 {rest}") == "B overlaps A"
+  expect refusal_of_line("hole A at=90 {rest}") == "there's already a hole A"
+  expect refusal_of_line("hole B {rest}") == "at= is missing"
+  expect refusal_of_line("hole B at=90 at=91 {rest}") == "at is given twice"
+  expect refusal_of_line("hole B at 90") == `expected NAME=VALUE, but found "at"`
+  expect refusal_of_line("hole B to=90").starts_with(`"to" isn't one of at, length`)
+  expect refusal_of_line("hole B at=90 length=9 min=2 max=1 taper=1 ovality=1")
+    == "min is above max"
+  expect refusal_of_line(each("hole", "hole at=90", "hole \u{1b}c")).contains("needs a name")
+}
+
+test "lines that are missing, repeated or out of order are refused" {
+  hole = "hole A at=0 length=80 min=1 max=2 taper=1 ovality=1"
+  expect refusal("") == "the sheet has no holes"
+  expect refusal(hole) == "the sheet has no alignment line"
+  expect refusal("{hole}\ntemperature part=1 gauge=1")
+    == "line 2: an expansion line has to come first"
+  expect refusal(each("center 1 0 0", "diameter 1 0 1", "temperature part=1 gauge=1"))
+    == "line 1: a hole line has to come first"
+  expect refusal_of_line("alignment 1") == "alignment is given twice"
+  expect refusal_of_line("expansion part=1 gauge=1") == "expansion is given twice"
+}
