@@ -1,5 +1,5 @@
 // Corrects a measured size to what it would be at 20 °C, where a drawing's limits apply.
-import ./units { Expansion, Length, Rounded, Temperature }
+import ./units { CorrectedSize, Expansion, Length, Rounded, Temperature }
 
 // The part or the gauge, as it was when a reading was taken.
 pub data Body { expansion: Expansion, temperature: Temperature }
@@ -15,7 +15,7 @@ fn Body.growth(self) -> Int {
 }
 
 // A warm part measures too large, and a warm gauge, whose scale has stretched, reads too small.
-pub fn corrected(measured: Length, part: Body, gauge: Body) -> Rounded {
+pub fn corrected(measured: Length, part: Body, gauge: Body) -> CorrectedSize {
   // The result is the whole micrometer nearest to measured × gauge's growth ÷ part's growth, and a
   // half goes up. Both sides are in nanometers, multiplied by the part's growth.
   claim {

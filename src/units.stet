@@ -10,6 +10,7 @@ pub type Coordinate = Millimeters where -1_000_000 <= it <= 1_000_000
 // until it has been rounded.
 pub type Rounded = Decimal(3)
 pub type Limit = Rounded where 0 <= it <= 1_000_000
+pub type CorrectedSize = Rounded where 0 <= it <= 2_000_000
 
 // A diameter at 180° is the same as one at 0°, so angles are kept below that.
 pub type Degrees = Decimal(2)
