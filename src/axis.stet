@@ -1,0 +1,90 @@
+// Fits a straight line through centers by least squares. The arithmetic is exact, so a center on
+// the very limit gets the same answer wherever the row is, and however it's tilted.
+import big { Integer }
+import ./units { Millimeters }
+
+// There's room for the sum or the difference of two coordinates.
+pub type Span = Millimeters where -2_000_000 <= it <= 2_000_000
+
+// A center, with its position along the whole row. `hole` counts from 0, in the sheet's order.
+pub data Point { hole: Int, line: Int, position: Span, x: Span, y: Span }
+
+// How far a center is from an axis, in whole micrometers. Each of the three is rounded once. An
+// axis through two close centers can be so steep that these don't fit in an Int.
+pub data Offset { hole: Int, line: Int, x: i128, y: i128, distance: i128 }
+
+// The axis seen from one side. In nanometers, it's at (start + slope × position) ÷ divisor.
+data Trace { start: Integer, slope: Integer }
+
+pub type Axis { x: Trace, y: Trace, divisor: Integer }
+
+// If the points don't have two positions between them, the axis is level through their mean.
+pub fn fit(points: [Point]) -> Axis {
+  count = Integer.from_int(points.size)
+  positions = total(points, point => point.position.units)
+  squares = total(points, point => i128(point.position.units) * point.position.units)
+  divisor = count.mul(squares).sub(positions.mul(positions))
+
+  xs = total(points, point => point.x.units)
+  ys = total(points, point => point.y.units)
+  if divisor.is_zero() {
+    level = Integer.from_int(0)
+    return Axis {
+      x: Trace { start: xs, slope: level },
+      y: Trace { start: ys, slope: level },
+      divisor: Integer.from_int(max(points.size, 1)),
+    }
+  }
+
+  x_moments = total(points, point => i128(point.position.units) * point.x.units)
+  y_moments = total(points, point => i128(point.position.units) * point.y.units)
+  Axis {
+    x: Trace {
+      start: xs.mul(squares).sub(positions.mul(x_moments)),
+      slope: count.mul(x_moments).sub(positions.mul(xs)),
+    },
+    y: Trace {
+      start: ys.mul(squares).sub(positions.mul(y_moments)),
+      slope: count.mul(y_moments).sub(positions.mul(ys)),
+    },
+    divisor,
+  }
+}
+
+fn total(points: [Point], term: fn(Point) -> i128) -> Integer {
+  var sum: i128 = 0
+  for point in points { sum += term(point) }
+  Integer.from_i128(sum)
+}
+
+fn Trace.at(self, position: Span) -> Integer { @start.add(@slope.mul_int(position.units)) }
+
+// Returns the axis's x and y at a position, in whole micrometers.
+pub fn Axis.at(self, position: Span) -> (i128, i128) {
+  (@micrometers(@x.at(position)), @micrometers(@y.at(position)))
+}
+
+pub fn Axis.offset(self, point: Point) -> Offset {
+  claim result.hole == point.hole and result.line == point.line
+
+  x = @divisor.mul_int(point.x.units).sub(@x.at(point.position))
+  y = @divisor.mul_int(point.y.units).sub(@y.at(point.position))
+
+  // Dropping the root's fraction can't change how it rounds, since every halfway mark is a whole
+  // number on this scale.
+  distance = x.mul(x).add(y.mul(y)).magnitude.sqrt().to_integer()
+  Offset {
+    hole: point.hole,
+    line: point.line,
+    x: @micrometers(x),
+    y: @micrometers(y),
+    distance: @micrometers(distance),
+  }
+}
+
+// Takes nanometers that have been multiplied by the divisor.
+fn Axis.micrometers(self, scaled: Integer) -> i128 {
+  rounded = scaled.div_rounded(@divisor.mul_int(1000), :half_up)
+    else panic("fit never makes a divisor of 0")
+  rounded.to_i128() else panic("the steepest axis stays within 2^80 µm of the row")
+}

@@ -1,0 +1,83 @@
+fn point(position: Span, x: Span, y: Span) -> Point { Point { hole: 0, line: 0, position, x, y } }
+
+fn distances(points: [Point]) -> List<i128> {
+  axis = fit(points)
+  points.map(one => axis.offset(one).distance)
+}
+
+test "centers on a tilted line are all on the axis" {
+  points = [point(0, 1, -2), point(100, 1.5, -2.1), point(1000, 6, -3)]
+  expect distances(points) == [0, 0, 0]
+  expect fit(points).at(200) == (2000, -2200)
+}
+
+test "a center's distance is measured across both x and y" {
+  points = [point(0, 0, 0), point(500, 0.045, -0.06), point(1000, 0, 0)]
+  expect fit(points).offset(points[1]) == Offset { hole: 0, line: 0, x: 30, y: -40, distance: 50 }
+  expect distances(points) == [25, 50, 25]
+}
+
+test "a distance is rounded once, and a half goes up" {
+  axis = fit([point(0, 0, 0), point(700, 0, 0)])
+  expect axis.offset(point(3, 0.0153, 0.0204)).distance == 26
+  expect axis.offset(point(3, 0.0153, 0.020399)).distance == 25
+  expect axis.offset(point(3, 0.0004, 0.0004)).distance == 1
+}
+
+test "centers at one position give a level axis" {
+  expect distances([point(5, 0.01, 0), point(5, 0.05, 0)]) == [20, 20]
+  expect fit([]).at(5) == (0, 0)
+}
+
+test "the steepest axis can be followed to the far end" {
+  axis = fit([point(-2_000_000, -2_000_000, 0), point(-1_999_999.999999, 2_000_000, 0)])
+
+  // It rises 4 × 10⁹ µm in each of 4 × 10¹² nm.
+  expect axis.at(2_000_000).0 == i128(4_000_000_000) * 4_000_000_000_000 - 2_000_000_000
+}
+
+type Step = Int where -1000 <= it <= 1000
+
+// Positions are in millimeters, and offsets in micrometers.
+fn points_of(steps: [(Step, Step, Step)]) -> List<Point> {
+  steps.map(((z, x, y)) => point(Span(z), Millimeters.units(x * 1000), Millimeters.units(y * 1000)))
+}
+
+// The textbook regression about the means.
+fn model_residual(pairs: [(F64, F64)], at: Int) -> F64 {
+  var mean_z = 0.0, mean_v = 0.0, covariance = 0.0, variance = 0.0
+  for (z, v) in pairs {
+    mean_z += z / F64(pairs.size)
+    mean_v += v / F64(pairs.size)
+  }
+
+  for (z, v) in pairs {
+    covariance += (z - mean_z) * (v - mean_v)
+    variance += (z - mean_z) * (z - mean_z)
+  }
+
+  slope = if variance < 1e-6 { 0.0 } else { covariance / variance }
+  pairs[at].1 - mean_v - slope * (pairs[at].0 - mean_z)
+}
+
+test "matches a regression in floating point" (steps: List<(Step, Step, Step)>) {
+  for at, distance in distances(points_of(steps)) {
+    x = model_residual(steps.map(step => (F64(step.0), F64(step.1))), at)
+    y = model_residual(steps.map(step => (F64(step.0), F64(step.2))), at)
+    expect (F64(Int(distance)) - (x * x + y * y).sqrt()).abs() < 0.500_001
+  }
+}
+
+test "moving or tilting the reference line changes no distance" (
+  steps: List<(Step, Step, Step)>,
+  shift: Step,
+  tilt: Step,
+) {
+  points = points_of(steps)
+  moved = points.map(one => {
+    rise = Millimeters.units(one.position.units / 1_000_000 * tilt)
+    point(one.position, one.x + Millimeters(shift) + rise, one.y - rise)
+  })
+
+  expect distances(moved) == distances(points)
+}
