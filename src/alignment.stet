@@ -1,0 +1,103 @@
+// Decides whether the centers share one axis, and if they don't, what's to blame.
+import ./axis { Axis, Offset, Point }
+import ./sheet { Hole }
+import ./units { Limit }
+
+// `offsets` are from the common axis, which is fitted to every center. Only these let a hole pass.
+// The other fits, which leave something out, serve to explain why one didn't.
+pub data Alignment { limit: Limit, offsets: List<Offset>, diagnosis: Diagnosis }
+
+pub type Diagnosis =
+  | aligned
+  // The rest would line up without any one of these centers. Each is measured from the rest's axis.
+  | doubtful(suspects: List<Offset>)
+  | misaligned(Blame)
+
+// `strays` are the centers that are too far from the axis of the `reference` holes.
+pub data Blame { reference: List<Int>, strays: List<Offset> }
+
+pub fn points_of(holes: [Hole]) -> List<Point> {
+  var points = List<Point>()
+  for index, hole in holes {
+    for center in hole.centers {
+      position = hole.position + center.depth
+      points.push(Point { hole: index, line: center.line, position, x: center.x, y: center.y })
+    }
+  }
+
+  points
+}
+
+pub fn judge(points: [Point], limit: Limit) -> Alignment {
+  common = axis.fit(points)
+  Alignment {
+    limit,
+    offsets: points.map(point => common.offset(point)),
+    diagnosis: diagnose(points, limit),
+  }
+}
+
+fn diagnose(points: [Point], limit: Limit) -> Diagnosis {
+  if lines_up(points, limit) { return :aligned }
+
+  suspects = find_suspects(points, limit)
+  if suspects.is_empty() { return :misaligned(blame(points, limit)) }
+
+  // When the row is only just out, leaving out a sound center can tip the fit too. Such a center is
+  // worth measuring again only if none stands apart from the rest.
+  apart = suspects.filter(suspect => is_beyond(suspect, limit))
+  :doubtful(if apart.is_empty() { suspects } else { apart })
+}
+
+pub fn is_beyond(offset: Offset, limit: Limit) -> Bool { offset.distance > limit.units }
+
+fn lines_up(points: [Point], limit: Limit) -> Bool {
+  fitted = axis.fit(points)
+  points.all(point => not is_beyond(fitted.offset(point), limit))
+}
+
+fn find_suspects(points: [Point], limit: Limit) -> List<Offset> {
+  var suspects = List<Offset>()
+  for at, point in points {
+    var others = copy points
+    _ = others.remove(at)
+    if lines_up(others, limit) { suspects.push(axis.fit(others).offset(point)) }
+  }
+
+  suspects
+}
+
+fn blame(points: [Point], limit: Limit) -> Blame {
+  Blame { reference: holes_of(points), strays: strays_from(axis.fit(points), points, limit) }
+}
+
+fn holes_of(points: [Point]) -> List<Int> { Set.of(points.map(point => point.hole)).keys() }
+
+fn strays_from(reference: Axis, points: [Point], limit: Limit) -> List<Offset> {
+  points.map(point => reference.offset(point)).filter(offset => is_beyond(offset, limit))
+}
+
+pub type Standing =
+  | in_line
+  | doubtful(List<Offset>)
+  | out_of_line(List<Offset>)
+  // It's too far from the common axis, but it's another hole's centers that pull the axis away.
+  | unsettled
+
+pub fn Alignment.standing(self, hole: Int) -> Standing {
+  match @diagnosis {
+    :aligned => {}
+    :doubtful(suspects) => {
+      own = suspects.filter(suspect => suspect.hole == hole)
+      if not own.is_empty() { return :doubtful(own) }
+    }
+    :misaligned(blamed) => {
+      own = blamed.strays.filter(stray => stray.hole == hole)
+      if own.size == 1 { return :doubtful(own) }
+      if own.size > 1 { return :out_of_line(own) }
+    }
+  }
+
+  is_off = @offsets.any(offset => offset.hole == hole and is_beyond(offset, @limit))
+  if is_off { :unsettled } else { :in_line }
+}
