@@ -62,3 +62,42 @@ test "a hole whose centers agree that it's displaced is out of line" {
 test "a hole that's askew is out of line" {
   expect summary(row([[0, 0, 0], [-50, 0, 50], [0, 0, 0]])) == "ok out ok"
 }
+
+test "a displaced end hole is blamed, though its neighbor is further from the common axis" {
+  points = row([[0, 0, 0], [0, 0, 0], [0, 0, 0], [200, 200, 200]])
+  expect summary(points) == "unsettled ok unsettled out"
+  expect judge(points, limit).diagnosis is :misaligned(blamed)
+    and blamed.reference == [0, 1, 2]
+    and blamed.strays.map(stray => stray.x) == [200, 200, 200]
+}
+
+test "of three holes, the one that leaves the others straightest is blamed" {
+  expect summary(row([[300, 300, 300], [0, 0, 0], [0, 0, 0]])) == "out unsettled unsettled"
+  expect summary(row([[0, 0, 0], [300, 300, 300], [0, 0, 0]])) == "unsettled out unsettled"
+}
+
+test "two displaced holes are both found" {
+  expect summary(row([[0, 0], [90, 90], [0, 0], [0, 0], [-80, -80], [0, 0]]))
+    == "unsettled out ok ok out unsettled"
+}
+
+test "a wild center and a displaced hole are told apart" {
+  expect summary(row([[0, 0, 0], [0, 5000, 0], [0, 0, 0], [90, 90, 90], [0, 0, 0]]))
+    == "unsettled 5? unsettled out unsettled"
+}
+
+test "two wild centers in different holes are both measured again" {
+  expect summary(row([[0, 0, 0], [0, 400, 0], [0, 0, 0], [0, -400, 0]]))
+    == "unsettled 5? unsettled 11?"
+}
+
+test "two holes are measured from the axis that they share" {
+  expect summary(row([[-50, 0, 50], [50, 0, -50]])) == "out out"
+}
+
+type Scatter = Int where -45 <= it <= 45
+
+test "a row that's out always gives the crew something to do" (holes: List<(Scatter, Scatter)>) {
+  words = summary(row(holes.map(((front, back)) => [front, back])))
+  if words.contains("unsettled") { expect words.contains("out") or words.contains("?") }
+}
