@@ -1,6 +1,8 @@
 // Decides whether the centers share one axis, and if they don't, what's to blame.
+part shift_proof
+
 import ./axis { Axis, Offset, Point }
-import ./sheet { Hole }
+import ./sheet { Center, Hole }
 import ./units { Limit }
 
 // `offsets` are from the common axis, which is fitted to every center. Only these let a hole pass.
@@ -17,18 +19,41 @@ pub type Diagnosis =
 pub data Blame { reference: List<Int>, strays: List<Offset> }
 
 pub fn points_of(holes: [Hole]) -> List<Point> {
+  claim result == every_center(holes)
+
   var points = List<Point>()
   for index, hole in holes {
-    for center in hole.centers {
-      position = hole.position + center.depth
-      points.push(Point { hole: index, line: center.line, position, x: center.x, y: center.y })
-    }
+    invariant points == every_center(holes[..index])
+
+    points.append(hole.centers.map(center => point_of(index, hole, center)))
   }
 
   points
 }
 
+pub spec fn every_center(holes: [Hole]) -> [Point] {
+  last = holes.last() else return []
+  index = holes.size - 1
+  every_center(holes[..index]) + last.centers.map(center => point_of(index, last, center))
+}
+
+fn point_of(index: Int, hole: Hole, center: Center) -> Point {
+  position = hole.position + center.depth
+  Point { hole: index, line: center.line, position, x: center.x, y: center.y }
+}
+
+// The exact fit doesn't need this. It's here so that nothing after it, however it's changed, can
+// depend on where the crew's reference line was.
+pub fn from_first(points: [Point]) -> List<Point> {
+  first = points.first() else return []
+  points.map(point => Point { ..point, x: point.x - first.x, y: point.y - first.y })
+}
+
 pub fn judge(points: [Point], limit: Limit) -> Alignment {
+  judge_relative(from_first(points), limit)
+}
+
+fn judge_relative(points: [Point], limit: Limit) -> Alignment {
   common = axis.fit(points)
   Alignment {
     limit,

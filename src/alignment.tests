@@ -101,3 +101,15 @@ test "a row that's out always gives the crew something to do" (holes: List<(Scat
   words = summary(row(holes.map(((front, back)) => [front, back])))
   if words.contains("unsettled") { expect words.contains("out") or words.contains("?") }
 }
+
+type Shift = Millimeters where -900_000 <= it <= 900_000
+
+test "adding the same offset to every center changes nothing" (
+  holes: List<(Scatter, Scatter)>,
+  dx: Shift,
+  dy: Shift,
+) {
+  points = row(holes.map(((front, back)) => [front, back]))
+  moved = points.map(point => Point { ..point, x: point.x + dx, y: point.y + dy })
+  expect judge(moved, limit) == judge(points, limit)
+}

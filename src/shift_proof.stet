@@ -1,0 +1,54 @@
+// Proves that alignment doesn't depend on where the crew's reference line was.
+part of alignment
+
+// Adding the same offset to every center changes nothing about their alignment.
+pub proof fn shift_changes_nothing(a: [Hole], b: [Hole], dx: Int, dy: Int, limit: Limit) {
+  require is_shifted_row(a, b, dx, dy)
+  claim if points_of(a) returns before and points_of(b) returns after {
+    if judge(before, limit) returns first and judge(after, limit) returns second { first == second }
+  }
+
+  points_shift_too(a, b, dx, dy)
+  if points_of(a) returns before and points_of(b) returns after {
+    shifted_points_are_judged_alike(before, after, dx, dy, limit)
+  }
+}
+
+proof fn shifted_points_are_judged_alike(a: [Point], b: [Point], dx: Int, dy: Int, limit: Limit) {
+  require are_shifted_points(a, b, dx, dy)
+  claim if judge(a, limit) returns before and judge(b, limit) returns after { before == after }
+
+  prove if from_first(a) returns before and from_first(b) returns after { before == after }
+}
+
+spec fn is_shifted_row(a: [Hole], b: [Hole], dx: Int, dy: Int) -> Bool {
+  a.size == b.size and every h in 0..a.size { is_shifted_hole(a[h], b[h], dx, dy) }
+}
+
+spec fn is_shifted_hole(a: Hole, b: Hole, dx: Int, dy: Int) -> Bool {
+  a.position == b.position and a.centers.size == b.centers.size and every i in 0..a.centers.size {
+    from = a.centers[i]
+    to = b.centers[i]
+    to.line == from.line
+      and to.depth == from.depth
+      and to.x.units == from.x.units + dx
+      and to.y.units == from.y.units + dy
+  }
+}
+
+spec fn are_shifted_points(a: [Point], b: [Point], dx: Int, dy: Int) -> Bool {
+  a.size == b.size and every i in 0..a.size {
+    b[i].hole == a[i].hole
+      and b[i].line == a[i].line
+      and b[i].position == a[i].position
+      and b[i].x.units == a[i].x.units + dx
+      and b[i].y.units == a[i].y.units + dy
+  }
+}
+
+proof fn points_shift_too(a: [Hole], b: [Hole], dx: Int, dy: Int) {
+  require is_shifted_row(a, b, dx, dy)
+  claim are_shifted_points(every_center(a), every_center(b), dx, dy)
+
+  if a.size > 0 { points_shift_too(a[..a.size - 1], b[..b.size - 1], dx, dy) }
+}
