@@ -50,10 +50,35 @@ pub fn from_first(points: [Point]) -> List<Point> {
 }
 
 pub fn judge(points: [Point], limit: Limit) -> Alignment {
+  claim result.limit == limit and is_judged(result, from_first(points))
+
   judge_relative(from_first(points), limit)
 }
 
+pub spec fn is_judged(alignment: Alignment, points: [Point]) -> Bool {
+  common = axis.fit(points)
+  alignment.offsets.size == points.size
+    and (every at, point in points { alignment.offsets[at] == common.offset(point) })
+    and is_diagnosed(alignment.diagnosis, points, alignment.limit)
+}
+
+// A row is called misaligned only if it's still out whichever one center is left out.
+spec fn is_diagnosed(diagnosis: Diagnosis, points: [Point], limit: Limit) -> Bool {
+  match diagnosis {
+    :aligned => is_straight(points, limit)
+    :doubtful(_) => not is_straight(points, limit)
+    :misaligned(_) => not is_straight(points, limit)
+      and every at in 0..points.size { not is_straight(points.without(at), limit) }
+  }
+}
+
+pub spec fn is_straight(points: [Point], limit: Limit) -> Bool {
+  every point in points { axis.fit(points).offset(point).distance <= limit.units }
+}
+
 fn judge_relative(points: [Point], limit: Limit) -> Alignment {
+  claim result.limit == limit and is_judged(result, points)
+
   common = axis.fit(points)
   Alignment {
     limit,
@@ -63,6 +88,8 @@ fn judge_relative(points: [Point], limit: Limit) -> Alignment {
 }
 
 fn diagnose(points: [Point], limit: Limit) -> Diagnosis {
+  claim is_diagnosed(result, points, limit)
+
   if lines_up(points, limit) { return :aligned }
 
   suspects = find_suspects(points, limit)
@@ -77,13 +104,21 @@ fn diagnose(points: [Point], limit: Limit) -> Diagnosis {
 pub fn is_beyond(offset: Offset, limit: Limit) -> Bool { offset.distance > limit.units }
 
 fn lines_up(points: [Point], limit: Limit) -> Bool {
+  claim result == is_straight(points, limit)
+
   fitted = axis.fit(points)
   points.all(point => not is_beyond(fitted.offset(point), limit))
 }
 
 fn find_suspects(points: [Point], limit: Limit) -> List<Offset> {
+  claim result.is_empty()
+    == every at in 0..points.size { not is_straight(points.without(at), limit) }
+
   var suspects = List<Offset>()
   for at, point in points {
+    invariant suspects.is_empty()
+      == every done in 0..at { not is_straight(points.without(done), limit) }
+
     var others = copy points
     _ = others.remove(at)
     if lines_up(others, limit) { suspects.push(axis.fit(others).offset(point)) }
@@ -142,6 +177,10 @@ pub type Standing =
   | unsettled
 
 pub fn Alignment.standing(self, hole: Int) -> Standing {
+  claim if result is :in_line { @is_near_axis(hole) }
+  claim if @diagnosis is :aligned and @is_near_axis(hole) { result is :in_line }
+  claim if result is :out_of_line(strays) { @diagnosis is :misaligned(_) and strays.size >= 2 }
+
   match @diagnosis {
     :aligned => {}
     :doubtful(suspects) => {
@@ -157,4 +196,10 @@ pub fn Alignment.standing(self, hole: Int) -> Standing {
 
   is_off = @offsets.any(offset => offset.hole == hole and is_beyond(offset, @limit))
   if is_off { :unsettled } else { :in_line }
+}
+
+pub spec fn Alignment.is_near_axis(self, hole: Int) -> Bool {
+  every offset in @offsets {
+    if offset.hole == hole { offset.distance <= @limit.units }
+  }
 }
