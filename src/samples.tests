@@ -1,0 +1,39 @@
+// Builds sheets for the tests of other modules.
+import ./inspection { Inspection }
+import ./reader
+
+// A sound hole with this name, 500 mm on from the one before. Its four diameters are 100.020, and
+// its three centers are at 0.
+fn sound_hole(index: Int, name: Str) -> Text {
+  """
+    hole {name} at={500 * index} length=100 min=100 max=100.054 taper=0.02 ovality=0.015
+    temperature part=20 gauge=20
+    diameter 10 0 100.020
+    diameter 10 90 100.020
+    diameter 90 0 100.020
+    diameter 90 90 100.020
+    center 10 0 0
+    center 50 0 0
+    center 90 0 0
+    """
+}
+
+// Returns a sheet of the sound holes A to D, after replacing some of its lines. A's diameters are
+// on lines 5 to 8 and its centers on lines 9 to 11, and each later hole is 9 lines further on.
+pub fn sheet_with(changes: [(Int, Text)]) -> Text {
+  var text = "alignment 0.025\nexpansion part=11.5 gauge=11.5\n"
+  for index, name in ["A", "B", "C", "D"] { text.add("{sound_hole(index, name)}\n") }
+
+  var lines = text.lines().map(line => Text(line))
+  for (number, line) in changes { lines[number - 1] = line }
+  lines.join("\n")
+}
+
+pub fn inspect_with(changes: [(Int, Text)]) -> Inspection {
+  inspection.inspect(reader.read(sheet_with(changes)))
+}
+
+// The changes that move all of B's centers to this x.
+pub fn b_moved_to(x: Str) -> List<(Int, Text)> {
+  [(18, "center 10 {x} 0"), (19, "center 50 {x} 0"), (20, "center 90 {x} 0")]
+}
