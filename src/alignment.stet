@@ -177,9 +177,7 @@ pub type Standing =
   | unsettled
 
 pub fn Alignment.standing(self, hole: Int) -> Standing {
-  claim if result is :in_line { @is_near_axis(hole) }
-  claim if @diagnosis is :aligned and @is_near_axis(hole) { result is :in_line }
-  claim if result is :out_of_line(strays) { @diagnosis is :misaligned(_) and strays.size >= 2 }
+  claim @supports(result, hole)
 
   match @diagnosis {
     :aligned => {}
@@ -198,8 +196,17 @@ pub fn Alignment.standing(self, hole: Int) -> Standing {
   if is_off { :unsettled } else { :in_line }
 }
 
-pub spec fn Alignment.is_near_axis(self, hole: Int) -> Bool {
-  every offset in @offsets {
+// A hole is in line only if all its centers are near the common axis, which is enough in an aligned
+// row. It's out of line only in a misaligned row, and on the word of at least two centers.
+pub spec fn Alignment.supports(self, standing: Standing, hole: Int) -> Bool {
+  is_near = every offset in @offsets {
     if offset.hole == hole { offset.distance <= @limit.units }
+  }
+
+  match standing {
+    :in_line => is_near
+    :out_of_line(strays) => @diagnosis is :misaligned(_) and strays.size >= 2
+    :doubtful(_) => @diagnosis is not :aligned
+    :unsettled => not is_near
   }
 }

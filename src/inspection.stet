@@ -1,6 +1,7 @@
 // Puts the checks together, and gives each hole and the whole row a verdict.
 import ./alignment { Alignment, Standing }
 import ./coverage { Gap }
+import ./heat
 import ./sheet { Hole, Sheet }
 import ./sizes { Check, Fault, Reading }
 
@@ -22,13 +23,49 @@ pub data Findings {
 }
 
 pub fn inspect(job: Sheet) -> Inspection {
+  claim result.alignment.limit == job.alignment
+  claim alignment.is_judged(result.alignment, alignment.from_first(alignment.points_of(job.holes)))
+  claim result.holes.size == job.holes.size
+  claim every index, findings in result.holes {
+    is_examined(findings, job.holes[index]) and result.alignment.supports(findings.standing, index)
+  }
+
   aligned = alignment.judge(alignment.points_of(job.holes), job.alignment)
   var holes = List<Findings>()
-  for index, hole in job.holes { holes.push(examine(hole, aligned.standing(index))) }
+  for index, hole in job.holes {
+    invariant holes.size == index
+    invariant every done, findings in holes {
+      is_examined(findings, job.holes[done]) and aligned.supports(findings.standing, done)
+    }
+
+    holes.push(examine(hole, aligned.standing(index)))
+  }
+
   Inspection { alignment: aligned, holes }
 }
 
+// Every diameter is corrected. The hole passes exactly when it's fully measured, in line and within
+// all its limits, and fails exactly when it has a fault that doesn't rest on one reading.
+spec fn is_examined(findings: Findings, hole: Hole) -> Bool {
+  readings = findings.readings
+  findings.hole == hole
+    and readings.size == hole.diameters.size
+    and (every at, d in hole.diameters {
+      readings[at].size == heat.corrected(d.measured, d.part, d.gauge)
+        and readings[at].depth == d.depth
+        and readings[at].angle == d.angle
+    })
+    and (findings.verdict() is :passed)
+      == (coverage.is_fully_measured(hole)
+        and findings.standing is :in_line
+        and sizes.meets_all(hole.limits, readings))
+    and (findings.verdict() is :failed)
+      == (findings.standing is :out_of_line(_) or sizes.fails_for_sure(hole.limits, readings))
+}
+
 fn examine(hole: Hole, standing: Standing) -> Findings {
+  claim is_examined(result, hole) and result.standing == standing
+
   readings = hole.diameters.map(diameter => sizes.corrected(diameter))
   faults = sizes.find_faults(hole.limits, readings)
   Findings { hole, readings, faults, gaps: coverage.find_gaps(hole), standing }
@@ -40,6 +77,9 @@ pub fn Findings.verdict(self) -> Verdict {
 }
 
 pub fn Inspection.verdict(self) -> Verdict {
+  claim (result is :passed) == every findings in @holes { findings.verdict() is :passed }
+  claim (result is :failed) == any findings in @holes { findings.verdict() is :failed }
+
   if @holes.any(findings => findings.verdict() is :failed) { return :failed }
   if @holes.all(findings => findings.verdict() is :passed) { :passed } else { :recheck }
 }

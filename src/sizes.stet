@@ -33,15 +33,17 @@ pub spec fn meets(check: Check, limits: Limits, readings: [Reading]) -> Bool {
   }
 }
 
+// The check fails, and still does whichever one reading is left out.
+pub spec fn is_borne_out(check: Check, limits: Limits, readings: [Reading]) -> Bool {
+  not meets(check, limits, readings)
+    and every at in 0..readings.size { not meets(check, limits, readings.without(at)) }
+}
+
 pub fn find_fault(check: Check, limits: Limits, readings: [Reading]) -> Fault? {
   // Every reading counts, however odd it looks.
   claim (result is none) == meets(check, limits, readings)
-
-  // A fault is confirmed exactly when it's still there whichever one reading is left out.
   claim if result is some(fault) {
-    fault.check == check
-      and fault.suspects.is_empty()
-        == every at in 0..readings.size { not meets(check, limits, readings.without(at)) }
+    fault.check == check and fault.is_confirmed() == is_borne_out(check, limits, readings)
   }
 
   (larger, smaller) = try worst_pair(check, limits, readings)
@@ -118,7 +120,29 @@ fn excess(check: Check, limits: Limits, a: Reading, b: Reading) -> Rounded {
 }
 
 pub fn find_faults(limits: Limits, readings: [Reading]) -> List<Fault> {
-  Check.all.filter_map(check => find_fault(check, limits, readings))
+  claim result.is_empty() == meets_all(limits, readings)
+  claim result.any(fault => fault.is_confirmed()) == fails_for_sure(limits, readings)
+
+  var faults = List<Fault>()
+  if find_fault(:oversize, limits, readings) is some(fault) { faults.push(fault) }
+  if find_fault(:undersize, limits, readings) is some(fault) { faults.push(fault) }
+  if find_fault(:taper, limits, readings) is some(fault) { faults.push(fault) }
+  if find_fault(:ovality, limits, readings) is some(fault) { faults.push(fault) }
+  faults
+}
+
+pub spec fn meets_all(limits: Limits, readings: [Reading]) -> Bool {
+  meets(:oversize, limits, readings)
+    and meets(:undersize, limits, readings)
+    and meets(:taper, limits, readings)
+    and meets(:ovality, limits, readings)
+}
+
+pub spec fn fails_for_sure(limits: Limits, readings: [Reading]) -> Bool {
+  is_borne_out(:oversize, limits, readings)
+    or is_borne_out(:undersize, limits, readings)
+    or is_borne_out(:taper, limits, readings)
+    or is_borne_out(:ovality, limits, readings)
 }
 
 // Returns the readings to take again. A wild reading spoils several checks, and makes a suspect of
