@@ -3,7 +3,7 @@ import cli
 import io
 import system
 import ./inspection { Verdict }
-import ./overview
+import ./report
 import ./reader
 
 // Checks a row of bored holes for size, taper, ovality and alignment. Exits with 0 if they all
@@ -29,6 +29,6 @@ fn main() -> u8 {
   job = reader.read(text) catch e { return refuse(e.message) }
 
   inspected = inspection.inspect(job)
-  io.write_stdout(overview.write(inspected)) catch e { return refuse("the report was lost: {e}") }
+  io.write_stdout(report.write(inspected)) catch e { return refuse("the report was lost: {e}") }
   exit_code(inspected.verdict())
 }

@@ -18,13 +18,13 @@ pub fn located(reading: Reading) -> Text {
   "{reading.size} at {place(reading.depth, reading.angle)} (line {reading.line})"
 }
 
-pub fn listed(items: [Text]) -> Text {
+pub fn listed(items: [Text], conjunction: Str) -> Text {
   if items.size < 2 { return items.join("") }
-  "{items[..items.size - 1].join(", ")} and {items[items.size - 1]}"
+  "{items[..items.size - 1].join(", ")} {conjunction} {items[items.size - 1]}"
 }
 
 expect millimeters(-5) == "-0.005"
 expect millimeters(100_020) == "100.020"
 expect place(100, 22.5) == "depth 100, 22.5°"
-expect listed(["A"]) == "A"
-expect listed(["A", "B", "C"]) == "A, B and C"
+expect listed(["A"], "and") == "A"
+expect listed(["A", "B", "C"], "or") == "A, B or C"

@@ -1,0 +1,112 @@
+// Writes the report: an overview, and then what the crew has to act on.
+import ./alignment
+import ./axis { Offset }
+import ./coverage { Gap }
+import ./inspection { Findings, Inspection }
+import ./overview
+import ./sheet { Hole, Limits }
+import ./sizes { Fault, Reading }
+import ./wording { listed, located, millimeters, place, plain }
+
+const how_to_repeat = """
+  Add each new reading as another line. If it bears out a fault, the hole fails. If it shows
+  that the old reading was a slip, take that line out yourself, as the checker never will.
+  """
+
+pub fn write(inspected: Inspection) -> Text {
+  overview.write(inspected)
+    + section("Out of tolerance", inspected, findings => out_of_tolerance(findings, inspected))
+    + section("Measure again", inspected, findings => doubts(findings), footer: how_to_repeat)
+    + section("Not measured yet", inspected, findings => missing(findings))
+    + section("Waiting on other holes", inspected, findings => waiting(findings, inspected))
+}
+
+// A section with nothing in it is left out.
+fn section(
+  title: Str,
+  inspected: Inspection,
+  items: fn(Findings) -> List<Text>,
+  footer: Str = "",
+) -> Text {
+  var body = ""
+  for findings in inspected.holes {
+    for item in items(findings) { body.add("  {findings.hole.name}: {item}\n") }
+  }
+
+  if body.is_empty() { return "" }
+  for line in footer.lines() { body.add("  {line}\n") }
+  "\n{title}\n{body}"
+}
+
+fn out_of_tolerance(findings: Findings, inspected: Inspection) -> List<Text> {
+  confirmed = findings.faults.filter(fault => fault.is_confirmed())
+  var items = confirmed.map(fault => describe_fault(fault, findings.hole.limits))
+  if findings.standing is :out_of_line(strays) {
+    for stray in strays {
+      center = describe_center(stray, findings.hole)
+      limit = inspected.alignment.limit
+      items.push("out of line, limit {limit}: {center} from the axis of {reference(inspected)}")
+    }
+  }
+
+  items
+}
+
+fn describe_fault(fault: Fault, limits: Limits) -> Text {
+  difference = fault.larger.size - fault.smaller.size
+  pair = "{located(fault.larger)} against {located(fault.smaller)}"
+  match fault.check {
+    :oversize => "oversize, max {limits.max}: {located(fault.larger)}"
+    :undersize => "undersize, min {limits.min}: {located(fault.smaller)}"
+    :taper => "taper of {difference}, limit {limits.taper}: {pair}"
+    :ovality => "ovality of {difference}, limit {limits.ovality}: {pair}"
+  }
+}
+
+fn describe_center(offset: Offset, hole: Hole) -> Text {
+  center = hole.centers.first_where(one => one.line == offset.line)
+    else panic("a hole's offsets come from its own centers")
+  "the center at depth {plain(center.depth)} (line {center.line})"
+    + " is {millimeters(offset.distance)} (x={millimeters(offset.x)} y={millimeters(offset.y)})"
+}
+
+// Names the holes whose axis the strays were measured from.
+fn reference(inspected: Inspection) -> Text {
+  :misaligned(blamed) = inspected.alignment.diagnosis else panic("only a misaligned row has strays")
+  listed(blamed.reference.map(hole => inspected.holes[hole].hole.name), "and")
+}
+
+fn doubts(findings: Findings) -> List<Text> {
+  var items = sizes.doubtful_readings(findings.faults)
+    .map(reading => describe_doubt(reading, findings.faults))
+  if findings.standing is :doubtful(suspects) {
+    for suspect in suspects {
+      items.push("{describe_center(suspect, findings.hole)} from the axis of the others")
+    }
+  }
+
+  items
+}
+
+fn describe_doubt(reading: Reading, faults: [Fault]) -> Text {
+  checks = faults.filter(fault => fault.suspects.has(reading)).map(fault => Text(fault.check.name))
+  "{located(reading)}: without it, there'd be no {listed(checks, "or")}"
+}
+
+fn missing(findings: Findings) -> List<Text> { findings.gaps.map(gap => describe_gap(gap)) }
+
+fn describe_gap(gap: Gap) -> Text {
+  match gap {
+    :diameters_near(end) => "diameters in the {end.name} third"
+    :center_near(end) => "a center in the {end.name} third"
+    :second_direction => "diameters in two directions at least 45° apart"
+    :diameter_at(depth, angle) => "the diameter at {place(depth, angle)}"
+  }
+}
+
+fn waiting(findings: Findings, inspected: Inspection) -> List<Text> {
+  if findings.standing is not :unsettled { return [] }
+  suspects = inspected.holes.filter(other => other.standing is :doubtful(_) | :out_of_line(_))
+  names = listed(suspects.map(other => other.hole.name), "and")
+  ["off the common axis, which may have been pulled away by {names}"]
+}
