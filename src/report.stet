@@ -4,6 +4,7 @@ import ./axis { Offset }
 import ./coverage { Gap }
 import ./inspection { Findings, Inspection }
 import ./overview
+import ./remedy { Remedy }
 import ./sheet { Hole, Limits }
 import ./sizes { Fault, Reading }
 import ./wording { listed, located, millimeters, place, plain }
@@ -16,6 +17,8 @@ const how_to_repeat = """
 pub fn write(inspected: Inspection) -> Text {
   overview.write(inspected)
     + section("Out of tolerance", inspected, findings => out_of_tolerance(findings, inspected))
+    + section("Too much metal gone", inspected, findings => metal_gone(findings))
+    + section("Can be recut", inspected, findings => recut(findings, inspected))
     + section("Measure again", inspected, findings => doubts(findings), footer: how_to_repeat)
     + section("Not measured yet", inspected, findings => missing(findings))
     + section("Waiting on other holes", inspected, findings => waiting(findings, inspected))
@@ -76,12 +79,46 @@ fn reference(inspected: Inspection) -> Text {
   listed(blamed.reference.map(hole => inspected.holes[hole].hole.name), "and")
 }
 
+fn remedy_for(findings: Findings) -> Remedy? {
+  if findings.verdict() is :failed { remedy.advise(findings) } else { none }
+}
+
+fn metal_gone(findings: Findings) -> List<Text> {
+  max_size = findings.hole.limits.max
+  match remedy_for(findings) {
+    some(:oversize) => findings.readings.filter(reading => reading.size > max_size).map(reading => {
+      "{located(reading)} is {reading.size - max_size} over the max"
+    })
+    some(:too_far_off(size)) => [
+      "boring it on the axis takes it to {millimeters(size)}, and the max is {max_size}",
+    ]
+    else => []
+  }
+}
+
+fn recut(findings: Findings, inspected: Inspection) -> List<Text> {
+  some(:recut(size)) = remedy_for(findings) else return []
+  center = if findings.standing is :in_line {
+    "its present center"
+  } else {
+    "the axis of {reference(inspected)}"
+  }
+
+  ["to between {size} and {findings.hole.limits.max}, on {center}"]
+}
+
 fn doubts(findings: Findings) -> List<Text> {
   var items = sizes.doubtful_readings(findings.faults)
     .map(reading => describe_doubt(reading, findings.faults))
   if findings.standing is :doubtful(suspects) {
     for suspect in suspects {
       items.push("{describe_center(suspect, findings.hole)} from the axis of the others")
+    }
+  }
+
+  if remedy_for(findings) is some(:check_stock(lines)) {
+    for line in lines {
+      items.push("line {line}: without it, there'd be enough metal to recut")
     }
   }
 

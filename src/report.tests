@@ -60,3 +60,27 @@ test "missing readings are listed" {
       "C: diameters in the front third",
     ]
 }
+
+test "every place that's oversize is listed" {
+  changes: List<(Int, Text)> = [(7, "diameter 90 0 100.060"), (8, "diameter 90 90 100.055")]
+  expect lines_under("Too much metal gone", changes) == [
+    "A: 100.060 at depth 90, 0° (line 7) is 0.006 over the max",
+    "A: 100.055 at depth 90, 90° (line 8) is 0.001 over the max",
+  ]
+  expect lines_under("Can be recut", changes).is_empty()
+}
+
+test "a hole within its limits can still be too far off to save" {
+  expect lines_under("Too much metal gone", b_moved_to("0.07"))
+    == ["B: boring it on the axis takes it to 100.160, and the max is 100.054"]
+}
+
+test "a recut gives its sizes and its center" {
+  warm: List<(Int, Text)> = [(13, "temperature part=120 gauge=20")]
+  expect lines_under("Can be recut", warm)
+    == ["B: to between 100.000 and 100.054, on its present center"]
+  expect lines_under("Can be recut", warm + b_moved_to("0.07"))
+    == ["B: to between 100.045 and 100.054, on the axis of A, C and D"]
+  expect lines_under("Measure again", warm + b_moved_to("0.07") + [(19, "center 50 0.7 0")])[0]
+    == "B: line 19: without it, there'd be enough metal to recut"
+}
