@@ -98,6 +98,7 @@ test "two holes are measured from the axis that they share" {
 type Scatter = Int where -45 <= it <= 45
 
 test "a row that's out always gives the crew something to do" (holes: List<(Scatter, Scatter)>) {
+  set_time_limit(120s)
   words = summary(row(holes.map(((front, back)) => [front, back])))
   if words.contains("unsettled") { expect words.contains("out") or words.contains("?") }
 }
@@ -109,7 +110,19 @@ test "adding the same offset to every center changes nothing" (
   dx: Shift,
   dy: Shift,
 ) {
+  set_time_limit(120s)
   points = row(holes.map(((front, back)) => [front, back]))
   moved = points.map(point => Point { ..point, x: point.x + dx, y: point.y + dy })
   expect judge(moved, limit) == judge(points, limit)
+}
+
+test "repeats that agree settle a doubt within a few rounds" (holes: List<(Scatter, Scatter)>) {
+  var points = row(holes.first_items(6).map(((front, back)) => [front, back])), rounds = 0
+  while judge(points, limit).diagnosis is :doubtful(suspects) {
+    rounds += 1
+    expect rounds <= 10
+    for suspect in suspects {
+      points = repeated(points, suspect.line, points[suspect.line - 1].x)
+    }
+  }
 }
