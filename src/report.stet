@@ -19,7 +19,12 @@ pub fn write(inspected: Inspection) -> Text {
     + section("Out of tolerance", inspected, findings => out_of_tolerance(findings, inspected))
     + section("Too much metal gone", inspected, findings => metal_gone(findings))
     + section("Can be recut", inspected, findings => recut(findings, inspected))
-    + section("Measure again", inspected, findings => doubts(findings), footer: how_to_repeat)
+    + section(
+      "Measure again",
+      inspected,
+      findings => doubts(findings, inspected),
+      footer: how_to_repeat,
+    )
     + section("Not measured yet", inspected, findings => missing(findings))
     + section("Waiting on other holes", inspected, findings => waiting(findings, inspected))
 }
@@ -73,9 +78,9 @@ fn describe_center(offset: Offset, hole: Hole) -> Text {
     + " is {millimeters(offset.distance)} (x={millimeters(offset.x)} y={millimeters(offset.y)})"
 }
 
-// Names the holes whose axis the strays were measured from.
+// Names what the axis was fitted to, for the centers that are blamed or doubted.
 fn reference(inspected: Inspection) -> Text {
-  :misaligned(blamed) = inspected.alignment.diagnosis else panic("only a misaligned row has strays")
+  :misaligned(blamed) = inspected.alignment.diagnosis else return "the other centers"
   listed(blamed.reference.map(hole => inspected.holes[hole].hole.name), "and")
 }
 
@@ -107,12 +112,14 @@ fn recut(findings: Findings, inspected: Inspection) -> List<Text> {
   ["to between {size} and {findings.hole.limits.max}, on {center}"]
 }
 
-fn doubts(findings: Findings) -> List<Text> {
+fn doubts(findings: Findings, inspected: Inspection) -> List<Text> {
   var items = sizes.doubtful_readings(findings.faults)
     .map(reading => describe_doubt(reading, findings.faults))
   if findings.standing is :doubtful(suspects) {
     for suspect in suspects {
-      items.push("{describe_center(suspect, findings.hole)} from the axis of the others")
+      items.push(
+        "{describe_center(suspect, findings.hole)} from the axis of {reference(inspected)}"
+      )
     }
   }
 

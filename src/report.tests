@@ -39,7 +39,7 @@ test "doubtful readings are to be measured again, and aren't out of tolerance" {
   expect lines_under("Measure again", changes)
     == [
       "A: 100.200 at depth 90, 0° (line 7): without it, there'd be no oversize, taper or ovality",
-      "C: the center at depth 50 (line 28) is 0.050 (x=0.030 y=-0.040) from the axis of the others",
+      "C: the center at depth 50 (line 28) is 0.050 (x=0.030 y=-0.040) from the axis of the other centers",
     ] + how_to_repeat.lines().map(line => Text(line))
   expect lines_under("Out of tolerance", changes).is_empty()
 }
@@ -83,4 +83,9 @@ test "a recut gives its sizes and its center" {
     == ["B: to between 100.045 and 100.054, on the axis of A, C and D"]
   expect lines_under("Measure again", warm + b_moved_to("0.07") + [(19, "center 50 0.7 0")])[0]
     == "B: line 19: without it, there'd be enough metal to recut"
+}
+
+test "with two slips, each is measured from the holes that have none" {
+  expect lines_under("Measure again", [(19, "center 50 0.4 0"), (37, "center 50 0 0.4")])[0]
+    == "B: the center at depth 50 (line 19) is 0.400 (x=0.400 y=0.000) from the axis of A and C"
 }
