@@ -9,6 +9,8 @@
   minimum-zone fit would pass a few marginal rows that this one doesn't.
 - **Are centers corrected for heat?** No. Scaling offsets by each hole's own temperature would
   break rule 3, and 30 °C changes an offset of 1 mm in steel by only a third of a micrometer.
+- **Which of three holes is the displaced one?** Any two nearly line up, so a small displacement can
+  be blamed on the wrong hole. Moving the one that's named still straightens the row.
 - **Which way does half a micrometer round?** Up.
 
 ## Rules that must always hold
@@ -16,6 +18,24 @@
    compared with a limit.
 2. A suspicious reading is never dropped to make a hole pass.
 3. Adding the same offset to every center never changes the verdict on their alignment.
-4. One wrong reading never condemns a good hole.
+4. One wrong reading never fails a row that's otherwise good.
 5. A hole that hasn't been measured all over never passes.
 6. The crew is never told to recut a hole that has too little metal left.
+
+## Other rules
+- A value exactly on its limit passes. Taper and ovality are differences of rounded sizes, and a
+  center's distance from the axis is rounded once too.
+- A repeat at the same depth and angle counts toward both taper and ovality. 180° is the same as 0°.
+- If some diameters each explain all of a hole's doubtful faults, only those are to be measured again.
+- In a misaligned row, holes are set aside until the rest line up or two are left, starting with the
+  one that leaves the rest straightest. A hole with two or more centers off the rest's axis fails,
+  and a hole with one is to be measured again.
+- The axis comes from the centers that there are, so a hole's verdict can change as others are measured.
+- Too much metal is gone if oversize is confirmed, or if a hole is out of line and its largest
+  diameter plus twice its furthest center's distance is over the max. If that sum rests on one
+  reading, the reading is to be measured again.
+- No recut is advised while a hole has a doubtful or missing reading, or is waiting on another hole.
+- One line that can't be understood refuses the whole sheet, as do overlapping holes, a repeated
+  name and a depth outside its hole. Each hole needs its own temperature line.
+- Limits have at most 3 decimal places and other lengths 6, and none is beyond 1 km. Temperatures
+  (-273 to 1000) and angles (0 to 360) have 2 places, and expansions (-100 to 500) have 3.
