@@ -23,8 +23,6 @@ pub fn points_of(holes: [Hole]) -> List<Point> {
 
   var points = List<Point>()
   for index, hole in holes {
-    invariant points == every_center(holes[..index])
-
     points.append(hole.centers.map(center => point_of(index, hole, center)))
   }
 

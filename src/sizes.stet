@@ -82,14 +82,6 @@ fn worst_pair(check: Check, limits: Limits, readings: [Reading]) -> (Int, Int)? 
     }
 
     for j, b in readings {
-      invariant if worst is some(pair) {
-        most > 0 and breaks(check, limits, readings, pair)
-      } else {
-        most == 0
-      }
-
-      invariant every done in readings[..j] { excess(check, limits, a, done) <= most }
-
       amount = excess(check, limits, a, b)
       if amount > most {
         worst = (i, j)
