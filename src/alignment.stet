@@ -1,5 +1,5 @@
 // Decides whether the centers share one axis, and if they don't, what's to blame.
-part shift_proof
+part clearing, shift_proof
 
 import ./axis { Axis, Offset, Point }
 import ./sheet { Center, Hole }

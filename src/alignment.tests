@@ -126,3 +126,38 @@ test "repeats that agree settle a doubt within a few rounds" (holes: List<(Scatt
     }
   }
 }
+
+// What can be wrong with a hole that has three centers.
+type Trouble = sound | displaced(Error) | askew(Error) | slipped(Place, Error)
+type Error = Int where -400 <= it <= 400
+type Place = Int where 0 <= it < 3
+
+// A row of two to five holes.
+fn troubled_row(first: Trouble, second: Trouble, rest: [Trouble]) -> List<Point> {
+  troubles: List<Trouble> = [first, second]
+  row((troubles + rest.first_items(3)).map(trouble => match trouble {
+    :sound => [0, 0, 0]
+    :displaced(error) => [error, error, error]
+    :askew(error) => [-error, 0, error]
+    :slipped(place, error) => List.filled_by(3, at => if at == place { error } else { 0 })
+  }))
+}
+
+fn is_suspected(standing: Standing) -> Bool { standing is not :in_line | :unsettled }
+
+test "a hole that's out of line is still suspected without any one suspected center" (
+  first: Trouble,
+  second: Trouble,
+  rest: List<Trouble>,
+) {
+  set_time_limit(120s)
+  points = troubled_row(first, second, rest)
+  whole = judge(points, limit)
+  failed = holes_of(points).filter(hole => whole.standing(hole) is :out_of_line(_))
+  if failed.is_empty() { return }
+
+  for left_out in points.filter(point => is_suspected(whole.standing(point.hole))) {
+    without = judge(points.filter(point => point != left_out), limit)
+    for hole in failed { expect is_suspected(without.standing(hole)) }
+  }
+}

@@ -30,6 +30,14 @@ pub fn inspect(job: Sheet) -> Inspection {
     is_examined(findings, job.holes[index]) and result.alignment.supports(findings.standing, index)
   }
 
+  // A hole is never called out of line while one of the centers to try clears it.
+  claim every index, findings in result.holes {
+    points = alignment.from_first(alignment.points_of(job.holes))
+    if findings.standing is :out_of_line(_) {
+      every at in 0..points.size { not alignment.clears(points, job.alignment, at, index) }
+    }
+  }
+
   aligned = alignment.judge(alignment.points_of(job.holes), job.alignment)
   var holes = List<Findings>()
   for index, hole in job.holes {
