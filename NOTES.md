@@ -21,6 +21,8 @@
 4. One wrong reading never fails a row that's otherwise good.
 5. A hole that hasn't been measured all over never passes.
 6. The crew is never told to recut a hole that has too little metal left.
+7. A hole is never called out of line while one of the centers to try clears it.
+8. Trying centers never makes a hole pass, and never stops one from passing.
 
 ## Other rules
 - A value exactly on its limit passes. Taper and ovality are differences of rounded sizes, and a
@@ -28,8 +30,15 @@
 - A repeat at the same depth and angle counts toward both taper and ovality. 180° is the same as 0°.
 - If some diameters each explain all of a hole's doubtful faults, only those are to be measured again.
 - In a misaligned row, holes are set aside until the rest line up or two are left, starting with the
-  one that leaves the rest straightest. A hole with two or more centers off the rest's axis fails,
-  and a hole with one is to be measured again.
+  one that leaves the rest straightest. A hole with two or more centers off the rest's axis is out
+  of line unless a center clears it, and a hole with one is to be measured again.
+- The centers to try are all those of every hole that has a center named, as out of line or to be
+  measured again, except any that's borne out (see README.md). Each is left out alone, and the row
+  is judged again without trying any more. It clears a hole if none of that hole's centers is then named.
+- A cleared hole gets nothing about being out of line, bored on the axis or recut. It gets a line
+  under "Measure again" for each center that clears it, after its diameters and in the sheet's order.
+  Holes that wait on it name it, and other holes' verdicts, lines and figures don't change.
+- A row of 12 holes with 5 centers each is checked within a second, however far out it is.
 - The axis comes from the centers that there are, so a hole's verdict can change as others are measured.
 - Too much metal is gone if oversize is confirmed, or if a hole is out of line and its largest
   diameter plus twice its furthest center's distance is over the max. If that sum rests on one

@@ -7,7 +7,12 @@ import ./units { Limit }
 
 // `offsets` are from the common axis, which is fitted to every center. Only these let a hole pass.
 // The other fits, which leave something out, serve to explain why one didn't.
-pub data Alignment { limit: Limit, offsets: List<Offset>, diagnosis: Diagnosis }
+pub data Alignment {
+  limit: Limit,
+  offsets: List<Offset>,
+  diagnosis: Diagnosis,
+  trials: List<Trial>,
+}
 
 pub type Diagnosis =
   | aligned
@@ -58,6 +63,8 @@ pub spec fn is_judged(alignment: Alignment, points: [Point]) -> Bool {
   alignment.offsets.size == points.size
     and (every at, point in points { alignment.offsets[at] == common.offset(point) })
     and is_diagnosed(alignment.diagnosis, points, alignment.limit)
+    and alignment.diagnosis == diagnose(points, alignment.limit)
+    and are_trials(alignment.trials, points, alignment.limit, alignment.diagnosis)
 }
 
 // A row is called misaligned only if it's still out whichever one center is left out.
@@ -78,10 +85,12 @@ fn judge_relative(points: [Point], limit: Limit) -> Alignment {
   claim result.limit == limit and is_judged(result, points)
 
   common = axis.fit(points)
+  diagnosis = diagnose(points, limit)
   Alignment {
     limit,
     offsets: points.map(point => common.offset(point)),
-    diagnosis: diagnose(points, limit),
+    diagnosis,
+    trials: try_centers(points, limit, diagnosis),
   }
 }
 
@@ -171,6 +180,8 @@ pub type Standing =
   | in_line
   | doubtful(List<Offset>)
   | out_of_line(List<Offset>)
+  // It looks out of line, but wouldn't without any one of these centers, which may be other holes'.
+  | cleared_by(List<Point>)
   // It's too far from the common axis, but it's another hole's centers that pull the axis away.
   | unsettled
 
@@ -186,7 +197,11 @@ pub fn Alignment.standing(self, hole: Int) -> Standing {
     :misaligned(blamed) => {
       own = blamed.strays.filter(stray => stray.hole == hole)
       if own.size == 1 { return :doubtful(own) }
-      if own.size > 1 { return :out_of_line(own) }
+      if own.size > 1 {
+        clearing = @trials.filter(trial => not trial.diagnosis.names(hole))
+        if clearing.is_empty() { return :out_of_line(own) }
+        return :cleared_by(clearing.map(trial => trial.left_out))
+      }
     }
   }
 
@@ -194,17 +209,31 @@ pub fn Alignment.standing(self, hole: Int) -> Standing {
   if is_off { :unsettled } else { :in_line }
 }
 
-// A hole is in line only if all its centers are near the common axis, which is enough in an aligned
-// row. It's out of line only in a misaligned row, and on the word of at least two centers.
+// A hole is in line exactly when all its centers are near the common axis and none is named, so no
+// trial can make or stop a pass. It's out of line only in a misaligned row, on the word of at least
+// two centers, and if every trial still names it.
 pub spec fn Alignment.supports(self, standing: Standing, hole: Int) -> Bool {
   is_near = every offset in @offsets {
     if offset.hole == hole { offset.distance <= @limit.units }
   }
 
-  match standing {
-    :in_line => is_near
-    :out_of_line(strays) => @diagnosis is :misaligned(_) and strays.size >= 2
-    :doubtful(_) => @diagnosis is not :aligned
-    :unsettled => not is_near
-  }
+  (standing is :in_line) == (is_near and not is_named(@diagnosis, hole))
+    and (standing is :out_of_line(_) | :cleared_by(_)) == @diagnosis.accuses(hole)
+    and match standing {
+      :in_line => true
+      :out_of_line(strays) => @diagnosis is :misaligned(_)
+        and strays.size >= 2
+        and every trial in @trials { is_named(trial.diagnosis, hole) }
+      :cleared_by(centers) => centers.size > 0
+        and (every trial in @trials {
+          is_named(trial.diagnosis, hole) or centers.has(trial.left_out)
+        })
+        and every center in centers {
+          any trial in @trials {
+            trial.left_out == center and not is_named(trial.diagnosis, hole)
+          }
+        }
+      :doubtful(_) => @diagnosis is not :aligned
+      :unsettled => not is_near
+    }
 }

@@ -26,6 +26,7 @@ fn summary(points: [Point]) -> Text {
     :unsettled => "unsettled"
     :out_of_line(_) => "out"
     :doubtful(suspects) => suspects.map(suspect => "{suspect.line}?").join("")
+    :cleared_by(centers) => centers.map(center => "({center.line}?)").join("")
   })
 
   words.join(" ")
@@ -92,7 +93,10 @@ test "two wild centers in different holes are both measured again" {
 }
 
 test "two holes are measured from the axis that they share" {
-  expect summary(row([[-50, 0, 50], [50, 0, -50]])) == "out out"
+  expect summary(row([[-100, 0, 100], [100, 0, -100]])) == "out out"
+
+  // These are out by so little that either end of a hole clears it.
+  expect summary(row([[-50, 0, 50], [50, 0, -50]])) == "(1?)(3?) (4?)(6?)"
 }
 
 type Scatter = Int where -45 <= it <= 45

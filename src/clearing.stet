@@ -1,16 +1,85 @@
 // Checks that a hole isn't called out of line on the word of one center, its own or another's.
 part of alignment
 
+// What the row looks like without one of its centers.
+pub data Trial { left_out: Point, diagnosis: Diagnosis }
+
+// Returns the trials in the sheet's order. Each costs as much as judging the row, so there are none
+// unless a hole looks out of line.
+fn try_centers(points: [Point], limit: Limit, diagnosis: Diagnosis) -> List<Trial> {
+  claim are_trials(result, points, limit, diagnosis)
+
+  :misaligned(blamed) = diagnosis else return []
+  if not blamed.strays.any(stray => diagnosis.accuses(stray.hole)) { return [] }
+
+  var trials = List<Trial>()
+  for at, point in points {
+    if diagnosis.names(point.hole) and not points.any(other => bears_out(other, point, limit)) {
+      var others = copy points
+      _ = others.remove(at)
+      trials.push(Trial { left_out: point, diagnosis: diagnose(others, limit) })
+    }
+  }
+
+  trials
+}
+
+// The hole is out of line, unless a center clears it.
+fn Diagnosis.accuses(self, hole: Int) -> Bool {
+  self is :misaligned(blamed) and blamed.strays.filter(stray => stray.hole == hole).size > 1
+}
+
+// One of the hole's centers is out of line, or is to be measured again.
+fn Diagnosis.names(self, hole: Int) -> Bool {
+  match self {
+    :aligned => false
+    :doubtful(suspects) => suspects.any(suspect => suspect.hole == hole)
+    :misaligned(blamed) => blamed.strays.any(stray => stray.hole == hole)
+  }
+}
+
+// Compares squares, which is exact. Half a micrometer over the limit is the first distance that
+// rounds to more than it.
+fn bears_out(other: Point, point: Point, limit: Limit) -> Bool {
+  if other.line == point.line or other.hole != point.hole or other.position != point.position {
+    return false
+  }
+
+  dx: i128 = other.x.units - point.x.units
+  dy: i128 = other.y.units - point.y.units
+  too_far: i128 = 1000 * limit.units + 500
+  dx * dx + dy * dy < too_far * too_far
+}
+
+// No center clears a hole that's out of line, and a cleared hole is given exactly those that do.
+pub spec fn is_checked(standing: Standing, points: [Point], limit: Limit, hole: Int) -> Bool {
+  match standing {
+    :out_of_line(_) => every at in 0..points.size { not clears(points, limit, at, hole) }
+    :cleared_by(centers) => centers.size > 0
+      and (every at, point in points {
+        if clears(points, limit, at, hole) { centers.has(point) }
+      })
+      and every center in centers {
+        any at, point in points { point == center and clears(points, limit, at, hole) }
+      }
+    :in_line | :doubtful(_) | :unsettled => true
+  }
+}
+
 // The center at `at` is one to try, and without it none of this hole's centers would be named.
-pub spec fn clears(points: [Point], limit: Limit, at: Int, hole: Int) -> Bool {
+spec fn clears(points: [Point], limit: Limit, at: Int, hole: Int) -> Bool {
   require 0 <= at < points.size
 
-  is_named(diagnose(points, limit), points[at].hole)
-    and not is_borne_out(points, limit, at)
+  is_to_try(points, limit, diagnose(points, limit), at)
     and not is_named(diagnose(points.without(at), limit), hole)
 }
 
-// One of the hole's centers is called out of line, or is to be measured again.
+spec fn is_to_try(points: [Point], limit: Limit, whole: Diagnosis, at: Int) -> Bool {
+  require 0 <= at < points.size
+
+  is_named(whole, points[at].hole) and not is_borne_out(points, limit, at)
+}
+
 spec fn is_named(diagnosis: Diagnosis, hole: Int) -> Bool {
   match diagnosis {
     :aligned => false
@@ -33,4 +102,26 @@ spec fn is_borne_out(points: [Point], limit: Limit, at: Int) -> Bool {
       and other.position == point.position
       and dx * dx + dy * dy < rounds_over * rounds_over
   }
+}
+
+// Every trial is of a center to try, and if a hole is accused, every such center has one.
+spec fn are_trials(trials: [Trial], points: [Point], limit: Limit, whole: Diagnosis) -> Bool {
+  (every trial in trials {
+    any at in 0..points.size {
+      is_to_try(points, limit, whole, at) and is_trial(trial, points, limit, at)
+    }
+  })
+    and if any hole: Int { whole.accuses(hole) } {
+      every at in 0..points.size {
+        if is_to_try(points, limit, whole, at) {
+          any trial in trials { is_trial(trial, points, limit, at) }
+        }
+      }
+    }
+}
+
+spec fn is_trial(trial: Trial, points: [Point], limit: Limit, at: Int) -> Bool {
+  require 0 <= at < points.size
+
+  trial.left_out == points[at] and trial.diagnosis == diagnose(points.without(at), limit)
 }

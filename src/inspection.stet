@@ -33,9 +33,7 @@ pub fn inspect(job: Sheet) -> Inspection {
   // A hole is never called out of line while one of the centers to try clears it.
   claim every index, findings in result.holes {
     points = alignment.from_first(alignment.points_of(job.holes))
-    if findings.standing is :out_of_line(_) {
-      every at in 0..points.size { not alignment.clears(points, job.alignment, at, index) }
-    }
+    alignment.is_checked(findings.standing, points, job.alignment, index)
   }
 
   aligned = alignment.judge(alignment.points_of(job.holes), job.alignment)

@@ -1,6 +1,6 @@
 // Writes the report: an overview, and then what the crew has to act on.
 import ./alignment
-import ./axis { Offset }
+import ./axis { Offset, Point }
 import ./coverage { Gap }
 import ./inspection { Findings, Inspection }
 import ./overview
@@ -72,10 +72,14 @@ fn describe_fault(fault: Fault, limits: Limits) -> Text {
 }
 
 fn describe_center(offset: Offset, hole: Hole) -> Text {
-  center = hole.centers.first_where(one => one.line == offset.line)
-    else panic("a hole's offsets come from its own centers")
-  "the center at depth {plain(center.depth)} (line {center.line})"
+  "the center at depth {depth_of(hole, offset.line)} (line {offset.line})"
     + " is {millimeters(offset.distance)} (x={millimeters(offset.x)} y={millimeters(offset.y)})"
+}
+
+fn depth_of(hole: Hole, line: Int) -> Text {
+  center = hole.centers.first_where(one => one.line == line)
+    else panic("a hole's points and offsets come from its own centers")
+  plain(center.depth)
 }
 
 // Names what the axis was fitted to, for the centers that are blamed or doubted.
@@ -123,6 +127,12 @@ fn doubts(findings: Findings, inspected: Inspection) -> List<Text> {
     }
   }
 
+  if findings.standing is :cleared_by(centers) {
+    for center in centers {
+      items.push(describe_clearing(center, findings.hole, inspected))
+    }
+  }
+
   if remedy_for(findings) is some(:check_stock(lines)) {
     for line in lines {
       items.push("line {line}: without it, there'd be enough metal to recut")
@@ -135,6 +145,12 @@ fn doubts(findings: Findings, inspected: Inspection) -> List<Text> {
 fn describe_doubt(reading: Reading, faults: [Fault]) -> Text {
   checks = faults.filter(fault => fault.suspects.has(reading)).map(fault => Text(fault.check.name))
   "{located(reading)}: without it, there'd be no {listed(checks, "or")}"
+}
+
+fn describe_clearing(center: Point, cleared: Hole, inspected: Inspection) -> Text {
+  owner = inspected.holes[center.hole].hole
+  "the center at depth {depth_of(owner, center.line)} of {owner.name} (line {center.line}):"
+    + " without it, {cleared.name} wouldn't be out of line"
 }
 
 fn missing(findings: Findings) -> List<Text> { findings.gaps.map(gap => describe_gap(gap)) }
@@ -150,7 +166,9 @@ fn describe_gap(gap: Gap) -> Text {
 
 fn waiting(findings: Findings, inspected: Inspection) -> List<Text> {
   if findings.standing is not :unsettled { return [] }
-  suspects = inspected.holes.filter(other => other.standing is :doubtful(_) | :out_of_line(_))
+  suspects = inspected.holes.filter(
+    other => other.standing is :doubtful(_) | :out_of_line(_) | :cleared_by(_)
+  )
   names = listed(suspects.map(other => other.hole.name), "and")
   ["off the common axis, which may have been pulled away by {names}"]
 }
