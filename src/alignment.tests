@@ -101,7 +101,10 @@ test "two holes are measured from the axis that they share" {
 
 type Scatter = Int where -45 <= it <= 45
 
-test "a row that's out always gives the crew something to do" (holes: List<(Scatter, Scatter)>) {
+// The time to judge a row that's out everywhere grows with the fourth power of its length.
+type ScatteredRow = List<(Scatter, Scatter)> where it.size <= 40
+
+test "a row that's out always gives the crew something to do" (holes: ScatteredRow) {
   set_time_limit(120s)
   words = summary(row(holes.map(((front, back)) => [front, back])))
   if words.contains("unsettled") { expect words.contains("out") or words.contains("?") }
@@ -110,7 +113,7 @@ test "a row that's out always gives the crew something to do" (holes: List<(Scat
 type Shift = Millimeters where -900_000 <= it <= 900_000
 
 test "adding the same offset to every center changes nothing" (
-  holes: List<(Scatter, Scatter)>,
+  holes: ScatteredRow,
   dx: Shift,
   dy: Shift,
 ) {
