@@ -168,3 +168,70 @@ test "a hole that's out of line is still suspected without any one suspected cen
     for hole in failed { expect is_suspected(without.standing(hole)) }
   }
 }
+
+// Leaves each center out and judges the row anew. The rows' centers differ only in x, by whole
+// micrometers.
+fn model_clearing(points: [Point], hole: Int) -> List<Point> {
+  whole = judge(points, limit)
+  points.filter(point => {
+    others = points.filter(other => other != point)
+    repeats = others.filter(other => other.hole == point.hole and other.position == point.position)
+    is_suspected(whole.standing(point.hole))
+      and repeats.all(repeat => (repeat.x.units - point.x.units).abs() > 25_000)
+      and not is_suspected(judge(others, limit).standing(hole))
+  })
+}
+
+test "the centers that clear a hole are those of a plain model, in the sheet's order" (
+  first: Trouble,
+  second: Trouble,
+  third: Trouble,
+  repeat: (Place, Place, Scatter),
+) {
+  set_time_limit(120s)
+  once = troubled_row(first, second, [third])
+  original = once[3 * repeat.0 + repeat.1]
+  points = repeated(once, original.line, original.x + Millimeters.units(repeat.2 * 1000))
+  whole = judge(points, limit)
+  for hole in 0..3 {
+    match whole.standing(hole) {
+      :out_of_line(_) => expect model_clearing(points, hole).is_empty()
+      :cleared_by(centers) => {
+        expect centers.map(center => center.line)
+          == model_clearing(points, hole).map(center => center.line)
+      }
+      :in_line | :doubtful(_) | :unsettled => {}
+    }
+  }
+}
+
+type Slip = Int where 200 <= it.abs() <= 5000
+
+test "slips in two holes of a sound row fail no hole" (a: Place, b: Place, by: (Slip, Slip)) {
+  set_time_limit(120s)
+  pair = each((0, 1), (0, 2), (1, 2))
+  var holes: List<List<Int>> = [[0, 0, 0], [0, 0, 0], [0, 0, 0]]
+  holes[pair.0][a] = by.0
+  holes[pair.1][b] = by.1
+  expect not summary(row(holes)).contains("out")
+}
+
+test "repeats that agree leave no hole cleared" (first: Trouble, second: Trouble, third: Trouble) {
+  set_time_limit(120s)
+  once = troubled_row(first, second, [third])
+  twice = once + once.map(point => Point { ..point, line: point.line + once.size })
+  whole = judge(twice, limit)
+  for hole in 0..3 { expect whole.standing(hole) is not :cleared_by(_) }
+}
+
+test "a repeat bears a center out if their distance rounds to the limit" {
+  center = Point { hole: 1, line: 5, position: 90, x: 1, y: 1 }
+  repeat = Point { ..center, line: 6, x: 0.9847, y: 1.020399 }
+  expect bears_out(repeat, center, limit)                             // Just under 25.5 µm away.
+  expect not bears_out(Point { ..repeat, y: 1.0204 }, center, limit)  // Exactly 25.5 µm.
+
+  expect bears_out(Point { ..center, line: 6 }, center, 0)
+  expect not bears_out(center, center, limit)
+  expect not bears_out(Point { ..repeat, position: 90.000001 }, center, limit)
+  expect not bears_out(Point { ..repeat, hole: 2 }, center, limit)  // Its face touches this one's.
+}

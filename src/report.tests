@@ -89,3 +89,32 @@ test "with two slips, each is measured from the holes that have none" {
   expect lines_under("Measure again", [(19, "center 50 0.4 0"), (37, "center 50 0 0.4")])[0]
     == "B: the center at depth 50 (line 19) is 0.400 (x=0.400 y=0.000) from the axis of A and C"
 }
+
+// A has a slip, and D has no centers. With B displaced as well, the slip makes A look out of line.
+const slip_in_a: List<(Int, Text)> = [(9, "center 10 0.3 0"), (36, ""), (37, ""), (38, "")]
+
+fn about_a(title: Str, changes: [(Int, Text)]) -> List<Text> {
+  lines_under(title, slip_in_a + b_moved_to("-0.15") + changes)
+    .filter(line => line.starts_with("A:"))
+}
+
+test "a cleared hole's centers come after its doubtful diameters" {
+  expect about_a("Measure again", [(7, "diameter 90 0 100.200")]) == [
+    "A: 100.200 at depth 90, 0° (line 7): without it, there'd be no oversize, taper or ovality",
+    "A: the center at depth 10 of A (line 9): without it, A wouldn't be out of line",
+  ]
+}
+
+test "a cleared hole that's oversize has still lost too much metal" {
+  changes: List<(Int, Text)> = [(7, "diameter 90 0 100.060"), (8, "diameter 90 90 100.055")]
+  expect about_a("Too much metal gone", changes) == [
+    "A: 100.060 at depth 90, 0° (line 7) is 0.006 over the max",
+    "A: 100.055 at depth 90, 90° (line 8) is 0.001 over the max",
+  ]
+}
+
+test "a cleared hole gets no line about having enough metal to recut" {
+  // At 98.905, A is so small that only the slip would take it over its max.
+  expect about_a("Measure again", [(4, "temperature part=1000 gauge=20")])
+    == ["A: the center at depth 10 of A (line 9): without it, A wouldn't be out of line"]
+}
