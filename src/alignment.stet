@@ -121,6 +121,9 @@ fn find_suspects(points: [Point], limit: Limit) -> List<Offset> {
   claim result.is_empty()
     == every at in 0..points.size { not is_straight(points.without(at), limit) }
 
+  common = axis.fit(points)
+  furthest = points.find_max_by(point => common.offset(point).distance) else return []
+
   var suspects = List<Offset>()
   for at, point in points {
     invariant suspects.is_empty()
@@ -128,7 +131,11 @@ fn find_suspects(points: [Point], limit: Limit) -> List<Offset> {
 
     var others = copy points
     _ = others.remove(at)
-    if lines_up(others, limit) { suspects.push(axis.fit(others).offset(point)) }
+    rest = axis.fit(others)
+
+    // The furthest center is nearly always still out, which saves measuring the others.
+    if at != furthest and is_beyond(rest.offset(points[furthest]), limit) { continue }
+    if lines_up(others, limit) { suspects.push(rest.offset(point)) }
   }
 
   suspects

@@ -1,0 +1,24 @@
+#!/bin/sh
+# The built program, $PROGRAM, has one second for 12 holes of 5 centers, however far out they are.
+# Every center is scattered, so each of the 60 is tried and every trial sets ten holes aside.
+set -eu
+
+for scatter in 3 999999; do
+  awk -v scatter=$scatter 'BEGIN {
+    print "alignment 0.025"
+    print "expansion part=11.5 gauge=11.5"
+    for (hole = 1; hole <= 12; hole++) {
+      print "hole H" hole, "at=" hole * 80000, "length=100 min=100 max=100.054 taper=0.02 ovality=0.02"
+      for (depth = 10; depth < 100; depth += 20) {
+        n++
+        printf "center %d %.6f %.6f\n", depth, scatter * sin(n * n), scatter * cos(n * n * n)
+      }
+    }
+  }' > sheet
+
+  # This limits processor time, which a busy machine doesn't add to.
+  code=0
+  (ulimit -t 1; exec "$PROGRAM" sheet) > report || code=$?
+  [ "$code" = 1 ] || { echo "expected exit code 1 within a second, but got $code"; exit 1; }
+  grep -qx 'FAIL: 0 passed, 12 failed, 0 to recheck' report
+done
