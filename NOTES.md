@@ -11,6 +11,9 @@
   break rule 3, and 30 °C changes an offset of 1 mm in steel by only a third of a micrometer.
 - **Which of three holes is the displaced one?** Any two nearly line up, so a small displacement can
   be blamed on the wrong hole. Moving the one that's named still straightens the row.
+- **Should "too much metal gone" wait for another hole's doubtful center?** It doesn't. A hole that's
+  truly out of line is measured from an axis that may include a slip, which can tip it from a recut
+  to welding. The ticket that added clearing kept the lines of uncleared holes as they were.
 - **Which way does half a micrometer round?** Up.
 
 ## Rules that must always hold
@@ -34,7 +37,8 @@
   of line unless a center clears it, and a hole with one is to be measured again.
 - The centers to try are all those of every hole that has a center named, as out of line or to be
   measured again, except any that's borne out (see README.md). Each is left out alone, and the row
-  is judged again without trying any more. It clears a hole if none of that hole's centers is then named.
+  is judged again with no further trials. It clears a hole if none of that hole's centers is
+  then named.
 - A cleared hole gets nothing about being out of line, bored on the axis or recut. It gets a line
   under "Measure again" for each center that clears it, after its diameters and in the sheet's order.
   Holes that wait on it name it, and other holes' verdicts, lines and figures don't change.
@@ -42,7 +46,7 @@
 - The axis comes from the centers that there are, so a hole's verdict can change as others are measured.
 - Too much metal is gone if oversize is confirmed, or if a hole is out of line and its largest
   diameter plus twice its furthest center's distance is over the max. If that sum rests on one
-  reading, the reading is to be measured again.
+  of its own readings, the reading is to be measured again.
 - No recut is advised while a hole has a doubtful or missing reading, or is waiting on another hole.
 - One line that can't be understood refuses the whole sheet, as do overlapping holes, a repeated
   name and a depth outside its hole. Each hole needs its own temperature line.

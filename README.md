@@ -22,13 +22,24 @@ begins:
 | Verdict | Exit code | Meaning |
 |-|-|-|
 | PASS | 0 | Fully measured, and every reading is within its limits. |
-| FAIL | 1 | A fault that doesn't rest on any one reading. |
+| FAIL | 1 | A fault that doesn't rest on any one reading, within the limits below. |
 | RECHECK | 3 | A fault rests on one reading, a reading is missing, or another hole pulls the axis away. |
 
 The exit code is that of the worst hole, or 2 if the sheet can't be read or the report written.
 
 To settle a doubt, add the new reading as another line. If it agrees with the old one, the fault is
 confirmed. If it doesn't, the hole stays at RECHECK until you take the wrong line out yourself.
+
+Before a hole is called out of line, each center of every suspected hole is left out in turn. If
+that leaves none of the hole's centers suspected, the center *clears* it: the hole is RECHECK unless
+its diameters fail it, and that center, which may be another hole's, is to be measured again. A
+center isn't tried once it's *borne out* by a repeat at the same depth, no further from it than the
+alignment limit.
+
+**Measure three centers in each hole.** Where a hole has only two and something else is wrong in the
+row, the sheet often can't tell a slip from a hole that's askew, and a sound hole can fail. And
+before you weld a hole for being too far off, settle any doubtful centers in the others, since they
+can move the axis that it's measured from.
 
 ## The sheet
 
@@ -63,11 +74,14 @@ Proved, for any sheet that has been read and checked without a crash:
   are within their limits. The row passes exactly when every hole does.
 - A hole fails on size, taper or ovality exactly when that fault is still there whichever one
   diameter is left out. It fails on alignment only if the row is still out whichever one center is.
+- A hole is never called out of line while one of the centers to try clears it. It's spared only if
+  one does, and then the centers found for it are exactly those that do.
+- Trying centers never makes a hole pass, and never stops one from passing.
 - Adding the same offset to every center changes nothing in the judgment of their alignment.
 - A recut is advised only within the hole's limits, at a size that reaches every measured diameter
   and covers the move that was found for its centers.
 
 Only tested: reading the sheet; fitting the axis and measuring a center's distance from it, which
-the proofs take as given; which hole is blamed for a misaligned row, and by how much; which readings
-are named for measuring again; when a hole is called too far off to recut; and the report's text and
-the exit code.
+the proofs take as given; which holes and centers are suspected in a row that's out, with or without
+a center, and by how much, which they take as given too; which other readings are named for measuring
+again; when a hole is called too far off to recut; and the report's text, its order and the exit code.

@@ -30,7 +30,8 @@ pub fn inspect(job: Sheet) -> Inspection {
     is_examined(findings, job.holes[index]) and result.alignment.supports(findings.standing, index)
   }
 
-  // A hole is never called out of line while one of the centers to try clears it.
+  // A hole is never called out of line while one of the centers to try clears it, and is spared
+  // only by the centers that do.
   claim every index, findings in result.holes {
     points = alignment.from_first(alignment.points_of(job.holes))
     alignment.is_checked(findings.standing, points, job.alignment, index)
