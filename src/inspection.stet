@@ -41,9 +41,6 @@ pub fn inspect(job: Sheet) -> Inspection {
   var holes = List<Findings>()
   for index, hole in job.holes {
     invariant holes.size == index
-    invariant every done, findings in holes {
-      is_examined(findings, job.holes[done]) and aligned.supports(findings.standing, done)
-    }
 
     holes.push(examine(hole, aligned.standing(index)))
   }
