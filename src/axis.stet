@@ -1,5 +1,7 @@
 // Fits a straight line through centers by least squares. The arithmetic is exact, so a center on
 // the very limit gets the same answer wherever the row is, and however it's tilted.
+part fit_proof
+
 import big { Integer }
 import ./units { Millimeters }
 
@@ -17,9 +19,62 @@ pub data Offset { hole: Int, line: Int, x: i128, y: i128, distance: i128 }
 data Trace { start: Integer, slope: Integer }
 
 pub type Axis { x: Trace, y: Trace, divisor: Integer }
+  claim @divisor.value() > 0
+
+// Any straight line along the row. In nanometers, its x is (x + x_slope × position) ÷ divisor.
+pub spec data Line { x: Int, x_slope: Int, y: Int, y_slope: Int, divisor: Int }
+
+pub spec fn Axis.line(self) -> Line {
+  Line {
+    x: @x.start.value(),
+    x_slope: @x.slope.value(),
+    y: @y.start.value(),
+    y_slope: @y.slope.value(),
+    divisor: @divisor.value(),
+  }
+}
+
+// These two are how far a center is from the line, in nanometers times the divisor.
+pub spec fn Line.x_error(self, point: Point) -> Int {
+  @divisor * point.x.units - @x - @x_slope * point.position.units
+}
+
+pub spec fn Line.y_error(self, point: Point) -> Int {
+  @divisor * point.y.units - @y - @y_slope * point.position.units
+}
+
+pub spec fn square(n: Int) -> Int { n * n }
+
+pub spec fn Line.squared_error(self, point: Point) -> Int {
+  square(@x_error(point)) + square(@y_error(point))
+}
+
+// No other line has a smaller sum of squared distances to these centers.
+pub spec fn Line.is_least_squares(self, points: [Point]) -> Bool {
+  opaque
+  @divisor > 0 and every other: Line { @is_as_close_as(other, points) }
+}
+
+// Each side is multiplied by the other's divisor squared, so that nothing has to be divided.
+pub spec fn Line.is_as_close_as(self, other: Line, points: [Point]) -> Bool {
+  square(other.divisor) * points.sum(point => @squared_error(point))
+    <= square(@divisor) * points.sum(point => other.squared_error(point))
+}
+
+pub spec fn is_at_one_position(points: [Point]) -> Bool {
+  every point in points { point.position == points[0].position }
+}
 
 // If the points don't have two positions between them, the axis is level through their mean.
 pub fn fit(points: [Point]) -> Axis {
+  claim result.line().is_least_squares(points) by {
+    prove result.line()
+      == if spread(points) == 0 { level_line(points) } else { sloped_line(points) }
+  }
+
+  claim if is_at_one_position(points) { result.line().x_slope == 0 and result.line().y_slope == 0 }
+
+  proof formulas_are_best(points)
   count = Integer.from_int(points.size)
   positions = total(points, point => point.position.units)
   squares = total(points, point => i128(point.position.units) * point.position.units)
@@ -52,6 +107,8 @@ pub fn fit(points: [Point]) -> Axis {
 }
 
 fn total(points: [Point], term: fn(Point) -> i128) -> Integer {
+  claim result.value() == points.sum(point => Int(term(point)))
+
   var sum: i128 = 0
   for point in points { sum += term(point) }
   Integer.from_i128(sum)

@@ -1,0 +1,178 @@
+// Proves that the formulas in `fit` give the line of least squares. Here z is a center's position.
+part of axis
+
+spec fn sum_x(points: [Point]) -> Int { points.sum(point => point.x.units) }
+spec fn sum_y(points: [Point]) -> Int { points.sum(point => point.y.units) }
+spec fn sum_z(points: [Point]) -> Int { points.sum(point => point.position.units) }
+spec fn sum_zx(points: [Point]) -> Int { points.sum(point => point.position.units * point.x.units) }
+spec fn sum_zy(points: [Point]) -> Int { points.sum(point => point.position.units * point.y.units) }
+
+spec fn sum_zz(points: [Point]) -> Int {
+  points.sum(point => point.position.units * point.position.units)
+}
+
+spec fn spread(points: [Point]) -> Int { points.size * sum_zz(points) - square(sum_z(points)) }
+
+// The normal equations: the errors add up to 0, and still do when each is weighted by its position.
+spec fn Line.is_solution(self, points: [Point]) -> Bool {
+  @divisor * sum_x(points) == @x * points.size + @x_slope * sum_z(points)
+    and @divisor * sum_y(points) == @y * points.size + @y_slope * sum_z(points)
+    and @divisor * sum_zx(points) == @x * sum_z(points) + @x_slope * sum_zz(points)
+    and @divisor * sum_zy(points) == @y * sum_z(points) + @y_slope * sum_zz(points)
+}
+
+spec fn sloped_line(points: [Point]) -> Line {
+  Line {
+    x: sum_x(points) * sum_zz(points) - sum_z(points) * sum_zx(points),
+    x_slope: points.size * sum_zx(points) - sum_z(points) * sum_x(points),
+    y: sum_y(points) * sum_zz(points) - sum_z(points) * sum_zy(points),
+    y_slope: points.size * sum_zy(points) - sum_z(points) * sum_y(points),
+    divisor: spread(points),
+  }
+}
+
+spec fn level_line(points: [Point]) -> Line {
+  Line { x: sum_x(points), x_slope: 0, y: sum_y(points), y_slope: 0, divisor: max(points.size, 1) }
+}
+
+proof fn formulas_are_best(points: [Point]) {
+  claim spread(points) >= 0 and (spread(points) == 0) == is_at_one_position(points)
+  claim if spread(points) == 0 {
+    level_line(points).is_least_squares(points)
+  } else {
+    sloped_line(points).is_least_squares(points)
+  }
+
+  spread_is_zero_at_one_position(points)
+  if spread(points) == 0 {
+    if points.size > 0 { sums_at_one_position(points, points[0].position.units) }
+    solution_is_best(level_line(points), points)
+  } else {
+    solution_is_best(sloped_line(points), points)
+  }
+}
+
+proof fn sums_at_one_position(points: [Point], z: Int) {
+  require every point in points { point.position.units == z }
+  claim sum_z(points) == z * points.size and sum_zz(points) == z * z * points.size
+  claim sum_zx(points) == z * sum_x(points) and sum_zy(points) == z * sum_y(points)
+}
+
+proof fn squares_about(points: [Point], z: Int) {
+  claim points.sum(point => square(point.position.units - z))
+    == sum_zz(points) - 2 * z * sum_z(points) + points.size * z * z
+}
+
+proof fn squares_are_zero(points: [Point], z: Int) {
+  claim points.sum(point => square(point.position.units - z)) >= 0
+  claim (points.sum(point => square(point.position.units - z)) == 0)
+    == every point in points { point.position.units == z }
+}
+
+// Each center adds to the spread its squared distances from the ones before it.
+proof fn spread_is_zero_at_one_position(points: [Point]) {
+  claim spread(points) >= 0 and (spread(points) == 0) == is_at_one_position(points)
+
+  last = points.last() else return
+  rest = points[..points.size - 1]
+  z = last.position.units
+  spread_is_zero_at_one_position(rest)
+  squares_about(rest, z)
+  squares_are_zero(rest, z)
+  prove spread(points) == spread(rest) + rest.sum(point => square(point.position.units - z))
+}
+
+proof fn solution_is_best(line: Line, points: [Point]) {
+  require line.divisor > 0, line.is_solution(points)
+  claim line.is_least_squares(points)
+
+  prove every other: Line { line.is_as_close_as(other, points) } by {
+    solution_is_as_close(line, other, points)
+  }
+}
+
+// The difference of two lines, over the product of their divisors.
+spec fn Line.minus(self, other: Line) -> Line {
+  Line {
+    x: @x * other.divisor - other.x * @divisor,
+    x_slope: @x_slope * other.divisor - other.x_slope * @divisor,
+    y: @y * other.divisor - other.y * @divisor,
+    y_slope: @y_slope * other.divisor - other.y_slope * @divisor,
+    divisor: @divisor * other.divisor,
+  }
+}
+
+spec fn Line.cross_term(self, gap: Line, point: Point) -> Int {
+  z = point.position.units
+  @x_error(point) * (gap.x + gap.x_slope * z) + @y_error(point) * (gap.y + gap.y_slope * z)
+}
+
+// Another line's error is this one's plus the gap between them. When that's squared and added up,
+// the cross terms cancel, and the gap's square can only add to it.
+proof fn solution_is_as_close(a: Line, b: Line, points: [Point]) {
+  require a.is_solution(points)
+  claim a.is_as_close_as(b, points)
+
+  gap = a.minus(b)
+  cross_terms(a, gap, points)
+  prove points.sum(point => a.cross_term(gap, point)) == 0
+  prove every point in points {
+    square(a.divisor) * b.squared_error(point)
+      >= square(b.divisor) * a.squared_error(point) + 2 * b.divisor * a.cross_term(gap, point)
+  } by {
+    one_square(a, b, point)
+  }
+
+  weighted_sums(
+    points,
+    square(a.divisor),
+    point => b.squared_error(point),
+    square(b.divisor),
+    point => a.squared_error(point),
+    2 * b.divisor,
+    point => a.cross_term(gap, point),
+  )
+}
+
+proof fn weighted_sums(
+  points: [Point],
+  a: Int,
+  f: fn(Point) -> Int,
+  b: Int,
+  g: fn(Point) -> Int,
+  c: Int,
+  h: fn(Point) -> Int,
+) {
+  require every point in points { a * f(point) >= b * g(point) + c * h(point) }
+  claim a * points.sum(f) >= b * points.sum(g) + c * points.sum(h)
+}
+
+proof fn one_square(a: Line, b: Line, point: Point) {
+  claim square(a.divisor) * b.squared_error(point)
+    >= square(b.divisor) * a.squared_error(point) + 2 * b.divisor * a.cross_term(a.minus(b), point)
+
+  gap = a.minus(b)
+  z = point.position.units
+  square_of_sum(a.divisor, b.x_error(point), b.divisor, a.x_error(point), gap.x + gap.x_slope * z)
+  square_of_sum(a.divisor, b.y_error(point), b.divisor, a.y_error(point), gap.y + gap.y_slope * z)
+}
+
+proof fn square_of_sum(d: Int, f: Int, c: Int, e: Int, gap: Int) {
+  require d * f == c * e + gap
+  claim square(d) * square(f) >= square(c) * square(e) + 2 * c * e * gap
+
+  prove square(d * f) == square(c * e + gap)
+  prove square(gap) >= 0
+}
+
+proof fn cross_terms(a: Line, gap: Line, points: [Point]) {
+  claim points.sum(point => a.cross_term(gap, point))
+    == gap.x * (a.divisor * sum_x(points) - a.x * points.size - a.x_slope * sum_z(points))
+      + gap.y * (a.divisor * sum_y(points) - a.y * points.size - a.y_slope * sum_z(points))
+      + gap.x_slope * (
+        a.divisor * sum_zx(points) - a.x * sum_z(points) - a.x_slope * sum_zz(points)
+      )
+      + gap.y_slope * (
+        a.divisor * sum_zy(points) - a.y * sum_z(points) - a.y_slope * sum_zz(points)
+      )
+}
