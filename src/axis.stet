@@ -61,6 +61,31 @@ pub spec fn Line.is_as_close_as(self, other: Line, points: [Point]) -> Bool {
     <= square(@divisor) * points.sum(point => other.squared_error(point))
 }
 
+// The offset is this center's, and gives its exact distances from the line, each rounded once.
+pub spec fn Line.measures(self, point: Point, offset: Offset) -> Bool {
+  offset.hole == point.hole
+    and offset.line == point.line
+    and @rounds(@x_error(point), offset.x)
+    and @rounds(@y_error(point), offset.y)
+    and @rounds_root(@squared_error(point), offset.distance)
+}
+
+// It's the whole micrometer nearest to `error`, and a half goes away from 0.
+pub spec fn Line.rounds(self, error: Int, micrometers: Int) -> Bool {
+  opaque
+  low = (1000 * micrometers - 500) * @divisor
+  high = (1000 * micrometers + 500) * @divisor
+  if error >= 0 { low <= error < high } else { low < error <= high }
+}
+
+// It's the whole micrometer nearest to the root of `squared`, and a half goes up.
+pub spec fn Line.rounds_root(self, squared: Int, micrometers: Int) -> Bool {
+  opaque
+  low = max(1000 * micrometers - 500, 0) * @divisor
+  high = (1000 * micrometers + 500) * @divisor
+  micrometers >= 0 and square(low) <= squared < square(high)
+}
+
 pub spec fn is_at_one_position(points: [Point]) -> Bool {
   every point in points { point.position == points[0].position }
 }
@@ -118,30 +143,63 @@ fn Trace.at(self, position: Span) -> Integer { @start.add(@slope.mul_int(positio
 
 // Returns the axis's x and y at a position, in whole micrometers.
 pub fn Axis.at(self, position: Span) -> (i128, i128) {
+  claim {
+    line = @line()
+    line.rounds(line.x + line.x_slope * position.units, result.0)
+      and line.rounds(line.y + line.y_slope * position.units, result.1)
+  }
+
   (@micrometers(@x.at(position)), @micrometers(@y.at(position)))
 }
 
 pub fn Axis.offset(self, point: Point) -> Offset {
-  claim result.hole == point.hole and result.line == point.line
+  claim @line().measures(point, result)
 
   x = @divisor.mul_int(point.x.units).sub(@x.at(point.position))
   y = @divisor.mul_int(point.y.units).sub(@y.at(point.position))
-
-  // Dropping the root's fraction can't change how it rounds, since every halfway mark is a whole
-  // number on this scale.
-  distance = x.mul(x).add(y.mul(y)).magnitude.sqrt().to_integer()
   Offset {
     hole: point.hole,
     line: point.line,
     x: @micrometers(x),
     y: @micrometers(y),
-    distance: @micrometers(distance),
+    distance: @distance(x.mul(x).add(y.mul(y))),
   }
 }
 
 // Takes nanometers that have been multiplied by the divisor.
 fn Axis.micrometers(self, scaled: Integer) -> i128 {
+  claim @line().rounds(scaled.value(), result)
+
   rounded = scaled.div_rounded(@divisor.mul_int(1000), :half_up)
     else panic("fit never makes a divisor of 0")
-  rounded.to_i128() else panic("the steepest axis stays within 2^80 µm of the row")
+  narrow(rounded)
+}
+
+// Takes the square of such a number. Counting the whole half micrometers in its root loses nothing,
+// since those are all that decide how it rounds.
+fn Axis.distance(self, squared: Integer) -> i128 {
+  proved require squared.value() >= 0
+  claim @line().rounds_root(squared.value(), result)
+
+  half = @divisor.mul_int(500)
+  division = squared.div_rem_floor(half.mul(half)) else panic("fit never makes a divisor of 0")
+  halves = narrow(square_root(division.quotient))
+  proof halves_round(@line(), squared.value(), division.quotient.value(), halves)
+  (halves + 1) / 2
+}
+
+// Rounds down. big has a square root too, but it isn't proved.
+fn square_root(n: Integer) -> Integer {
+  proved require n.value() >= 0
+  claim result.value() >= 0 and square(result.value()) <= n.value() < square(result.value() + 1)
+
+  if n.to_int() is some(small) { return Integer.from_int(small.isqrt()) }
+
+  even = square_root(n.shr(2)).mul_int(2)
+  odd = even.add_int(1)
+  if odd.mul(odd).compare(n) <= 0 { odd } else { even }
+}
+
+fn narrow(number: Integer) -> i128 {
+  number.to_i128() else panic("the steepest axis stays within 2^80 µm of the row")
 }

@@ -81,3 +81,15 @@ test "moving or tilting the reference line changes no distance" (
 
   expect distances(moved) == distances(points)
 }
+
+test "a distance too large for an Int is still exact" {
+  // Both x and y are 0 at 0, and the axis moves 5 × 10⁸ µm sideways in each nanometer.
+  axis = fit([point(0, 0, 0), point(0.000001, 300_000, 400_000)])
+  expect axis.offset(point(2_000_000, 0, 0)).distance == i128(500_000_000) * 2_000_000_000_000
+}
+
+test "a square root is exact beside a square" (base: u64) {
+  root = Integer.from_i128(i128(base) + 1).shl(each(0, 40))
+  expect square_root(root.mul(root)) == root
+  expect square_root(root.mul(root).sub_int(1)) == root.sub_int(1)
+}

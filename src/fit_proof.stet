@@ -176,3 +176,22 @@ proof fn cross_terms(a: Line, gap: Line, points: [Point]) {
         a.divisor * sum_zy(points) - a.y * sum_z(points) - a.y_slope * sum_zz(points)
       )
 }
+
+proof fn halves_round(line: Line, squared: Int, quotient: Int, halves: Int) {
+  require line.divisor > 0, halves >= 0, square(halves) <= quotient < square(halves + 1)
+  require quotient * square(500 * line.divisor)
+    <= squared
+    < (quotient + 1) * square(500 * line.divisor)
+  claim line.rounds_root(squared, (halves + 1) / 2)
+
+  half = 500 * line.divisor
+  micrometers = (halves + 1) / 2
+  prove square(halves * half) <= squared < square((halves + 1) * half)
+  square_grows(max(1000 * micrometers - 500, 0) * line.divisor, halves * half)
+  square_grows((halves + 1) * half, (1000 * micrometers + 500) * line.divisor)
+}
+
+proof fn square_grows(a: Int, b: Int) {
+  require 0 <= a <= b
+  claim square(a) <= square(b)
+}
