@@ -1,7 +1,7 @@
 // Decides whether the centers share one axis, and if they don't, what's to blame.
 part clearing, shift_proof
 
-import ./axis { Axis, Offset, Point }
+import ./axis { Axis, Line, Offset, Point }
 import ./sheet { Center, Hole }
 import ./units { Limit }
 
@@ -35,12 +35,22 @@ pub fn points_of(holes: [Hole]) -> List<Point> {
 }
 
 pub spec fn every_center(holes: [Hole]) -> [Point] {
+  claim every index, hole in holes {
+    every center in hole.centers { result.has(point_of(index, hole, center)) }
+  }
+
+  claim every point in result { 0 <= point.hole < holes.size }
+
   last = holes.last() else return []
   index = holes.size - 1
   every_center(holes[..index]) + last.centers.map(center => point_of(index, last, center))
 }
 
-fn point_of(index: Int, hole: Hole, center: Center) -> Point {
+pub fn point_of(index: Int, hole: Hole, center: Center) -> Point {
+  claim result.hole == index and result.line == center.line
+  claim result.position.units == hole.position.units + center.depth.units
+  claim result.x == center.x and result.y == center.y
+
   position = hole.position + center.depth
   Point { hole: index, line: center.line, position, x: center.x, y: center.y }
 }
@@ -48,14 +58,50 @@ fn point_of(index: Int, hole: Hole, center: Center) -> Point {
 // The exact fit doesn't need this. It's here so that nothing after it, however it's changed, can
 // depend on where the crew's reference line was.
 pub fn from_first(points: [Point]) -> List<Point> {
+  claim if points.first() is some(origin) {
+    are_shifted_points(result, points, origin.x.units, origin.y.units)
+  } else {
+    result.is_empty()
+  }
+
   first = points.first() else return []
   points.map(point => Point { ..point, x: point.x - first.x, y: point.y - first.y })
 }
 
 pub fn judge(points: [Point], limit: Limit) -> Alignment {
   claim result.limit == limit and is_judged(result, from_first(points))
+  claim any line: Line { is_common_axis(line, points, result) }
 
-  judge_relative(from_first(points), limit)
+  relative = from_first(points)
+  judged = judge_relative(relative, limit)
+  spec dx = points.first()?.x.units else 0
+  spec dy = points.first()?.y.units else 0
+  proof axis_shifts_too(axis.fit(relative).line(), relative, points, dx, dy, judged)
+  judged
+}
+
+// It's the line of least squares through these centers, and the offsets are measured from it.
+pub spec fn is_common_axis(line: Line, points: [Point], alignment: Alignment) -> Bool {
+  line.divisor > 0
+    and line.is_least_squares(points)
+    and alignment.offsets.size == points.size
+    and every at, point in points { line.measures(point, alignment.offsets[at]) }
+}
+
+pub spec fn is_on_axis(line: Line, hole: Hole, index: Int, limit: Limit) -> Bool {
+  every center in hole.centers { line.is_within(point_of(index, hole, center), limit.units) }
+}
+
+pub proof fn in_line_is_on_axis(line: Line, holes: [Hole], index: Int, judged: Alignment) {
+  require 0 <= index < holes.size
+  require is_common_axis(line, every_center(holes), judged), judged.supports(:in_line, index)
+  claim is_on_axis(line, holes[index], index, judged.limit)
+
+  prove every at, point in every_center(holes) {
+    if point.hole == index { line.is_within(point, judged.limit.units) }
+  } by {
+    axis.rounding_decides(line, point, judged.offsets[at], judged.limit.units)
+  }
 }
 
 pub spec fn is_judged(alignment: Alignment, points: [Point]) -> Bool {

@@ -86,6 +86,12 @@ pub spec fn Line.rounds_root(self, squared: Int, micrometers: Int) -> Bool {
   micrometers >= 0 and square(low) <= squared < square(high)
 }
 
+// The center's exact distance rounds to no more than this many micrometers.
+pub spec fn Line.is_within(self, point: Point, micrometers: Int) -> Bool {
+  opaque
+  @squared_error(point) < square((1000 * micrometers + 500) * @divisor)
+}
+
 pub spec fn is_at_one_position(points: [Point]) -> Bool {
   every point in points { point.position == points[0].position }
 }

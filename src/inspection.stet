@@ -1,5 +1,6 @@
 // Puts the checks together, and gives each hole and the whole row a verdict.
 import ./alignment { Alignment, Standing }
+import ./axis { Line }
 import ./coverage { Gap }
 import ./heat
 import ./sheet { Hole, Sheet }
@@ -35,6 +36,21 @@ pub fn inspect(job: Sheet) -> Inspection {
   claim every index, findings in result.holes {
     points = alignment.from_first(alignment.points_of(job.holes))
     alignment.is_checked(findings.standing, points, job.alignment, index)
+  }
+
+  // The offsets are from the least-squares line of the sheet's centers, and a hole doesn't pass
+  // unless each of its own is within the limit of that line.
+  spec centers = alignment.every_center(job.holes)
+  claim any line: Line { alignment.is_common_axis(line, centers, result.alignment) }
+  claim every line: Line {
+    every index, findings in result.holes {
+      if alignment.is_common_axis(line, centers, result.alignment)
+          and findings.verdict() is :passed {
+        alignment.is_on_axis(line, job.holes[index], index, job.alignment)
+      }
+    }
+  } by {
+    alignment.in_line_is_on_axis(line, job.holes, index, result.alignment)
   }
 
   aligned = alignment.judge(alignment.points_of(job.holes), job.alignment)

@@ -52,3 +52,35 @@ proof fn points_shift_too(a: [Hole], b: [Hole], dx: Int, dy: Int) {
 
   if a.size > 0 { points_shift_too(a[..a.size - 1], b[..b.size - 1], dx, dy) }
 }
+
+spec fn shifted_line(line: Line, dx: Int, dy: Int) -> Line {
+  Line { ..line, x: line.x + dx * line.divisor, y: line.y + dy * line.divisor }
+}
+
+// An axis that's fitted from the first center is also that of the centers as the crew wrote them.
+proof fn axis_shifts_too(line: Line, a: [Point], b: [Point], dx: Int, dy: Int, judged: Alignment) {
+  require are_shifted_points(a, b, dx, dy), is_common_axis(line, a, judged)
+  claim is_common_axis(shifted_line(line, dx, dy), b, judged)
+
+  shifted = shifted_line(line, dx, dy)
+  errors_stay(line, a, b, dx, dy)
+  prove every other: Line { shifted.is_as_close_as(other, b) } by {
+    back = shifted_line(other, -dx, -dy)
+    errors_stay(back, a, b, dx, dy)
+    prove shifted_line(back, dx, dy) == other
+    prove line.is_as_close_as(back, a)
+  }
+}
+
+proof fn errors_stay(line: Line, a: [Point], b: [Point], dx: Int, dy: Int) {
+  require are_shifted_points(a, b, dx, dy)
+  claim every i in 0..a.size {
+    shifted_line(line, dx, dy).x_error(b[i]) == line.x_error(a[i])
+      and shifted_line(line, dx, dy).y_error(b[i]) == line.y_error(a[i])
+  }
+
+  claim b.sum(point => shifted_line(line, dx, dy).squared_error(point))
+    == a.sum(point => line.squared_error(point))
+
+  if a.size > 0 { errors_stay(line, a[..a.size - 1], b[..b.size - 1], dx, dy) }
+}
