@@ -73,7 +73,7 @@ pub fn judge(points: [Point], limit: Limit) -> Alignment {
   judged = judge_relative(relative, limit)
   spec dx = points.first()?.x.units else 0
   spec dy = points.first()?.y.units else 0
-  proof axis_shifts_too(axis.fit(relative).line(), relative, points, dx, dy, judged)
+  proof axis_shifts_too(axis.best_line(relative), relative, points, dx, dy, judged)
   judged
 }
 
@@ -102,9 +102,7 @@ pub proof fn in_line_is_on_axis(line: Line, holes: [Hole], index: Int, judged: A
 }
 
 pub spec fn is_judged(alignment: Alignment, points: [Point]) -> Bool {
-  common = axis.fit(points)
-  alignment.offsets.size == points.size
-    and (every at, point in points { alignment.offsets[at] == common.offset(point) })
+  is_common_axis(axis.best_line(points), points, alignment)
     and is_diagnosed(alignment.diagnosis, points, alignment.limit)
     and alignment.diagnosis == diagnose(points, alignment.limit)
     and are_trials(alignment.trials, points, alignment.limit, alignment.diagnosis)
@@ -121,7 +119,7 @@ spec fn is_diagnosed(diagnosis: Diagnosis, points: [Point], limit: Limit) -> Boo
 }
 
 pub spec fn is_straight(points: [Point], limit: Limit) -> Bool {
-  every point in points { axis.fit(points).offset(point).distance <= limit.units }
+  every point in points { axis.best_line(points).distance(point) <= limit.units }
 }
 
 fn judge_relative(points: [Point], limit: Limit) -> Alignment {

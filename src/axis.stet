@@ -67,7 +67,7 @@ pub spec fn Line.measures(self, point: Point, offset: Offset) -> Bool {
     and offset.line == point.line
     and @rounds(@x_error(point), offset.x)
     and @rounds(@y_error(point), offset.y)
-    and @rounds_root(@squared_error(point), offset.distance)
+    and offset.distance == @distance(point)
 }
 
 // It's the whole micrometer nearest to `error`, and a half goes away from 0.
@@ -96,20 +96,40 @@ pub spec fn is_at_one_position(points: [Point]) -> Bool {
   every point in points { point.position == points[0].position }
 }
 
-// If the points don't have two positions between them, the axis is level through their mean.
-pub fn fit(points: [Point]) -> Axis {
-  claim result.line().is_least_squares(points) by {
-    prove result.line()
-      == if spread(points) == 0 { level_line(points) } else { sloped_line(points) }
-  }
+// If the points don't have two positions between them, it's level through their mean.
+pub spec fn best_line(points: [Point]) -> Line {
+  opaque
 
-  claim if is_at_one_position(points) { result.line().x_slope == 0 and result.line().y_slope == 0 }
+  claim result.divisor > 0 and result.is_least_squares(points)
+  claim if is_at_one_position(points) { result.x_slope == 0 and result.y_slope == 0 }
+
+  proof formulas_are_best(points)
+
+  if spread(points) == 0 { level_line(points) } else { sloped_line(points) }
+}
+
+// A center's distance from the line, in whole micrometers.
+pub spec fn Line.distance(self, point: Point) -> Int {
+  opaque
+
+  claim result >= 0
+  claim if @divisor > 0 { @rounds_root(@squared_error(point), result) }
+
+  if @divisor <= 0 { return 0 }
+  quotient = @squared_error(point) / square(500 * @divisor)
+  proof halves_round(self, @squared_error(point), quotient, root(quotient))
+  (root(quotient) + 1) / 2
+}
+
+pub fn fit(points: [Point]) -> Axis {
+  claim result.line() == best_line(points)
 
   proof formulas_are_best(points)
   count = Integer.from_int(points.size)
   positions = total(points, point => point.position.units)
   squares = total(points, point => i128(point.position.units) * point.position.units)
   divisor = count.mul(squares).sub(positions.mul(positions))
+  prove divisor.value() == spread(points)  // So it's never negative.
 
   xs = total(points, point => point.x.units)
   ys = total(points, point => point.y.units)
@@ -163,13 +183,14 @@ pub fn Axis.offset(self, point: Point) -> Offset {
 
   x = @divisor.mul_int(point.x.units).sub(@x.at(point.position))
   y = @divisor.mul_int(point.y.units).sub(@y.at(point.position))
-  Offset {
-    hole: point.hole,
-    line: point.line,
-    x: @micrometers(x),
-    y: @micrometers(y),
-    distance: @distance(x.mul(x).add(y.mul(y))),
-  }
+  distance = @distance(x.mul(x).add(y.mul(y)))
+  proof root_rounds_one_way(
+    @line(),
+    @line().squared_error(point),
+    distance,
+    @line().distance(point),
+  )
+  Offset { hole: point.hole, line: point.line, x: @micrometers(x), y: @micrometers(y), distance }
 }
 
 // Takes nanometers that have been multiplied by the divisor.

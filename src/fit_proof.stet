@@ -209,3 +209,20 @@ pub proof fn rounding_decides(line: Line, point: Point, offset: Offset, limit: I
     square_grows(edge, (1000 * offset.distance - 500) * line.divisor)
   }
 }
+
+spec fn root(n: Int) -> Int {
+  claim result >= 0 and if n >= 0 { square(result) <= n < square(result + 1) }
+
+  if n <= 0 { return 0 }
+  below = root(n - 1)
+  if square(below + 1) <= n { below + 1 } else { below }
+}
+
+proof fn root_rounds_one_way(line: Line, squared: Int, a: Int, b: Int) {
+  require line.divisor > 0, line.rounds_root(squared, a), line.rounds_root(squared, b)
+  claim a == b
+
+  if a != b {
+    square_grows((1000 * min(a, b) + 500) * line.divisor, (1000 * max(a, b) - 500) * line.divisor)
+  }
+}

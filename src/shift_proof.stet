@@ -64,6 +64,7 @@ proof fn axis_shifts_too(line: Line, a: [Point], b: [Point], dx: Int, dy: Int, j
 
   shifted = shifted_line(line, dx, dy)
   errors_stay(line, a, b, dx, dy)
+  prove every i in 0..a.size { shifted.distance(b[i]) == line.distance(a[i]) }
   prove every other: Line { shifted.is_as_close_as(other, b) } by {
     back = shifted_line(other, -dx, -dy)
     errors_stay(back, a, b, dx, dy)
