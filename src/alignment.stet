@@ -112,10 +112,49 @@ pub spec fn is_judged(alignment: Alignment, points: [Point]) -> Bool {
 spec fn is_diagnosed(diagnosis: Diagnosis, points: [Point], limit: Limit) -> Bool {
   match diagnosis {
     :aligned => is_straight(points, limit)
-    :doubtful(_) => not is_straight(points, limit)
+    :doubtful(suspects) =>
+      not is_straight(points, limit) and suspects.size > 0 and are_suspects(suspects, points, limit)
     :misaligned(_) => not is_straight(points, limit)
       and every at in 0..points.size { not is_straight(points.without(at), limit) }
   }
+}
+
+// They're the centers without which the row lines up. If some of those stand apart from the rest,
+// they're just those.
+spec fn are_suspects(suspects: [Offset], points: [Point], limit: Limit) -> Bool {
+  opaque
+  (every suspect in suspects {
+    any at in 0..points.size {
+      is_suspect(points, limit, at) and is_from_rest(suspect, points, at)
+    }
+  })
+    and every at in 0..points.size {
+      if is_suspect(points, limit, at) {
+        any suspect in suspects { is_from_rest(suspect, points, at) }
+      }
+    }
+}
+
+spec fn is_suspect(points: [Point], limit: Limit, at: Int) -> Bool {
+  require 0 <= at < points.size
+
+  is_straight(points.without(at), limit)
+    and (stands_apart(points, limit, at) or every other in 0..points.size {
+      not (is_straight(points.without(other), limit) and stands_apart(points, limit, other))
+    })
+}
+
+spec fn stands_apart(points: [Point], limit: Limit, at: Int) -> Bool {
+  require 0 <= at < points.size
+
+  axis.best_line(points.without(at)).distance(points[at]) > limit.units
+}
+
+// It's the offset of the center at `at` from the axis of all the others.
+spec fn is_from_rest(offset: Offset, points: [Point], at: Int) -> Bool {
+  require 0 <= at < points.size
+
+  axis.best_line(points.without(at)).measures(points[at], offset)
 }
 
 pub spec fn is_straight(points: [Point], limit: Limit) -> Bool {
@@ -146,6 +185,12 @@ fn diagnose(points: [Point], limit: Limit) -> Diagnosis {
   // When the row is only just out, leaving out a sound center can tip the fit too. Such a center is
   // worth measuring again only if none stands apart from the rest.
   apart = suspects.filter(suspect => is_beyond(suspect, limit))
+  prove every at in 0..points.size {
+    every suspect in suspects {
+      if is_from_rest(suspect, points, at) { apart.has(suspect) == stands_apart(points, limit, at) }
+    }
+  }
+
   :doubtful(if apart.is_empty() { suspects } else { apart })
 }
 
@@ -159,16 +204,14 @@ fn lines_up(points: [Point], limit: Limit) -> Bool {
 }
 
 fn find_suspects(points: [Point], limit: Limit) -> List<Offset> {
-  claim result.is_empty()
-    == every at in 0..points.size { not is_straight(points.without(at), limit) }
+  claim are_found(result, points, limit, points.size)
 
   common = axis.fit(points)
   furthest = points.find_max_by(point => common.offset(point).distance) else return []
 
   var suspects = List<Offset>()
   for at, point in points {
-    invariant suspects.is_empty()
-      == every done in 0..at { not is_straight(points.without(done), limit) }
+    invariant are_found(suspects, points, limit, at)
 
     var others = copy points
     _ = others.remove(at)
@@ -180,6 +223,22 @@ fn find_suspects(points: [Point], limit: Limit) -> List<Offset> {
   }
 
   suspects
+}
+
+// Of the centers before `end`, they're exactly those without which the row lines up.
+spec fn are_found(suspects: [Offset], points: [Point], limit: Limit, end: Int) -> Bool {
+  require end <= points.size
+
+  (every suspect in suspects {
+    any at in 0..end {
+      is_straight(points.without(at), limit) and is_from_rest(suspect, points, at)
+    }
+  })
+    and every at in 0..end {
+      if is_straight(points.without(at), limit) {
+        any suspect in suspects { is_from_rest(suspect, points, at) }
+      }
+    }
 }
 
 pub type Standing =
