@@ -114,7 +114,8 @@ spec fn is_diagnosed(diagnosis: Diagnosis, points: [Point], limit: Limit) -> Boo
     :aligned => is_straight(points, limit)
     :doubtful(suspects) =>
       not is_straight(points, limit) and suspects.size > 0 and are_suspects(suspects, points, limit)
-    :misaligned(_) => not is_straight(points, limit)
+    :misaligned(blamed) => not is_straight(points, limit)
+      and is_blamed(blamed, points, limit)
       and every at in 0..points.size { not is_straight(points.without(at), limit) }
   }
 }
