@@ -1,5 +1,5 @@
 // Decides whether the centers share one axis, and if they don't, what's to blame.
-part blame, clearing, shift_proof
+part blame, clearing, shift_proof, standing_proof
 
 import ./axis { Axis, Line, Offset, Point }
 import ./sheet { Center, Hole }
@@ -87,18 +87,6 @@ pub spec fn is_common_axis(line: Line, points: [Point], alignment: Alignment) ->
 
 pub spec fn is_on_axis(line: Line, hole: Hole, index: Int, limit: Limit) -> Bool {
   every center in hole.centers { line.is_within(point_of(index, hole, center), limit.units) }
-}
-
-pub proof fn in_line_is_on_axis(line: Line, holes: [Hole], index: Int, judged: Alignment) {
-  require 0 <= index < holes.size
-  require is_common_axis(line, every_center(holes), judged), judged.supports(:in_line, index)
-  claim is_on_axis(line, holes[index], index, judged.limit)
-
-  prove every at, point in every_center(holes) {
-    if point.hole == index { line.is_within(point, judged.limit.units) }
-  } by {
-    axis.rounding_decides(line, point, judged.offsets[at], judged.limit.units)
-  }
 }
 
 pub spec fn is_judged(alignment: Alignment, points: [Point]) -> Bool {
@@ -284,10 +272,12 @@ pub spec fn Alignment.supports(self, standing: Standing, hole: Int) -> Bool {
   }
 
   (standing is :in_line) == (is_near and not is_named(@diagnosis, hole))
-    and (standing is :out_of_line(_) | :cleared_by(_)) == @diagnosis.accuses(hole)
+    and (standing is :out_of_line(_) | :cleared_by(_))
+      == (@diagnosis is :misaligned(_) and named_centers(@diagnosis, hole).size >= 2)
     and match standing {
       :in_line => true
       :out_of_line(strays) => @diagnosis is :misaligned(_)
+        and strays == named_centers(@diagnosis, hole)
         and strays.size >= 2
         and every trial in @trials { is_named(trial.diagnosis, hole) }
       :cleared_by(centers) => centers.size > 0
@@ -299,7 +289,16 @@ pub spec fn Alignment.supports(self, standing: Standing, hole: Int) -> Bool {
             trial.left_out == center and not is_named(trial.diagnosis, hole)
           }
         }
-      :doubtful(_) => @diagnosis is not :aligned
-      :unsettled => not is_near
+      :doubtful(suspects) =>
+        is_named(@diagnosis, hole) and suspects == named_centers(@diagnosis, hole)
+      :unsettled => not is_near and not is_named(@diagnosis, hole)
     }
+}
+
+spec fn named_centers(diagnosis: Diagnosis, hole: Int) -> [Offset] {
+  match diagnosis {
+    :aligned => []
+    :doubtful(suspects) => suspects.filter(suspect => suspect.hole == hole)
+    :misaligned(blamed) => blamed.strays.filter(stray => stray.hole == hole)
+  }
 }

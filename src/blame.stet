@@ -168,3 +168,18 @@ spec fn are_strays(strays: [Offset], line: Line, points: [Point], limit: Limit) 
   beyond = points.filter(point => line.distance(point) > limit.units)
   strays.size == beyond.size and every at, point in beyond { line.measures(point, strays[at]) }
 }
+
+// The others line up without this hole, and it's off their axis. No other hole explains the row.
+pub spec fn is_lone_culprit(hole: Int, points: [Point], limit: Limit) -> Bool {
+  opaque
+  rest = without_hole(points, hole)
+  has_three_holes(points)
+    and not is_straight(points, limit)
+    and is_straight(rest, limit)
+    and (any point in points {
+      point.hole == hole and axis.best_line(rest).distance(point) > limit.units
+    })
+    and every point in points {
+      point.hole == hole or not is_straight(without_hole(points, point.hole), limit)
+    }
+}

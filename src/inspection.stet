@@ -64,6 +64,43 @@ pub fn inspect(job: Sheet) -> Inspection {
   Inspection { alignment: aligned, holes }
 }
 
+// A row that's out always has a hole that's out of line, or a center to measure again.
+pub proof fn there_is_something_to_do(job: Sheet) {
+  claim if inspect(job) returns inspected
+      and alignment.from_first(alignment.points_of(job.holes)) returns points {
+    alignment.is_straight(points, job.alignment) or any findings in inspected.holes {
+      findings.standing is :doubtful(_) | :out_of_line(_) | :cleared_by(_)
+    }
+  }
+
+  if inspect(job) returns inspected
+      and alignment.from_first(alignment.points_of(job.holes)) returns points {
+    alignment.a_hole_is_suspected(inspected.alignment, points, job.holes.size)
+  }
+}
+
+// If just one hole explains a row that's out, no other is called out of line.
+pub proof fn no_other_hole_is_blamed(job: Sheet, culprit: Int, index: Int) {
+  require 0 <= index < job.holes.size, index != culprit
+  claim if inspect(job) returns inspected
+      and alignment.from_first(alignment.points_of(job.holes)) returns points {
+    if alignment.is_lone_culprit(culprit, points, job.alignment) {
+      inspected.holes[index].standing is not :out_of_line(_)
+    }
+  }
+
+  if inspect(job) returns inspected
+      and alignment.from_first(alignment.points_of(job.holes)) returns points {
+    alignment.only_the_culprit_is_out(
+      inspected.alignment,
+      points,
+      culprit,
+      index,
+      inspected.holes[index].standing,
+    )
+  }
+}
+
 // Every diameter is corrected. The hole passes exactly when it's fully measured, in line and within
 // all its limits, and fails exactly when it has a fault that doesn't rest on one reading.
 spec fn is_examined(findings: Findings, hole: Hole) -> Bool {
