@@ -30,8 +30,37 @@ pub fn advise(findings: Findings) -> Remedy {
       }
   }
 
-  claim (result is :oversize)
-    == any fault in findings.faults { fault.check is :oversize and fault.is_confirmed() }
+  claim (result is :oversize) == is_oversize(findings)
+
+  // Otherwise, a hole that's short of metal is too far off exactly when no one line is the cause.
+  spec moves = moves_of(findings)
+  spec max_size = findings.hole.limits.max
+  claim (result is :too_far_off(_) | :check_stock(_))
+    == (not is_oversize(findings)
+      and moves.size > 0
+      and is_short(findings.readings, moves, max_size))
+  claim if result is :too_far_off(size) {
+    is_cleanup_size(size, findings.readings, moves) and every line: Int {
+      not causes_shortage(line, findings.readings, moves, max_size)
+    }
+  }
+
+  claim if result is :check_stock(lines) {
+    lines.size > 0 and every line: Int {
+      lines.has(line) == causes_shortage(line, findings.readings, moves, max_size)
+    }
+  }
+
+  // A recut is advised whenever nothing's in doubt and there's enough metal, from the least size
+  // that will do.
+  claim (result is :recut(_))
+    == (is_settled(findings)
+      and not is_oversize(findings)
+      and findings.hole.limits.min <= max_size
+      and not is_short(findings.readings, moves, max_size))
+  claim if result is :recut(size) {
+    size == findings.hole.limits.min or is_cleanup_size(size.units, findings.readings, moves)
+  }
 
   if findings.faults.any(fault => fault.check is :oversize and fault.is_confirmed()) {
     return :oversize
@@ -51,8 +80,8 @@ pub fn advise(findings: Findings) -> Remedy {
   }
 
   size = max(needed, limits.min.units)
-  is_settled = findings.gaps.is_empty() and findings.faults.all(fault => fault.is_confirmed())
-  if is_settled and size <= limits.max.units {
+  is_ready = findings.gaps.is_empty() and findings.faults.all(fault => fault.is_confirmed())
+  if is_ready and size <= limits.max.units {
     :recut(Rounded.units(Int(size)))
   } else {
     :measure_first
@@ -62,6 +91,9 @@ pub fn advise(findings: Findings) -> Remedy {
 // To move a hole's center, the cutter has to take twice the move off the near wall before it
 // touches the far one. Returns micrometers, or none if there's no diameter to go by.
 fn cleanup_size(readings: [Reading], strays: [Offset]) -> i128? {
+  claim (result is none) == readings.is_empty()
+  claim if result is some(size) { is_cleanup_size(size, readings, strays) }
+
   widest = try readings.map(reading => reading.size.units).max()
   move = if strays.map(stray => stray.distance).max() is some(furthest) { furthest } else { 0 }
   widest + 2 * move
@@ -69,6 +101,11 @@ fn cleanup_size(readings: [Reading], strays: [Offset]) -> i128? {
 
 // Welding up a hole is costly, so that verdict mustn't rest on one reading either.
 fn lines_behind_shortage(readings: [Reading], strays: [Offset], max_size: Rounded) -> List<Int> {
+  proved require is_short(readings, strays, max_size)
+  claim every line: Int {
+    result.has(line) == causes_shortage(line, readings, strays, max_size)
+  }
+
   lines = readings.map(reading => reading.line) + strays.map(stray => stray.line)
   lines.filter(line => {
     needed = cleanup_size(
@@ -77,4 +114,53 @@ fn lines_behind_shortage(readings: [Reading], strays: [Offset], max_size: Rounde
     )
     not (needed is some(size) and size > max_size.units)
   })
+}
+
+spec fn is_oversize(findings: Findings) -> Bool {
+  any fault in findings.faults { fault.check is :oversize and fault.is_confirmed() }
+}
+
+// No reading is missing or in doubt, and the hole isn't waiting on another.
+spec fn is_settled(findings: Findings) -> Bool {
+  findings.standing is :in_line | :out_of_line(_)
+    and findings.readings.size > 0
+    and findings.gaps.is_empty()
+    and every fault in findings.faults { fault.is_confirmed() }
+}
+
+spec fn moves_of(findings: Findings) -> [Offset] {
+  if findings.standing is :out_of_line(strays) { strays } else { [] }
+}
+
+// A cut of this many micrometers on the axis would miss the wall at one of the readings.
+spec fn misses_wall(size: Int, readings: [Reading], moves: [Offset]) -> Bool {
+  any reading in readings {
+    if moves.size == 0 {
+      reading.size.units > size
+    } else {
+      any move in moves { reading.size.units + 2 * move.distance > size }
+    }
+  }
+}
+
+spec fn is_cleanup_size(size: Int, readings: [Reading], moves: [Offset]) -> Bool {
+  not misses_wall(size, readings, moves) and misses_wall(size - 1, readings, moves)
+}
+
+spec fn is_short(readings: [Reading], moves: [Offset], max_size: Rounded) -> Bool {
+  misses_wall(max_size.units, readings, moves)
+}
+
+// There'd be enough metal without the reading on this line.
+spec fn causes_shortage(
+  line: Int,
+  readings: [Reading],
+  moves: [Offset],
+  max_size: Rounded,
+) -> Bool {
+  not is_short(
+    readings.filter(reading => reading.line != line),
+    moves.filter(move => move.line != line),
+    max_size,
+  )
 }
