@@ -103,7 +103,7 @@ pub proof fn no_other_hole_is_blamed(job: Sheet, culprit: Int, index: Int) {
 
 // Every diameter is corrected. The hole passes exactly when it's fully measured, in line and within
 // all its limits, and fails exactly when it has a fault that doesn't rest on one reading.
-spec fn is_examined(findings: Findings, hole: Hole) -> Bool {
+pub spec fn is_examined(findings: Findings, hole: Hole) -> Bool {
   readings = findings.readings
   findings.hole == hole
     and readings.size == hole.diameters.size
@@ -111,7 +111,10 @@ spec fn is_examined(findings: Findings, hole: Hole) -> Bool {
       readings[at].size == heat.corrected(d.measured, d.part, d.gauge)
         and readings[at].depth == d.depth
         and readings[at].angle == d.angle
+        and readings[at].line == d.line
     })
+    and sizes.are_faults(findings.faults, hole.limits, readings)
+    and findings.gaps.is_empty() == coverage.is_fully_measured(hole)
     and (findings.verdict() is :passed)
       == (coverage.is_fully_measured(hole)
         and findings.standing is :in_line

@@ -1,7 +1,8 @@
 // Decides whether a failed hole has enough metal left to be cut again.
 import ./axis { Offset }
+import ./coverage
 import ./inspection { Findings }
-import ./sizes { Reading }
+import ./sizes { Check, Reading }
 import ./units { Rounded }
 
 pub type Remedy =
@@ -114,6 +115,28 @@ fn lines_behind_shortage(readings: [Reading], strays: [Offset], max_size: Rounde
     )
     not (needed is some(size) and size > max_size.units)
   })
+}
+
+// What the advice means for a hole that has been examined, in terms of its readings alone.
+pub proof fn advice_follows_the_readings(findings: Findings) {
+  require inspection.is_examined(findings, findings.hole)
+
+  spec limits = findings.hole.limits
+  spec readings = findings.readings
+
+  // It's called oversize exactly when two of its diameters are over the max.
+  claim (advise(findings) is :oversize) == any i, a in readings {
+    any j, b in readings { i != j and a.size > limits.max and b.size > limits.max }
+  }
+
+  // It isn't recut until it's fully measured, and no fault rests on one diameter.
+  claim if advise(findings) is :recut(_) {
+    coverage.is_fully_measured(findings.hole) and every check: Check {
+      sizes.meets(check, limits, readings) or sizes.is_borne_out(check, limits, readings)
+    }
+  }
+
+  sizes.oversize_takes_two(limits, readings)
 }
 
 spec fn is_oversize(findings: Findings) -> Bool {

@@ -114,6 +114,7 @@ fn excess(check: Check, limits: Limits, a: Reading, b: Reading) -> Rounded {
 pub fn find_faults(limits: Limits, readings: [Reading]) -> List<Fault> {
   claim result.is_empty() == meets_all(limits, readings)
   claim result.any(fault => fault.is_confirmed()) == fails_for_sure(limits, readings)
+  claim are_faults(result, limits, readings)
 
   var faults = List<Fault>()
   if find_fault(:oversize, limits, readings) is some(fault) { faults.push(fault) }
@@ -121,6 +122,18 @@ pub fn find_faults(limits: Limits, readings: [Reading]) -> List<Fault> {
   if find_fault(:taper, limits, readings) is some(fault) { faults.push(fault) }
   if find_fault(:ovality, limits, readings) is some(fault) { faults.push(fault) }
   faults
+}
+
+// There's a fault for each check that isn't met, which is confirmed if it's borne out.
+pub spec fn are_faults(faults: [Fault], limits: Limits, readings: [Reading]) -> Bool {
+  opaque
+  (every check: Check {
+    meets(check, limits, readings) or any fault in faults { fault.check == check }
+  })
+    and every fault in faults {
+      not meets(fault.check, limits, readings)
+        and fault.is_confirmed() == is_borne_out(fault.check, limits, readings)
+    }
 }
 
 pub spec fn meets_all(limits: Limits, readings: [Reading]) -> Bool {
@@ -135,6 +148,25 @@ pub spec fn fails_for_sure(limits: Limits, readings: [Reading]) -> Bool {
     or is_borne_out(:undersize, limits, readings)
     or is_borne_out(:taper, limits, readings)
     or is_borne_out(:ovality, limits, readings)
+}
+
+pub proof fn oversize_takes_two(limits: Limits, readings: [Reading]) {
+  claim is_borne_out(:oversize, limits, readings) == any i, a in readings {
+    any j, b in readings { i != j and a.size > limits.max and b.size > limits.max }
+  }
+}
+
+// If a hole's diameters are all good, changing any one of them in any way doesn't fail it.
+pub proof fn one_wrong_diameter_fails_nothing(
+  limits: Limits,
+  good: [Reading],
+  at: Int,
+  wrong: Reading,
+) {
+  require 0 <= at < good.size, meets_all(limits, good)
+  claim not fails_for_sure(limits, good.with_item_at(at, wrong))
+
+  prove good.with_item_at(at, wrong).without(at) == good.without(at)
 }
 
 // Returns the readings to take again. A wild reading spoils several checks, and makes a suspect of
