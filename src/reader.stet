@@ -1,9 +1,12 @@
 // Reads a sheet from its text. A line that can't be understood refuses the whole sheet, since
 // skipping it could drop a reading.
+part meaning, reader_proof
+
 import ./fields { Field, Mistake, check_names, named }
 import ./heat { Body }
 import ./sheet { Center, Diameter, Hole, Limits, Sheet }
-import ./units { Coordinate, Expansion, Limit }
+import ./units { Celsius, Coordinate, Degrees, Expansion, Length, Limit, Millimeters }
+import ./units { PartsPerMillion, Rounded }
 
 data Expansions { part: Expansion, gauge: Expansion }
 data Conditions { part: Body, gauge: Body }
@@ -17,11 +20,20 @@ type Draft {
 }
 
 pub fn read(text: Str) -> Sheet {
+  // Every diameter and center is kept, in its own hole and with its own temperatures.
+  claim if succeeds { is_written(result, text.trim_prefix("\u{feff}").lines()) }
+
+  lines = text.trim_prefix("\u{feff}").lines()
   var draft = Draft {}
-  for index, line in text.trim_prefix("\u{feff}").lines() {
+  for index, line in lines {
+    invariant draft.is_from(lines, index)
+
+    spec before = draft
     draft.add_line(index + 1, line) catch e {
       fail Mistake { message: "line {index + 1}: {e.message}" }
     }
+
+    proof one_more_line(before, draft, lines, index)
   }
 
   if draft.holes.is_empty() { fail Mistake { message: "the sheet has no holes" } }
@@ -30,6 +42,8 @@ pub fn read(text: Str) -> Sheet {
 }
 
 fn Draft.add_line(edit self, number: Int, line: Str) {
+  claim if succeeds { @follows(old self, number, line) }
+
   // Some editors would show what follows it as a new line, even after a comment.
   if line.has('\r') {
     fail Mistake { message: "a carriage return is in the middle of the line" }
@@ -52,12 +66,16 @@ fn Draft.add_line(edit self, number: Int, line: Str) {
 }
 
 fn Draft.set_alignment(edit self, values: [Str]) {
+  claim if succeeds { @has_set_alignment(old self, values) }
+
   [limit] = values else fail Mistake { message: "expected: alignment LIMIT" }
   if @alignment is not none { fail Mistake { message: "alignment is given twice" } }
   @alignment = Field { name: "alignment", text: limit }.limit()
 }
 
 fn Draft.set_expansions(edit self, values: [Str]) {
+  claim if succeeds { @has_set_expansions(old self, values) }
+
   check_names(values, ["part", "gauge"])
   if @expansions is not none { fail Mistake { message: "expansion is given twice" } }
   @expansions = Expansions {
@@ -67,6 +85,8 @@ fn Draft.set_expansions(edit self, values: [Str]) {
 }
 
 fn Draft.add_hole(edit self, values: [Str]) {
+  claim if succeeds { @has_added_hole(old self, values) }
+
   hole = read_hole(values)
   for other in @holes {
     if other.name == hole.name {
@@ -83,6 +103,8 @@ fn Draft.add_hole(edit self, values: [Str]) {
 }
 
 fn read_hole(values: [Str]) -> Hole {
+  claim if succeeds { is_new_hole(result, values) }
+
   name = values.first() else fail Mistake { message: "the hole needs a name" }
   if name.has('=') or name.char_list().any(c => c.is_unsafe_to_print()) {
     fail Mistake { message: "the hole needs a name, with no = or control character in it" }
@@ -108,6 +130,8 @@ fn overlap(a: Hole, b: Hole) -> Bool {
 }
 
 fn Draft.set_temperatures(edit self, values: [Str]) {
+  claim if succeeds { @has_set_temperatures(old self, values) }
+
   check_names(values, ["part", "gauge"])
   if @holes.is_empty() { fail Mistake { message: "a hole line has to come first" } }
   expansions = @expansions else fail Mistake { message: "an expansion line has to come first" }
@@ -118,6 +142,8 @@ fn Draft.set_temperatures(edit self, values: [Str]) {
 }
 
 fn Draft.add_diameter(edit self, line: Int, values: [Str]) {
+  claim if succeeds { @has_added_diameter(old self, line, values) }
+
   [depth, angle, size] = values else fail Mistake { message: "expected: diameter DEPTH ANGLE SIZE" }
   edit hole = @holes.last() else fail Mistake { message: "a hole line has to come first" }
   conditions = @conditions
@@ -135,6 +161,8 @@ fn Draft.add_diameter(edit self, line: Int, values: [Str]) {
 }
 
 fn Draft.add_center(edit self, line: Int, values: [Str]) {
+  claim if succeeds { @has_added_center(old self, line, values) }
+
   [depth, x, y] = values else fail Mistake { message: "expected: center DEPTH X Y" }
   edit hole = @holes.last() else fail Mistake { message: "a hole line has to come first" }
   center = Center {
