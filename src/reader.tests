@@ -1,3 +1,5 @@
+import ./units { Angle, Temperature }
+
 const start = """
   alignment 0.025
   expansion part=11.5 gauge=8
@@ -84,4 +86,51 @@ test "lines that are missing, repeated or out of order are refused" {
     == "line 1: a hole line has to come first"
   expect refusal_of_line("alignment 1") == "alignment is given twice"
   expect refusal_of_line("expansion part=1 gauge=1") == "expansion is given twice"
+}
+
+type Depth = Millimeters where 0 <= it <= 80
+
+type Entry =
+  | hole
+  | heat(Temperature, Temperature)
+  | diameter(Depth, Angle, Length)
+  | center(Depth, Coordinate, Coordinate)
+  | note
+
+// The claim on `read` says nothing about which sheets it accepts.
+test "any sheet that's written properly is accepted, and reads back" (entries: List<Entry>) {
+  limits = Limits { min: 100, max: 100.054, taper: 0.02, ovality: 0.015 }
+  var lines = start.lines().map(line => Text(line))
+  var holes: List<Hole> = [Hole { name: "A", position: 0, length: 80, limits }]
+  var part = Body { expansion: 11.5, temperature: 31.5 }
+  var gauge = Body { expansion: 8, temperature: 22 }
+  for entry in entries {
+    line = lines.size + 1
+    last = holes.size - 1
+    match entry {
+      :hole => {
+        lines.push(
+          "hole H{line} ovality=0.015 taper=0.02 max=100.054 min=100 length=80 at={80 * line}"
+        )
+        lines.push("temperature part={part.temperature} gauge={gauge.temperature}")
+        holes.push(Hole { name: "H{line}", position: Coordinate(80 * line), length: 80, limits })
+      }
+      :heat(of_part, of_gauge) => {
+        lines.push("temperature gauge={of_gauge} part={of_part}")
+        part.temperature = of_part
+        gauge.temperature = of_gauge
+      }
+      :diameter(depth, angle, measured) => {
+        lines.push("diameter {depth} {angle} {measured} # center 1 2 3")
+        holes[last].diameters.push(Diameter { line, depth, angle, measured, part, gauge })
+      }
+      :center(depth, x, y) => {
+        lines.push("\tcenter  {depth}\t{x} {y} ")
+        holes[last].centers.push(Center { line, depth, x, y })
+      }
+      :note => lines.push("# diameter 1 0 100")
+    }
+  }
+
+  expect read(lines.join(each("\n", "\r\n"))) == Sheet { alignment: 0.025, holes }
 }
