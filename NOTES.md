@@ -1,6 +1,17 @@
 # Notes
 
 ## Open questions about the spec
+- **Should rule 4 cover a temperature?** It doesn't hold for one today. A temperature line corrects
+  all the diameters below it, so they bear each other out: `part=72` for 27 fails a good hole as
+  undersize and advises a recut, or passes an oversize one, and `gauge=72` sends a good one to be
+  welded. Some temperature would explain almost any wrong size, so doubting it would make nearly
+  every such failure a RECHECK. A fix needs more on the sheet: a second temperature, or a range.
+- **Should rule 4 cover a row that's only just in line?** It doesn't always hold there today. Such a
+  row can pass with a center and be slightly out without it. If that center is misread, it then
+  doesn't clear its hole, which can fail and be sent for welding. In random rows that passed, one
+  slip did that to about 1 in 100 with centers scattered up to the limit, and to none of 15,000 within
+  two thirds of it. The ticket that added clearing says exactly which holes are spared, so that's
+  kept. A fix would also spare a hole if some other value of one center would let the row pass.
 - **What is a center offset "at an angle"?** Here a center is an x and a y offset from the crew's
   reference line, at one depth. Only diameters have an angle.
 - **What makes a reading doubtful?** Here, a fault that would go away without that one reading. So
@@ -21,7 +32,8 @@
    compared with a limit.
 2. A suspicious reading is never dropped to make a hole pass.
 3. Adding the same offset to every center never changes the verdict on their alignment.
-4. One wrong reading never fails a row that's otherwise good.
+4. One wrong reading never fails a row that's otherwise good. (The first two open questions are the
+   known cases in which it does.)
 5. A hole that hasn't been measured all over never passes.
 6. The crew is never told to recut a hole that has too little metal left.
 7. A hole is never called out of line while one of the centers to try clears it.

@@ -22,7 +22,7 @@ begins:
 | Verdict | Exit code | Meaning |
 |-|-|-|
 | PASS | 0 | Fully measured, and every reading is within its limits. |
-| FAIL | 1 | A fault that doesn't rest on any one reading, within the limits below. |
+| FAIL | 1 | A fault that doesn't rest on any one diameter or center, within the limits below. |
 | RECHECK | 3 | A fault rests on one reading, a reading is missing, or another hole pulls the axis away. |
 
 The exit code is that of the worst hole, or 2 if the sheet can't be read or the report written.
@@ -40,6 +40,15 @@ alignment limit.
 row, the sheet often can't tell a slip from a hole that's askew, and a sound hole can fail. And
 before you weld a hole for being too far off, settle any doubtful centers in the others, since they
 can move the axis that it's measured from.
+
+**In a row that's only just in line, one slip can still fail a sound hole,** even with three centers.
+That happens if the row would be slightly out without that center. So if one of a failed hole's
+centers is far off and the others only just, measure them again before you weld it.
+
+**Check the temperature lines yourself.** The checker never doubts one, and a wrong one moves all the
+diameters below it alike. `part=72` for 27 takes 0.052 off a 100 mm hole in steel. That's enough to
+fail a good hole as undersize and advise a recut, or to pass one that's oversize. The same slip in
+`gauge=` can send a good hole to be welded. The expansions and limits are taken on trust too.
 
 ## The sheet
 

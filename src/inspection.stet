@@ -101,6 +101,16 @@ pub proof fn no_other_hole_is_blamed(job: Sheet, culprit: Int, index: Int) {
   }
 }
 
+// If the other centers line up without it, one center can't put any hole out of line.
+pub proof fn one_wrong_center_fails_nothing(job: Sheet, at: Int) {
+  claim if inspect(job) returns inspected
+      and alignment.from_first(alignment.points_of(job.holes)) returns points {
+    if 0 <= at < points.size and alignment.is_straight(points.without(at), job.alignment) {
+      every findings in inspected.holes { findings.standing is not :out_of_line(_) }
+    }
+  }
+}
+
 // Every diameter is corrected. The hole passes exactly when it's fully measured, in line and within
 // all its limits, and fails exactly when it has a fault that doesn't rest on one reading.
 pub spec fn is_examined(findings: Findings, hole: Hole) -> Bool {

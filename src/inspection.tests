@@ -50,3 +50,37 @@ test "one wrong center neither passes nor fails" (hole: Place, error: Error) {
   expect inspected.verdict() == :recheck
   expect inspected.holes[hole].standing is :doubtful([suspect]) and suspect.line == number
 }
+
+// The changes that give the twelve centers these x offsets, in micrometers.
+fn centers_at(offsets: [Int]) -> List<(Int, Text)> {
+  List.filled_by(12, at => {
+    x = Millimeters.units(1000 * offsets[at])
+    (9 + at / 3 * 9 + at % 3, "center {10 + at % 3 * 40} {x} 0")
+  })
+}
+
+type Scatter = Int where -10 <= it <= 10
+type Slip = Int where -99_000 <= it <= 99_000
+
+test "one wrong center fails no hole of a row that's well within its limit" (
+  scatter: [Scatter; 12],
+  slip: Slip,
+) {
+  set_time_limit(120s)
+  var offsets = scatter.map(offset => Int(offset))
+  expect verdicts(centers_at(offsets)) == "PASS: PASS PASS PASS PASS"
+
+  offsets[each(0..12)] = slip
+  expect inspect_with(centers_at(offsets)).verdict() != :failed
+}
+
+// This is a limit of rule 4, and an open question in NOTES.md.
+test "one wrong center can fail a hole of a row that only lines up with that center" {
+  good = centers_at([19, -7, 17, -14, -19, 19, 2, 20, 10, -2, 15, 11])
+  expect verdicts(good) == "PASS: PASS PASS PASS PASS"
+  expect verdicts(good + [(18, "center 10 -0.3 0")]) == "FAIL: RECHECK FAIL RECHECK PASS"
+
+  // Without that center, B's next one is beyond the limit, so it doesn't clear B.
+  expect inspect_with(good + [(18, "")]).holes[1].standing is :doubtful(suspects)
+    and suspects.any(suspect => suspect.line == 19)
+}
