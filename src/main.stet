@@ -23,6 +23,19 @@ table exit_code(verdict: Verdict) -> u8 {
 fn refuse(message: Str) -> u8 { io.report(2, "bores: {system.unquoted_line(message)}") }
 
 fn main() -> u8 {
+  // The sheet that's checked is the one that was read, and the exit code is that of its verdict.
+  claim before inspection.inspect(checked) {
+    any reader.read(_) returned job { job == checked }
+  }
+
+  claim every inspection.inspect(_) returned inspected {
+    result == 2 or match inspected.verdict() {
+      :passed => result == 0
+      :failed => result == 1
+      :recheck => result == 3
+    }
+  }
+
   options = cli.read<Options>("bores") catch e { return cli.report(e) }
   input = io.reader_or_stdin(options.sheet?.path()).read_all() catch e { return refuse("{e}") }
   text = input.utf8() else return refuse("the sheet isn't UTF-8 text")
