@@ -235,3 +235,12 @@ test "a repeat bears a center out if their distance rounds to the limit" {
   expect not bears_out(Point { ..repeat, position: 90.000001 }, center, limit)
   expect not bears_out(Point { ..repeat, hole: 2 }, center, limit)  // Its face touches this one's.
 }
+
+test "centers that each explain the row are named in the sheet's order" {
+  expect summary(row([[0, 200, 0]])) == "1?2?3?"
+}
+
+test "of two holes that are equally to blame, the first is set aside" {
+  points = row([[100, 0], [0, 0], [0, 100]])  // The same from either end.
+  expect judge(points, limit).diagnosis is :misaligned(blamed) and blamed.reference == [1, 2]
+}

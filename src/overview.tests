@@ -36,3 +36,27 @@ test "what wasn't measured isn't shown as 0" {
 
     """
 }
+
+fn overview_of(lines: [Str]) -> List<Text> {
+  start =
+    "alignment 1\nexpansion part=1 gauge=1\nhole A at=0 length=9 min=1 max=2 taper=1 ovality=1"
+  write(inspection.inspect(reader.read("{start}\n{lines.join("\n")}")))
+    .lines()
+    .map(line => Text(line))
+}
+
+test "one diameter shows no taper or ovality, and one depth no axis" {
+  lines = overview_of([
+    "temperature part=20 gauge=20",
+    "diameter 1 0 1.5",
+    "center 1 0 0",
+    "center 1 0 0",
+  ])
+  expect lines[3] == "A     RECHECK     1.500    1.500      -        -     0.000"
+  expect lines[5] == "Sizes are in mm at 20 °C. There are too few centers to fit an axis."
+}
+
+test "the axis runs from end to end, in whatever order the centers were written" {
+  expect overview_of(["center 5 0.5 0", "center 9 0.9 0", "center 1 0.1 0"])[5]
+    .ends_with("runs from x=0.100 y=0.000 at 1 to x=0.900 y=0.000 at 9.")
+}

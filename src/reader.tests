@@ -134,3 +134,20 @@ test "any sheet that's written properly is accepted, and reads back" (entries: L
 
   expect read(lines.join(each("\n", "\r\n"))) == Sheet { alignment: 0.025, holes }
 }
+
+test "a hole is compared with every hole before it, by both their lengths" {
+  rest = "min=1 max=1 taper=0 ovality=0"
+  expect refusal_of_line("hole B at=70 length=5 {rest}") == "B overlaps A"
+  expect refusal_of_line("hole B at=-150 length=200 {rest}") == "B overlaps A"
+  expect refusal_of_line("hole B at=-5 length=5 {rest}") == "accepted"
+
+  second = "hole B at=200 length=9 {rest}"
+  expect refusal_of_line("{second}\nhole C at=9 length=9 {rest}") == "line 6: C overlaps A"
+  expect refusal_of_line("{second}\nhole A at=400 length=9 {rest}")
+    == "line 6: there's already a hole A"
+}
+
+test "a second value for the part or the gauge is refused, and not dropped" {
+  expect refusal_of_line("temperature part=27 gauge=20 part=72") == "part is given twice"
+  expect refusal("expansion part=1 gauge=1 gauge=2") == "line 1: gauge is given twice"
+}

@@ -118,3 +118,24 @@ test "a cleared hole gets no line about having enough metal to recut" {
   expect about_a("Measure again", [(4, "temperature part=1000 gauge=20")])
     == ["A: the center at depth 10 of A (line 9): without it, A wouldn't be out of line"]
 }
+
+test "an oversize hole names its largest diameter, and none that's just on the max" {
+  changes: List<(Int, Text)> = [
+    (5, "diameter 10 0 100.054"),
+    (6, "diameter 10 90 100.054"),
+    (7, "diameter 90 0 100.055"),
+    (8, "diameter 90 90 100.060"),
+  ]
+
+  expect lines_under("Out of tolerance", changes)
+    == ["A: oversize, max 100.054: 100.060 at depth 90, 90° (line 8)"]
+  expect lines_under("Too much metal gone", changes) == [
+    "A: 100.055 at depth 90, 0° (line 7) is 0.001 over the max",
+    "A: 100.060 at depth 90, 90° (line 8) is 0.006 over the max",
+  ]
+}
+
+test "a hole that waits on a doubtful center names its hole" {
+  expect lines_under("Waiting on other holes", [(19, "center 50 0.9 0")])[0]
+    == "A: off the common axis, which may have been pulled away by B"
+}
