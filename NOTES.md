@@ -25,7 +25,7 @@
 - **Should "too much metal gone" wait for another hole's doubtful center?** It doesn't. A hole that's
   truly out of line is measured from an axis that may include a slip, which can tip it from a recut
   to welding. The ticket that added clearing kept the lines of uncleared holes as they were.
-- **Which way does half a micrometer round?** Up.
+- **Which way does half a micrometer round?** Up, or away from 0 for a negative x or y.
 
 ## Rules that must always hold
 1. A size is corrected for heat exactly, and rounded once to whole micrometers, before it's
@@ -44,9 +44,13 @@
   center's distance from the axis is rounded once too.
 - A repeat at the same depth and angle counts toward both taper and ovality. 180° is the same as 0°.
 - If some diameters each explain all of a hole's doubtful faults, only those are to be measured again.
-- In a misaligned row, holes are set aside until the rest line up or two are left, starting with the
-  one that leaves the rest straightest. A hole with two or more centers off the rest's axis is out
-  of line unless a center clears it, and a hole with one is to be measured again.
+- If the row lines up without one center, each such center is to be measured again. If some of them
+  are beyond the limit of the other centers' axis, only those are.
+- In a misaligned row, holes are set aside until the rest line up or two are left. The next to go is
+  one that leaves the rest in line if any does, then the one that leaves them the least sum of squared
+  distances, then the one with least far to move, and then the first on the sheet.
+- A hole with two or more centers off the rest's axis is out of line unless a center clears it, and a
+  hole with one is to be measured again. If no center is off that axis, the common axis is used.
 - The centers to try are all those of every hole that has a center named, as out of line or to be
   measured again, except any that's borne out (see README.md). Each is left out alone, and the row
   is judged again with no further trials. It clears a hole if none of that hole's centers is

@@ -77,20 +77,47 @@ and in its back third, two angles at least 45° apart, and each of its angles at
 
 ## What's proved and what's tested
 
-Proved, for any sheet that has been read and checked without a crash:
-- A corrected size is the whole micrometer nearest to the formula's exact value.
-- A hole passes only if it's fully measured, and all its diameters and centers, with none left out,
-  are within their limits. The row passes exactly when every hole does.
-- A hole fails on size, taper or ovality exactly when that fault is still there whichever one
-  diameter is left out. It fails on alignment only if the row is still out whichever one center is.
+The proofs cover every run that ends without a crash. That none crashes is only tested, though an
+overflow is checked for at run time and would stop the program.
+
+**Reading.** A sheet that's accepted has a hole for each hole line, with exactly the diameters and
+centers written below it, and with the values written. Each diameter has the latest temperatures of
+its own hole, and no line but a blank one or a comment is passed over. Only tested: that a proper
+sheet is accepted, which mistakes refuse one, and the messages.
+
+**Sizes.** A corrected size is the whole micrometer nearest to the formula's exact value. A hole fails
+on size, taper or ovality exactly when that fault is still there whichever one diameter is left out,
+so changing one diameter of a good hole never fails it. Only tested: which diameters are quoted, or
+named for measuring again, and which missing readings are listed.
+
+**Alignment.**
+- No line is closer to the centers, by least squares, than the common axis. A center's distance from
+  an axis is exact, and then rounded once.
+- Adding the same offset to every center changes nothing in the judgment of their alignment.
+- If the row lines up without one center, no hole is out of line. The centers to measure again are
+  exactly those that it lines up without, or those of them that are beyond the limit of the rest.
+- Otherwise, holes are set aside by the rule in NOTES.md, and the centers named are exactly those
+  beyond the limit of the axis that it gives. Which of two tied holes goes first is only tested.
+- A row that's out always has a hole that's out of line or a center to measure again.
+- In a row of three or more holes, if there's just one that the others line up without, and it's off
+  their axis, no other hole is called out of line. That's the hole that the readings point to, and no
+  proof can say that it's the one that was really bored wrong.
 - A hole is never called out of line while one of the centers to try clears it. It's spared only if
   one does, and then the centers found for it are exactly those that do.
 - Trying centers never makes a hole pass, and never stops one from passing.
-- Adding the same offset to every center changes nothing in the judgment of their alignment.
-- A recut is advised only within the hole's limits, at a size that reaches every measured diameter
-  and covers the move that was found for its centers.
 
-Only tested: reading the sheet; fitting the axis and measuring a center's distance from it, which
-the proofs take as given; which holes and centers are suspected in a row that's out, with or without
-a center, and by how much, which they take as given too; which other readings are named for measuring
-again; when a hole is called too far off to recut; and the report's text, its order and the exit code.
+**Verdicts.** A hole passes only if it's fully measured, and all its diameters and centers, with none
+left out, are within their limits. The row passes exactly when every hole does, and fails exactly
+when one does. The exit code is that of the row's verdict, unless it's 2.
+
+**Remedies.**
+- A hole is called oversize exactly when two of its diameters are over the max.
+- Otherwise, it's called too far off exactly when it's out of line, and its largest diameter plus
+  twice its furthest center's distance is over the max, whichever one of its lines is left out. If
+  that rests on one line, the lines to measure again are exactly those that it rests on.
+- A recut is advised exactly when the hole has no reading missing or in doubt, isn't waiting on
+  another, and has enough metal left. It starts at the least size within the hole's limits that
+  reaches every measured diameter and covers the move to the axis.
+
+**The report** is only tested: that it prints these findings and remedies, under the right hole, and
+its table, wording and order. So is the speed.
