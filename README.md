@@ -94,8 +94,9 @@ named for measuring again, and which missing readings are listed.
 - No line is closer to the centers, by least squares, than the common axis. A center's distance from
   an axis is exact, and then rounded once.
 - Adding the same offset to every center changes nothing in the judgment of their alignment.
-- If the row lines up without one center, no hole is out of line. The centers to measure again are
-  exactly those that it lines up without, or those of them that are beyond the limit of the rest.
+- If a row that's out lines up without one center, no hole is out of line. The centers to measure
+  again are exactly those that it lines up without, or, if some of those are off the
+  others' axis, just those.
 - Otherwise, holes are set aside by the rule in NOTES.md, and the centers named are exactly those
   beyond the limit of the axis that it gives. Which of two tied holes goes first is only tested.
 - A row that's out always has a hole that's out of line or a center to measure again.

@@ -70,7 +70,6 @@ fn holes_of(points: [Point]) -> List<Int> {
   claim (result.size > 2) == has_three_holes(points)
 
   holes = Set.of(points.map(point => point.hole)).keys()
-  prove lists_holes(holes, points)
   prove if holes.size > 2 {
     holes[0] != holes[1] and holes[0] != holes[2] and holes[1] != holes[2]
   }

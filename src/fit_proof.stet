@@ -79,6 +79,8 @@ proof fn spread_is_zero_at_one_position(points: [Point]) {
   spread_is_zero_at_one_position(rest)
   squares_about(rest, z)
   squares_are_zero(rest, z)
+
+  // What the last center adds.
   prove spread(points) == spread(rest) + rest.sum(point => square(point.position.units - z))
 }
 
@@ -115,7 +117,7 @@ proof fn solution_is_as_close(a: Line, b: Line, points: [Point]) {
 
   gap = a.minus(b)
   cross_terms(a, gap, points)
-  prove points.sum(point => a.cross_term(gap, point)) == 0
+  prove points.sum(point => a.cross_term(gap, point)) == 0  // By the normal equations.
   prove every point in points {
     square(a.divisor) * b.squared_error(point)
       >= square(b.divisor) * a.squared_error(point) + 2 * b.divisor * a.cross_term(gap, point)
@@ -162,7 +164,6 @@ proof fn square_of_sum(d: Int, f: Int, c: Int, e: Int, gap: Int) {
   claim square(d) * square(f) >= square(c) * square(e) + 2 * c * e * gap
 
   prove square(d * f) == square(c * e + gap)
-  prove square(gap) >= 0
 }
 
 proof fn cross_terms(a: Line, gap: Line, points: [Point]) {
@@ -185,10 +186,7 @@ proof fn halves_round(line: Line, squared: Int, quotient: Int, halves: Int) {
   claim line.rounds_root(squared, (halves + 1) / 2)
 
   half = 500 * line.divisor
-  micrometers = (halves + 1) / 2
   prove square(halves * half) <= squared < square((halves + 1) * half)
-  square_grows(max(1000 * micrometers - 500, 0) * line.divisor, halves * half)
-  square_grows((halves + 1) * half, (1000 * micrometers + 500) * line.divisor)
 }
 
 proof fn square_grows(a: Int, b: Int) {

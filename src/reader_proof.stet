@@ -105,7 +105,7 @@ spec fn Draft.differs_in_last_hole(self, before: Draft) -> Bool {
 
 proof fn one_more_line(before: Draft, after: Draft, lines: [Str], at: Int) {
   require 0 <= at < lines.size, before.is_from(lines, at), after.follows(before, at + 1, lines[at])
-  claim after.is_from(lines, at + 1) by { cases kind_of(lines[at]) }
+  claim after.is_from(lines, at + 1)
 
   prove every index, hole in after.holes { is_hole(hole, index, lines, at + 1) } by {
     hole_after_line(before, after, lines, at, index)

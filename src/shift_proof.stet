@@ -9,16 +9,6 @@ pub proof fn shift_changes_nothing(a: [Hole], b: [Hole], dx: Int, dy: Int, limit
   }
 
   points_shift_too(a, b, dx, dy)
-  if points_of(a) returns before and points_of(b) returns after {
-    shifted_points_are_judged_alike(before, after, dx, dy, limit)
-  }
-}
-
-proof fn shifted_points_are_judged_alike(a: [Point], b: [Point], dx: Int, dy: Int, limit: Limit) {
-  require are_shifted_points(a, b, dx, dy)
-  claim if judge(a, limit) returns before and judge(b, limit) returns after { before == after }
-
-  prove if from_first(a) returns before and from_first(b) returns after { before == after }
 }
 
 spec fn is_shifted_row(a: [Hole], b: [Hole], dx: Int, dy: Int) -> Bool {

@@ -50,6 +50,8 @@ proof fn culprit_is_blamed_alone(hole: Int, blamed: Blame, points: [Point], limi
   claim every stray in blamed.strays { stray.hole == hole }
 
   rest = without_hole(points, hole)
+
+  // It's the first to be set aside, and then the rest line up.
   prove every point in points {
     if is_worst(point.hole, points, limit) { point.hole == hole }
   }
