@@ -82,6 +82,14 @@ test "two displaced holes are both found" {
     == "unsettled out ok ok out unsettled"
 }
 
+test "two neighbors that are displaced together are blamed, and not the four that line up" {
+  sound: List<Int> = [0, 0, 0]
+  moved = List.filled(3, each(200, 400))
+  points = row([sound, sound, sound, sound, moved, moved])
+  expect judge(points, limit).diagnosis is :misaligned(blamed) and blamed.reference == [0, 1, 2, 3]
+  expect summary(points).ends_with("out out")
+}
+
 test "a wild center and a displaced hole are told apart" {
   expect summary(row([[0, 0, 0], [0, 5000, 0], [0, 0, 0], [90, 90, 90], [0, 0, 0]]))
     == "unsettled 5? unsettled out unsettled"
