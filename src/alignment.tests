@@ -213,6 +213,31 @@ test "the centers that clear a hole are those of a plain model, in the sheet's o
   }
 }
 
+type Displacement = Int where 60 <= it.abs() <= 2000
+type Spot = Int where 0 <= it < 8
+
+// Holes are displaced in runs, as when the bar has shifted or a bracket is bent. A row can happen
+// to line up without fewer holes than were displaced, and the readings then point to those.
+test "if most holes are sound, they're blamed only where that leaves fewer holes to mend" (
+  runs: [(Spot, Displacement); 2],
+) {
+  set_time_limit(120s)
+  size = each(5..=8)
+  length = each(1..=3)
+  var offsets = List.filled(size, 0)
+  for (start, displacement) in runs {
+    for hole in start..min(start + length, size) { offsets[hole] = displacement }
+  }
+
+  displaced = offsets.count(offset => offset != 0)
+  if 2 * displaced >= size { return }
+
+  points = row(offsets.map(offset => List.filled(3, offset)))
+  whole = judge(points, limit)
+  blamed = holes_of(points).filter(hole => whole.standing(hole) is :out_of_line(_) | :cleared_by(_))
+  expect blamed.all(hole => offsets[hole] != 0) or blamed.size < displaced
+}
+
 type Slip = Int where 200 <= it.abs() <= 5000
 
 test "slips in two holes of a sound row fail no hole" (a: Place, b: Place, by: (Slip, Slip)) {
