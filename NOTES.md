@@ -49,6 +49,9 @@
 - In a misaligned row, holes are set aside until the rest line up or two are left. The next to go is
   one that leaves the rest in line if any does, then the one that leaves them the least sum of squared
   distances, then the one with least far to move, and then the first on the sheet.
+- If that sets aside more than one hole, each of them is paired with every other hole, and gathers the
+  holes that are wholly within the limit of the pair's axis. Such a group of three or more becomes the
+  rest if it lines up and is larger, or is as large with a smaller sum of squared distances.
 - A hole with two or more centers off the rest's axis is out of line unless a center clears it, and a
   hole with one is to be measured again. If no center is off that axis, the common axis is used.
 - The centers to try are all those of every hole that has a center named, as out of line or to be

@@ -98,7 +98,9 @@ named for measuring again, and which missing readings are listed.
   again are exactly those that it lines up without, or, if some of those are off the
   others' axis, just those.
 - Otherwise, holes are set aside by the rule in NOTES.md, and the centers named are exactly those
-  beyond the limit of the axis that it gives. Which of two tied holes goes first is only tested.
+  beyond the limit of the axis that it gives. Another group takes the place of the holes that were
+  left only if it lines up and has at least as many. Only tested: that such a group is found, and
+  which of two tied holes goes first.
 - A row that's out always has a hole that's out of line or a center to measure again.
 - In a row of three or more holes, if there's just one that the others line up without, and it's off
   their axis, no other hole is called out of line. That's the hole that the readings point to, and no

@@ -5,10 +5,22 @@ part of alignment
 pub data Blame { reference: List<Int>, strays: List<Offset> }
 
 // A displaced hole drags the common axis toward it, so that a sound neighbor can look worse than it
-// does. This sets holes aside until the rest line up, and measures from those. It keeps at least
-// two, since any one hole lines up with itself.
+// does. This finds holes that line up, and measures from those.
 fn blame(points: [Point], limit: Limit) -> Blame {
   claim is_blamed(result, points, limit)
+
+  kept = regroup(points, narrow_down(points, limit), limit)
+  strays = strays_from(axis.fit(kept), points, limit)
+  if not strays.is_empty() { return Blame { reference: holes_of(kept), strays } }
+
+  // The row is only just out, and only the common axis shows where.
+  Blame { reference: holes_of(points), strays: strays_from(axis.fit(points), points, limit) }
+}
+
+// Sets holes aside until the rest line up. It keeps at least two, since any one hole lines up with
+// itself.
+fn narrow_down(points: [Point], limit: Limit) -> List<Point> {
+  claim narrows_to(points, result, limit)
 
   var kept = copy points
   while holes_of(kept).size > 2 and not lines_up(kept, limit) {
@@ -21,11 +33,7 @@ fn blame(points: [Point], limit: Limit) -> Blame {
   }
 
   prove narrows_to(kept, kept, limit)
-  strays = strays_from(axis.fit(kept), points, limit)
-  if not strays.is_empty() { return Blame { reference: holes_of(kept), strays } }
-
-  // The row is only just out, and only the common axis shows where.
-  Blame { reference: holes_of(points), strays: strays_from(axis.fit(points), points, limit) }
+  kept
 }
 
 fn worst_hole(points: [Point], limit: Limit) -> Int {
@@ -66,7 +74,7 @@ fn disorder_without(hole: Int, points: [Point], limit: Limit) -> (Bool, i128, i1
 }
 
 fn holes_of(points: [Point]) -> List<Int> {
-  claim lists_holes(result, points)
+  claim lists_holes(result, points) and result.size == hole_count(points)
   claim (result.size > 2) == has_three_holes(points)
 
   holes = Set.of(points.map(point => point.hole)).keys()
@@ -83,12 +91,14 @@ fn strays_from(reference: Axis, points: [Point], limit: Limit) -> List<Offset> {
   points.map(point => reference.offset(point)).filter(offset => is_beyond(offset, limit))
 }
 
-// The strays are measured from the holes that are left once the worst are set aside, or from the
-// whole row if that shows none.
+// The strays are measured from the holes that are left once the worst are set aside, or a group in
+// their place, or from the whole row if that shows none.
 spec fn is_blamed(blamed: Blame, points: [Point], limit: Limit) -> Bool {
   opaque
-  any kept: List<Point> {
-    narrows_to(points, kept, limit) and is_blamed_from(kept, blamed, points, limit)
+  any narrowed: List<Point> {
+    narrows_to(points, narrowed, limit) and any kept: List<Point> {
+      is_regrouped(kept, points, narrowed, limit) and is_blamed_from(kept, blamed, points, limit)
+    }
   }
 }
 

@@ -60,6 +60,10 @@ proof fn culprit_is_blamed_alone(hole: Int, blamed: Blame, points: [Point], limi
     if narrows_to(points, kept, limit) { kept == rest }
   }
 
+  prove every kept: List<Point> {
+    if is_regrouped(kept, points, rest, limit) { kept == rest }
+  }
+
   prove are_strays(blamed.strays, axis.best_line(rest), points, limit)
 }
 
