@@ -1,4 +1,5 @@
-import ./samples { b_moved_to, inspect_with }
+import ./reader
+import ./samples { b_moved_to, inspect_with, sheet_with }
 
 fn for_b(changes: [(Int, Text)]) -> Remedy { advise(inspect_with(changes).holes[1]) }
 
@@ -28,6 +29,22 @@ test "one reading doesn't send a hole to be welded" {
   moved = b_sized(rough) + b_moved_to("0.07")
   expect for_b(moved + [(19, "center 50 0.7 0")]) == :check_stock([19])
   expect for_b(moved + [(15, "diameter 10 90 99.915")]) == :check_stock([15])
+}
+
+// The same, in a row that ends after this many holes.
+fn for_b_of(holes: Int, changes: [(Int, Text)]) -> Remedy {
+  var job = reader.read(sheet_with(changes))
+  job.holes.truncate(holes)
+  advise(inspection.inspect(job).holes[1])
+}
+
+test "a slip that drags the axis of two holes doesn't send its own hole to be welded" {
+  askew = b_sized(rough) + [(18, "center 10 -0.06 0"), (20, "center 90 0.06 0")]
+  expect for_b_of(2, askew) is :recut(_)
+  expect for_b_of(2, askew + [(19, "center 50 0 0.9")]) == :check_stock([19])
+
+  // A repeat that agrees settles it.
+  expect for_b_of(2, askew + [(19, "center 50 0 0.9\ncenter 50 0 0.9")]) is :too_far_off(_)
 }
 
 test "a hole isn't recut while a reading is in doubt or missing" {
