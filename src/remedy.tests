@@ -1,5 +1,6 @@
 import ./reader
 import ./samples { b_moved_to, inspect_with, sheet_with }
+import ./units { Millimeters }
 
 fn for_b(changes: [(Int, Text)]) -> Remedy { advise(inspect_with(changes).holes[1]) }
 
@@ -45,6 +46,26 @@ test "a slip that drags the axis of two holes doesn't send its own hole to be we
 
   // A repeat that agrees settles it.
   expect for_b_of(2, askew + [(19, "center 50 0 0.9\ncenter 50 0 0.9")]) is :too_far_off(_)
+}
+
+type Error = Millimeters where -0.1 <= it <= 0.1
+type Slip = Millimeters where -9 <= it <= 9
+
+// B's wall is at most 0.2 from where it should be, and there's 0.527 to take off it.
+test "no slip in a hole that has the metal to be recut sends it to be welded" (
+  shift: Error,
+  tilt: Error,
+  slip: (Slip, Slip),
+) {
+  set_time_limit(120s)
+  var changes = b_sized(["99", "99", "99", "99"])
+  misread = each(0..3)
+  for at in 0..3 {
+    (x, y) = if at == misread { slip } else { (shift + tilt * (at - 1), Millimeters(0)) }
+    changes.push((18 + at, "center {10 + 40 * at} {x} {y}"))
+  }
+
+  expect for_b_of(each(2..=4), changes) is not :too_far_off(_)
 }
 
 test "a hole isn't recut while a reading is in doubt or missing" {
