@@ -65,7 +65,8 @@
 - The axis comes from the centers that there are, so a hole's verdict can change as others are measured.
 - Too much metal is gone if oversize is confirmed, or if a hole is out of line and its largest
   diameter plus twice its furthest center's distance is over the max. If that sum rests on one
-  of its own readings, the reading is to be measured again.
+  of its own readings, the reading is to be measured again. Without a center that isn't borne out, the
+  others are measured anew: from the holes that the row then points to, or else from the same ones.
 - No recut is advised while a hole has a doubtful or missing reading, or is waiting on another hole.
 - One line that can't be understood refuses the whole sheet, as do overlapping holes, a repeated
   name and a depth outside its hole. Each hole needs its own temperature line.

@@ -117,7 +117,8 @@ when one does. The exit code is that of the row's verdict, unless it's 2.
 - A hole is called oversize exactly when two of its diameters are over the max.
 - Otherwise, it's called too far off exactly when it's out of line, and its largest diameter plus
   twice its furthest center's distance is over the max, whichever one of its lines is left out. If
-  that rests on one line, the lines to measure again are exactly those that it rests on.
+  that rests on one line, the lines to measure again are exactly those that it rests on. The axis is
+  fitted again without each center that's left out, unless that one is borne out.
 - A recut is advised exactly when the hole has no reading missing or in doubt, isn't waiting on
   another, and has enough metal left. It starts at the least size within the hole's limits that
   reaches every measured diameter and covers the move to the axis.

@@ -1,5 +1,5 @@
 // Puts the checks together, and gives each hole and the whole row a verdict.
-import ./alignment { Alignment, Standing }
+import ./alignment { Alignment, Standing, Trial }
 import ./axis { Line }
 import ./coverage { Gap }
 import ./heat
@@ -21,6 +21,7 @@ pub data Findings {
   faults: List<Fault>,
   gaps: List<Gap>,
   standing: Standing,
+  trials: List<Trial>,  // Those that leave out one of its own centers.
 }
 
 pub fn inspect(job: Sheet) -> Inspection {
@@ -29,6 +30,10 @@ pub fn inspect(job: Sheet) -> Inspection {
   claim result.holes.size == job.holes.size
   claim every index, findings in result.holes {
     is_examined(findings, job.holes[index]) and result.alignment.supports(findings.standing, index)
+  }
+
+  claim every index, findings in result.holes {
+    findings.trials == result.alignment.trials.filter(trial => trial.left_out.hole == index)
   }
 
   // A hole is never called out of line while one of the centers to try clears it, and is spared
@@ -58,7 +63,8 @@ pub fn inspect(job: Sheet) -> Inspection {
   for index, hole in job.holes {
     invariant holes.size == index
 
-    holes.push(examine(hole, aligned.standing(index)))
+    trials = aligned.trials.filter(trial => trial.left_out.hole == index)
+    holes.push(examine(hole, aligned.standing(index), trials))
   }
 
   Inspection { alignment: aligned, holes }
@@ -133,12 +139,12 @@ pub spec fn is_examined(findings: Findings, hole: Hole) -> Bool {
       == (findings.standing is :out_of_line(_) or sizes.fails_for_sure(hole.limits, readings))
 }
 
-fn examine(hole: Hole, standing: Standing) -> Findings {
-  claim is_examined(result, hole) and result.standing == standing
+fn examine(hole: Hole, standing: Standing, trials: [Trial]) -> Findings {
+  claim is_examined(result, hole) and result.standing == standing and result.trials == trials
 
   readings = hole.diameters.map(diameter => sizes.corrected(diameter))
   faults = sizes.find_faults(hole.limits, readings)
-  Findings { hole, readings, faults, gaps: coverage.find_gaps(hole), standing }
+  Findings { hole, readings, faults, gaps: coverage.find_gaps(hole), standing, trials }
 }
 
 pub fn Findings.verdict(self) -> Verdict {

@@ -41,15 +41,12 @@ pub fn advise(findings: Findings) -> Remedy {
       and moves.size > 0
       and is_short(findings.readings, moves, max_size))
   claim if result is :too_far_off(size) {
-    is_cleanup_size(size, findings.readings, moves) and every line: Int {
-      not causes_shortage(line, findings.readings, moves, max_size)
-    }
+    is_cleanup_size(size, findings.readings, moves)
+      and every line: Int { not causes_shortage(line, findings, moves) }
   }
 
   claim if result is :check_stock(lines) {
-    lines.size > 0 and every line: Int {
-      lines.has(line) == causes_shortage(line, findings.readings, moves, max_size)
-    }
+    lines.size > 0 and every line: Int { lines.has(line) == causes_shortage(line, findings, moves) }
   }
 
   // A recut is advised whenever nothing's in doubt and there's enough metal, from the least size
@@ -76,7 +73,7 @@ pub fn advise(findings: Findings) -> Remedy {
 
   needed = cleanup_size(findings.readings, strays) else return :measure_first
   if needed > limits.max.units and not strays.is_empty() {
-    lines = lines_behind_shortage(findings.readings, strays, limits.max)
+    lines = lines_behind_shortage(findings, strays)
     return if lines.is_empty() { :too_far_off(needed) } else { :check_stock(lines) }
   }
 
@@ -101,20 +98,31 @@ fn cleanup_size(readings: [Reading], strays: [Offset]) -> i128? {
 }
 
 // Welding up a hole is costly, so that verdict mustn't rest on one reading either.
-fn lines_behind_shortage(readings: [Reading], strays: [Offset], max_size: Rounded) -> List<Int> {
-  proved require is_short(readings, strays, max_size)
-  claim every line: Int {
-    result.has(line) == causes_shortage(line, readings, strays, max_size)
+fn lines_behind_shortage(findings: Findings, strays: [Offset]) -> List<Int> {
+  proved require is_short(findings.readings, strays, findings.hole.limits.max)
+  claim every line: Int { result.has(line) == causes_shortage(line, findings, strays) }
+
+  tried = findings.trials.map(trial => trial.left_out.line)
+  centers = tried + strays.map(stray => stray.line).filter(line => not tried.has(line))
+  lines = findings.readings.map(reading => reading.line) + centers.sorted()
+  prove every line: Int {
+    if causes_shortage(line, findings, strays) { lines.has(line) }
   }
 
-  lines = readings.map(reading => reading.line) + strays.map(stray => stray.line)
-  lines.filter(line => {
-    needed = cleanup_size(
-      readings.filter(reading => reading.line != line),
-      strays.filter(stray => stray.line != line),
-    )
-    not (needed is some(size) and size > max_size.units)
-  })
+  lines.filter(line => is_enough_without(line, findings, strays))
+}
+
+fn is_enough_without(line: Int, findings: Findings, strays: [Offset]) -> Bool {
+  claim result == causes_shortage(line, findings, strays)
+
+  // A center that has no trial is borne out by a repeat, so the axis doesn't rest on it.
+  moves: List<Offset> = match findings.trials.first_where(trial => trial.left_out.line == line) {
+    some(trial) => trial.strays
+    none => strays.filter(stray => stray.line != line)
+  }
+
+  needed = cleanup_size(findings.readings.filter(reading => reading.line != line), moves)
+  not (needed is some(size) and size > findings.hole.limits.max.units)
 }
 
 // What the advice means for a hole that has been examined, in terms of its readings alone.
@@ -174,16 +182,13 @@ spec fn is_short(readings: [Reading], moves: [Offset], max_size: Rounded) -> Boo
   misses_wall(max_size.units, readings, moves)
 }
 
-// There'd be enough metal without the reading on this line.
-spec fn causes_shortage(
-  line: Int,
-  readings: [Reading],
-  moves: [Offset],
-  max_size: Rounded,
-) -> Bool {
-  not is_short(
-    readings.filter(reading => reading.line != line),
-    moves.filter(move => move.line != line),
-    max_size,
-  )
+// There'd be enough metal without the reading on this line. If it's a center that was tried, the
+// others are measured from an axis that's fitted without it.
+spec fn causes_shortage(line: Int, findings: Findings, moves: [Offset]) -> Bool {
+  readings = findings.readings.filter(reading => reading.line != line)
+  max_size = findings.hole.limits.max
+  match findings.trials.first_where(trial => trial.left_out.line == line) {
+    some(trial) => not is_short(readings, trial.strays, max_size)
+    none => not is_short(readings, moves.filter(move => move.line != line), max_size)
+  }
 }

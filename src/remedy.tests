@@ -51,7 +51,7 @@ test "a slip that drags the axis of two holes doesn't send its own hole to be we
 type Error = Millimeters where -0.1 <= it <= 0.1
 type Slip = Millimeters where -9 <= it <= 9
 
-// B's wall is at most 0.2 from where it should be, and there's 0.527 to take off it.
+// B's wall is at most 0.2 from where it should be, and there's 0.527 to take off that wall.
 test "no slip in a hole that has the metal to be recut sends it to be welded" (
   shift: Error,
   tilt: Error,
