@@ -68,6 +68,17 @@ test "no slip in a hole that has the metal to be recut sends it to be welded" (
   expect for_b_of(each(2..=4), changes) is not :too_far_off(_)
 }
 
+// B's diameters are at depths 10 and 90, where it's 0.094 from the axis.
+const askew_near_middle: List<(Int, Text)> = [
+  (18, "center 33 -0.04 0"),
+  (19, ""),
+  (20, "center 67 0.04 0"),
+]
+
+test "an askew hole isn't recut if it wouldn't clean up at a diameter beyond its centers" {
+  expect for_b(b_sized(rough) + askew_near_middle) is not :recut(_)
+}
+
 test "a hole isn't recut while a reading is in doubt or missing" {
   change: (Int, Text) =
     each((14, "diameter 10 0 100.9"), (14, "diameter 10 0 99"), (14, ""), (19, "center 50 1 0"))
