@@ -79,6 +79,31 @@ test "an askew hole isn't recut if it wouldn't clean up at a diameter beyond its
   expect for_b(b_sized(rough) + askew_near_middle) is not :recut(_)
 }
 
+type Inset = Int where 0 <= it <= 33
+type Micrometers = Int where -100 <= it <= 100
+
+// B is a straight bore, so it's known how far off it is at every depth, and not just at its
+// centers.
+test "a recut on the axis reaches the wall at every diameter, wherever the centers were taken" (
+  insets: (Inset, Inset),
+  shift: Micrometers,
+) {
+  set_time_limit(120s)
+  tilt = each(-3..=3)  // In micrometers for each millimeter.
+  var changes = b_sized(["99.7", "99.7", "99.7", "99.7"]) + [(20, "")]
+  for at, depth in [insets.0, 100 - insets.1] {
+    x = Millimeters.units(1000 * (shift + tilt * (depth - 50)))
+    changes.push((18 + at, "center {depth} {x} 0"))
+  }
+
+  findings = inspect_with(changes).holes[1]
+  if findings.standing is :out_of_line(_) and advise(findings) is :recut(size) {
+    for depth in [10, 90] {
+      expect 99_700 + 2 * (shift + tilt * (depth - 50)).abs() <= size.units
+    }
+  }
+}
+
 test "a hole isn't recut while a reading is in doubt or missing" {
   change: (Int, Text) =
     each((14, "diameter 10 0 100.9"), (14, "diameter 10 0 99"), (14, ""), (19, "center 50 1 0"))
