@@ -68,6 +68,9 @@
   of its own readings, the reading is to be measured again. Without a center that isn't borne out, the
   others are measured anew: from the holes that the row then points to, or else from the same ones.
 - No recut is advised while a hole has a doubtful or missing reading, or is waiting on another hole.
+- If a hole that's out of line has diameters nearer a face than its centers, a recut allows for the
+  worst: that its outermost centers are each as far off as its furthest, on opposite sides. If that's
+  over the max, centers at its outermost diameters are listed under "Not measured yet" instead.
 - One line that can't be understood refuses the whole sheet, as do overlapping holes, a repeated
   name and a depth outside its hole. Each hole needs its own temperature line.
 - Limits have at most 3 decimal places and other lengths 6, and none is beyond 1 km. Temperatures

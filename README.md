@@ -120,8 +120,10 @@ when one does. The exit code is that of the row's verdict, unless it's 2.
   that rests on one line, the lines to measure again are exactly those that it rests on. The axis is
   fitted again without each center that's left out, unless that one is borne out.
 - A recut is advised exactly when the hole has no reading missing or in doubt, isn't waiting on
-  another, and has enough metal left. It starts at the least size within the hole's limits that
-  reaches every measured diameter and covers the move to the axis.
+  another, and is sure to have enough metal left. It starts at the least size within the hole's limits
+  that's sure to cover the move to the axis at every measured diameter. Beyond the outermost centers,
+  that allows for a hole that's askew. Only tested: that the allowance is enough for a straight bore,
+  and which centers are asked for when there isn't the metal for it.
 
 **The report** is only tested: that it prints these findings and remedies, under the right hole, and
 its table, wording and order. So is the speed.

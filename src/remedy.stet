@@ -2,8 +2,9 @@
 import ./axis { Offset }
 import ./coverage
 import ./inspection { Findings }
+import ./overhang
 import ./sizes { Check, Reading }
-import ./units { Rounded }
+import ./units { Coordinate, Rounded }
 
 pub type Remedy =
   | recut(size: Rounded)  // It cleans up at this size, which is within its limits.
@@ -12,6 +13,8 @@ pub type Remedy =
   | too_far_off(size: i128)
   // It looks too far off, but wouldn't without any one of these lines.
   | check_stock(lines: List<Int>)
+  // There's enough metal at its centers, but it takes one at each of these depths to be sure of it.
+  | needs_centers(depths: List<Coordinate>)
   | measure_first
 
 pub fn advise(findings: Findings) -> Remedy {
@@ -49,15 +52,19 @@ pub fn advise(findings: Findings) -> Remedy {
     lines.size > 0 and every line: Int { lines.has(line) == causes_shortage(line, findings, moves) }
   }
 
-  // A recut is advised whenever nothing's in doubt and there's enough metal, from the least size
-  // that will do.
-  claim (result is :recut(_))
+  // A recut is advised whenever nothing's in doubt and there's sure to be enough metal, from the
+  // least size that's sure to do.
+  claim (result is :recut(_) | :needs_centers(_))
     == (is_settled(findings)
       and not is_oversize(findings)
       and findings.hole.limits.min <= max_size
       and not is_short(findings.readings, moves, max_size))
+  claim if result is :needs_centers(_) { not is_sure(max_size.units, findings, moves) }
   claim if result is :recut(size) {
-    size == findings.hole.limits.min or is_cleanup_size(size.units, findings.readings, moves)
+    is_sure(size.units, findings, moves)
+      and (size == findings.hole.limits.min
+        or is_cleanup_size(size.units, findings.readings, moves)
+        or not is_sure(size.units - 1, findings, moves))
   }
 
   if findings.faults.any(fault => fault.check is :oversize and fault.is_confirmed()) {
@@ -79,11 +86,17 @@ pub fn advise(findings: Findings) -> Remedy {
 
   size = max(needed, limits.min.units)
   is_ready = findings.gaps.is_empty() and findings.faults.all(fault => fault.is_confirmed())
-  if is_ready and size <= limits.max.units {
-    :recut(Rounded.units(Int(size)))
-  } else {
-    :measure_first
+  if not is_ready or size > limits.max.units { return :measure_first }
+
+  move = strays.map(stray => stray.distance).max() else return :recut(Rounded.units(Int(size)))
+  stretch = overhang.stretch_of(findings.hole)
+    else panic("a hole that's fully measured has a center near each face")
+  sure = stretch.sure_size(findings.readings, move)
+  if sure > limits.max.units {
+    return :needs_centers(stretch.depths_beyond(findings.readings))
   }
+
+  :recut(Rounded.units(Int(max(size, sure))))
 }
 
 // To move a hole's center, the cutter has to take twice the move off the near wall before it
@@ -133,14 +146,18 @@ pub proof fn advice_follows_the_readings(findings: Findings) {
   spec readings = findings.readings
 
   // It's called oversize exactly when two of its diameters are over the max.
-  claim (advise(findings) is :oversize) == any i, a in readings {
-    any j, b in readings { i != j and a.size > limits.max and b.size > limits.max }
+  claim if advise(findings) returns remedy {
+    (remedy is :oversize) == any i, a in readings {
+      any j, b in readings { i != j and a.size > limits.max and b.size > limits.max }
+    }
   }
 
   // It isn't recut until it's fully measured, and no fault rests on one diameter.
-  claim if advise(findings) is :recut(_) {
-    coverage.is_fully_measured(findings.hole) and every check: Check {
-      sizes.meets(check, limits, readings) or sizes.is_borne_out(check, limits, readings)
+  claim if advise(findings) returns remedy {
+    if remedy is :recut(_) {
+      coverage.is_fully_measured(findings.hole) and every check: Check {
+        sizes.meets(check, limits, readings) or sizes.is_borne_out(check, limits, readings)
+      }
     }
   }
 
@@ -176,6 +193,13 @@ spec fn misses_wall(size: Int, readings: [Reading], moves: [Offset]) -> Bool {
 
 spec fn is_cleanup_size(size: Int, readings: [Reading], moves: [Offset]) -> Bool {
   not misses_wall(size, readings, moves) and misses_wall(size - 1, readings, moves)
+}
+
+// A cut of this many micrometers reaches the wall even at readings that are beyond the centers.
+spec fn is_sure(size: Int, findings: Findings, moves: [Offset]) -> Bool {
+  move = moves.map(one => one.distance).max() else return true
+  overhang.stretch_of(findings.hole) is some(stretch)
+    and stretch.is_sure(size, findings.readings, move)
 }
 
 spec fn is_short(readings: [Reading], moves: [Offset], max_size: Rounded) -> Bool {

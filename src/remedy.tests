@@ -76,7 +76,14 @@ const askew_near_middle: List<(Int, Text)> = [
 ]
 
 test "an askew hole isn't recut if it wouldn't clean up at a diameter beyond its centers" {
-  expect for_b(b_sized(rough) + askew_near_middle) is not :recut(_)
+  askew = b_sized(rough) + askew_near_middle
+  expect for_b(askew) == :needs_centers([10, 90])
+  expect for_b(askew + [(19, "center 10 -0.094 0\ncenter 90 0.094 0")]) == :too_far_off(100_088)
+}
+
+test "a hole with metal to spare is recut without centers as far out as its diameters" {
+  expect for_b(b_sized(["99.865", "99.865", "99.865", "99.865"]) + askew_near_middle)
+    == :recut(100.054)
 }
 
 type Inset = Int where 0 <= it <= 33

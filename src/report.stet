@@ -153,7 +153,11 @@ fn describe_clearing(center: Point, cleared: Hole, inspected: Inspection) -> Tex
     + " without it, {cleared.name} wouldn't be out of line"
 }
 
-fn missing(findings: Findings) -> List<Text> { findings.gaps.map(gap => describe_gap(gap)) }
+fn missing(findings: Findings) -> List<Text> {
+  some(:needs_centers(depths)) =
+    remedy_for(findings) else return findings.gaps.map(gap => describe_gap(gap))
+  depths.map(depth => "a center at depth {plain(depth)}, to see if a recut would clean up there")
+}
 
 fn describe_gap(gap: Gap) -> Text {
   match gap {

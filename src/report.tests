@@ -85,6 +85,13 @@ test "a recut gives its sizes and its center" {
     == "B: line 19: without it, there'd be enough metal to recut"
 }
 
+test "a recut that may not clean up waits for a center at the outermost diameter" {
+  changes: List<(Int, Text)> = [(13, "temperature part=120 gauge=20"), (20, "center 70 0.07 0")]
+  expect lines_under("Not measured yet", b_moved_to("0.07") + changes)
+    == ["B: a center at depth 90, to see if a recut would clean up there"]
+  expect lines_under("Can be recut", b_moved_to("0.07") + changes).is_empty()
+}
+
 test "with two slips, each is measured from the holes that have none" {
   expect lines_under("Measure again", [(19, "center 50 0.4 0"), (37, "center 50 0 0.4")])[0]
     == "B: the center at depth 50 (line 19) is 0.400 (x=0.400 y=0.000) from the axis of A and C"
