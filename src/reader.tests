@@ -48,6 +48,10 @@ test "a reading that can't be understood is refused, and not skipped" {
     == `the size must be a number with at most 6 decimal places, but it's "100,02"`
 }
 
+test "a reading that an editor shows on its own line isn't lost in the comment above it" {
+  expect refusal_of_line("# again\u{2028}center 10 0 9") == "a line break is inside the comment"
+}
+
 test "a number outside its range is refused" {
   expect refusal_of_line("diameter 80 360 100") == "accepted"
   expect refusal_of_line("diameter 80.1 0 100").starts_with("the depth must be from 0 to the hole")
