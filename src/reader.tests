@@ -52,6 +52,13 @@ test "a reading that an editor shows on its own line isn't lost in the comment a
   expect refusal_of_line("# again\u{2028}center 10 0 9") == "a line break is inside the comment"
 }
 
+test "wherever Unicode breaks a line, the next one is read or the sheet is refused" {
+  above = each("", "# again", "center 70 0 0", "center 70 0 0 # again")
+  line_break = each("\n", "\r\n", "\r", "\u{b}", "\u{c}", "\u{85}", "\u{2028}", "\u{2029}")
+  job = read("{start}\n{above}{line_break}diameter 10 0 140") catch _ { return }
+  expect job.holes[0].diameters.size == 1
+}
+
 test "a number outside its range is refused" {
   expect refusal_of_line("diameter 80 360 100") == "accepted"
   expect refusal_of_line("diameter 80.1 0 100").starts_with("the depth must be from 0 to the hole")
