@@ -72,6 +72,7 @@
   worst: that its outermost centers are each as far off as its furthest, on opposite sides. If that's
   over the max, centers at its outermost diameters are listed under "Not measured yet" instead.
 - One line that can't be understood refuses the whole sheet, as do overlapping holes, a repeated
-  name and a depth outside its hole. Each hole needs its own temperature line.
+  name and a depth outside its hole. Each hole needs its own temperature line. Lines end in LF or
+  CR LF, and any other line break in a comment refuses the sheet, since it could hide a reading.
 - Limits have at most 3 decimal places and other lengths 6, and none is beyond 1 km. Temperatures
   (-273 to 1000) and angles (0 to 360) have 2 places, and expansions (-100 to 500) have 3.

@@ -49,6 +49,10 @@ fn Draft.add_line(edit self, number: Int, line: Str) {
     fail Mistake { message: "a carriage return is in the middle of the line" }
   }
 
+  if line.cut('#').1 is some(comment) and has_line_break(comment) {
+    fail Mistake { message: "a line break is inside the comment" }
+  }
+
   words = line.cut('#').0.words().list()
   keyword = words.first() else return
   values = words[1..]
@@ -63,6 +67,11 @@ fn Draft.add_line(edit self, number: Int, line: Str) {
       message: "\"{keyword}\" isn't alignment, expansion, hole, temperature, diameter or center",
     }
   }
+}
+
+// These are the rest of Unicode's line breaks. Some editors write one for Shift-Return.
+fn has_line_break(text: Str) -> Bool {
+  text.char_list().any(c => c is '\u{b}' | '\u{c}' | '\u{85}' | '\u{2028}' | '\u{2029}')
 }
 
 fn Draft.set_alignment(edit self, values: [Str]) {
