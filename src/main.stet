@@ -36,6 +36,9 @@ fn main() -> u8 {
     }
   }
 
+  // A sheet that wasn't checked never looks as if it had a verdict.
+  claim if cli.read returned _ and inspection.inspect never called { result == 2 }
+
   options = cli.read<Options>("bores") catch e { return cli.report(e) }
   input = io.reader_or_stdin(options.sheet?.path()).read_all() catch e { return refuse("{e}") }
   text = input.utf8() else return refuse("the sheet isn't UTF-8 text")
