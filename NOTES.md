@@ -6,12 +6,20 @@
   undersize and advises a recut, or passes an oversize one, and `gauge=72` sends a good one to be
   welded. Some temperature would explain almost any wrong size, so doubting it would make nearly
   every such failure a RECHECK. A fix needs more on the sheet: a second temperature, or a range.
+  A hole's `at=` is the same: with a beam that's tilted 1 mm in a meter, 240 for 420 gets it welded.
 - **Should rule 4 cover a row that's only just in line?** It doesn't always hold there today. Such a
   row can pass with a center and be slightly out without it. If that center is misread, it then
   doesn't clear its hole, which can fail and be sent for welding. In random rows that passed, one
   slip did that to about 1 in 100 with centers scattered up to the limit, and to none of 15,000 within
   two thirds of it. The ticket that added clearing says exactly which holes are spared, so that's
   kept. A fix would also spare a hole if some other value of one center would let the row pass.
+- **Should a hole be judged out to its faces?** It's judged only where it was measured. An askew hole
+  is further off at its faces, so it can pass, or be recut and not clean up there, against rule 6.
+  Centers 0.029 off at depths 30 and 60 of 90 pass, though the faces are 0.087 off. A fix would ask
+  for readings nearer the faces, or extend the hole's own axis, which magnifies any noise.
+- **Should the report give the axis that a recut is on?** It gives only the common axis, which the
+  hole has dragged: by 0.090, for one hole of four that's 0.300 off. A bar that's set by it would leave
+  the hole out of line. The ticket that added clearing fixed the report's lines, so none was added.
 - **What is a center offset "at an angle"?** Here a center is an x and a y offset from the crew's
   reference line, at one depth. Only diameters have an angle.
 - **What makes a reading doubtful?** Here, a fault that would go away without that one reading. So
@@ -21,10 +29,13 @@
 - **Are centers corrected for heat?** No. Scaling offsets by each hole's own temperature would
   break rule 3, and 30 °C changes an offset of 1 mm in steel by only a third of a micrometer.
 - **Which of three holes is the displaced one?** Any two nearly line up, so a small displacement can
-  be blamed on the wrong hole. Moving the one that's named still straightens the row.
+  be blamed on the wrong hole, which may then be sent for welding. That happened to about 1 in 100
+  random rows. Moving the one that's named still straightens the row. Longer rows with several holes
+  displaced can be as unclear, and the fewest holes that are found are blamed.
 - **Should "too much metal gone" wait for another hole's doubtful center?** It doesn't. A hole that's
   truly out of line is measured from an axis that may include a slip, which can tip it from a recut
-  to welding. The ticket that added clearing kept the lines of uncleared holes as they were.
+  to welding, or the other way, against rule 6. One or the other happened to 15 in 1,000 random rows
+  of three with both troubles. The ticket that added clearing kept the lines of uncleared holes as they were.
 - **Which way does half a micrometer round?** Up, or away from 0 for a negative x or y.
 
 ## Rules that must always hold
@@ -35,7 +46,8 @@
 4. One wrong reading never fails a row that's otherwise good. (The first two open questions are the
    known cases in which it does.)
 5. A hole that hasn't been measured all over never passes.
-6. The crew is never told to recut a hole that has too little metal left.
+6. The crew is never told to recut a hole that has too little metal left. (The open questions on
+   temperatures, faces and another hole's center are the known cases in which they are.)
 7. A hole is never called out of line while one of the centers to try clears it.
 8. Trying centers never makes a hole pass, and never stops one from passing.
 

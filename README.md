@@ -27,8 +27,10 @@ begins:
 
 The exit code is that of the worst hole, or 2 if the sheet can't be read or the report written.
 
-To settle a doubt, add the new reading as another line. If it agrees with the old one, the fault is
-confirmed. If it doesn't, the hole stays at RECHECK until you take the wrong line out yourself.
+To settle a doubt, add the new reading as another line under its own hole, with a new temperature
+line if that has changed. If it agrees with the old one, the fault is confirmed, or you're asked for
+the reading that it's compared with. If it shows that the old one was a slip, the hole stays at
+RECHECK until you take the wrong line out yourself.
 
 Before a hole is called out of line, each center of every suspected hole is left out in turn. If
 that leaves none of the hole's centers suspected, the center *clears* it: the hole is RECHECK unless
@@ -38,8 +40,14 @@ alignment limit.
 
 **Measure three centers in each hole.** Where a hole has only two and something else is wrong in the
 row, the sheet often can't tell a slip from a hole that's askew, and a sound hole can fail. And
-before you weld a hole for being too far off, settle any doubtful centers in the others, since they
-can move the axis that it's measured from.
+before you weld or recut a hole that's out of line, settle any doubtful centers in the others, since
+they can move the axis that it's measured from.
+
+**Measure close to the faces.** A hole is judged only where it was measured, and one that's askew is
+further off at its faces than at its centers.
+
+**Don't set the bar for a recut by the common axis.** The hole that's out of line has dragged it. Use
+the holes that the recut names: the x and y under "Out of tolerance" are measured from their axis.
 
 **In a row that's only just in line, one slip can still fail a sound hole,** even with three centers.
 That happens if the row would be slightly out without that center. So if one of a failed hole's
@@ -48,7 +56,8 @@ centers is far off and the others only just, measure them again before you weld 
 **Check the temperature lines yourself.** The checker never doubts one, and a wrong one moves all the
 diameters below it alike. `part=72` for 27 takes 0.052 off a 100 mm hole in steel. That's enough to
 fail a good hole as undersize and advise a recut, or to pass one that's oversize. The same slip in
-`gauge=` can send a good hole to be welded. The expansions and limits are taken on trust too.
+`gauge=` can send a good hole to be welded. The expansions, the limits and each hole's `at=` are
+taken on trust too.
 
 ## The sheet
 
@@ -83,7 +92,7 @@ overflow is checked for at run time and would stop the program.
 **Reading.** A sheet that's accepted has a hole for each hole line, with exactly the diameters and
 centers written below it, and with the values written. Each diameter has the latest temperatures of
 its own hole, and no line but a blank one or a comment is passed over. Only tested: that a proper
-sheet is accepted, which mistakes refuse one, and the messages.
+sheet is accepted, which mistakes refuse one, such as an odd line break in a comment, and the messages.
 
 **Sizes.** A corrected size is the whole micrometer nearest to the formula's exact value. A hole fails
 on size, taper or ovality exactly when that fault is still there whichever one diameter is left out,
@@ -111,7 +120,8 @@ named for measuring again, and which missing readings are listed.
 
 **Verdicts.** A hole passes only if it's fully measured, and all its diameters and centers, with none
 left out, are within their limits. The row passes exactly when every hole does, and fails exactly
-when one does. The exit code is that of the row's verdict, unless it's 2.
+when one does. The exit code is that of the row's verdict, unless it's 2, and it's always 2 for a
+sheet that wasn't checked.
 
 **Remedies.**
 - A hole is called oversize exactly when two of its diameters are over the max.

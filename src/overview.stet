@@ -60,7 +60,7 @@ fn widest_spread(readings: [Reading], key: fn(Reading) -> Int) -> i128? {
   spreads.max()
 }
 
-// This is in the crew's own coordinates, so that they can set the boring bar by it.
+// This is in the crew's own coordinates. It isn't the axis for a recut, which names its own holes.
 fn axis_line(inspected: Inspection) -> Text {
   points = alignment.points_of(inspected.holes.map(findings => findings.hole))
   positions = points.map(point => point.position).sorted()
