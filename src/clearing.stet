@@ -15,6 +15,12 @@ fn try_centers(points: [Point], limit: Limit, diagnosis: Diagnosis) -> List<Tria
 
   var trials = List<Trial>()
   for at, point in points {
+    invariant every done in 0..at {
+      if is_to_try(points, limit, diagnosis, done) {
+        any trial in trials { is_trial(trial, points, limit, diagnosis, done) }
+      }
+    }
+
     if diagnosis.names(point.hole) and not points.any(other => bears_out(other, point, limit)) {
       trials.push(try_center(points, limit, blamed, at))
     }

@@ -154,9 +154,14 @@ fn describe_clearing(center: Point, cleared: Hole, inspected: Inspection) -> Tex
 }
 
 fn missing(findings: Findings) -> List<Text> {
-  some(:needs_centers(depths)) =
-    remedy_for(findings) else return findings.gaps.map(gap => describe_gap(gap))
-  depths.map(depth => "a center at depth {plain(depth)}, to see if a recut would clean up there")
+  var items = findings.gaps.map(gap => describe_gap(gap))
+  if remedy_for(findings) is some(:needs_centers(depths)) {
+    for depth in depths {
+      items.push("a center at depth {plain(depth)}, to see if a recut would clean up there")
+    }
+  }
+
+  items
 }
 
 fn describe_gap(gap: Gap) -> Text {
