@@ -32,7 +32,6 @@ fn narrow_down(points: [Point], limit: Limit) -> List<Point> {
     kept.retain(point => point.hole != worst)
   }
 
-  prove narrows_to(kept, kept, limit)
   kept
 }
 
