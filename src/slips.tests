@@ -236,3 +236,60 @@ test "a displaced hole fails once the center that would clear it is borne out" {
       C: off the common axis, which may have been pulled away by B
     """
 }
+
+test "a slip in a row that only lines up with that center is measured again" {
+  holes = [
+    hole("A", 0, ["10 0.015 0", "45 0.020 0", "80 0.020 0"]),
+    hole("B", 260, ["10 0.020 0", "45 0.300 0", "80 -0.020 0"]),
+    hole("C", 900, ["10 0.005 0", "45 0.020 0", "80 0.000 0"]),
+    hole("D", 1160, ["10 0.015 0", "45 -0.005 0", "80 -0.020 0"]),
+  ]
+
+  expect report_on(holes) == """
+    RECHECK: 2 passed, 0 failed, 2 to recheck
+
+    Hole  Verdict  Smallest  Largest  Taper  Ovality  Off axis
+    A     RECHECK   130.030  130.030  0.000    0.000     0.046
+    B     RECHECK   130.030  130.030  0.000    0.000     0.254
+    C     PASS      130.030  130.030  0.000    0.000     0.014
+    D     PASS      130.030  130.030  0.000    0.000     0.021
+
+    Sizes are in mm at 20 °C. The common axis runs from x=0.061 y=0.000 at 10 to x=0.001 y=0.000 at 1240.
+
+    Measure again
+      B: the center at depth 45 of B (line 19): if it was misread, the row may be in line
+      Add each new reading as another line. If it bears out a fault, the hole fails. If it shows
+      that the old reading was a slip, take that line out yourself, as the checker never will.
+
+    Waiting on other holes
+      A: off the common axis, which may have been pulled away by B
+    """
+}
+
+test "each center that may have been misread is named, unless it's borne out" {
+  holes = [
+    hole("A", 0, ["10 0.005 0", "45 -0.005 0", "80 0.000 0"]),
+    hole("B", 260, ["10 0.015 0", "45 0.005 0", "80 0.010 0"]),
+    hole("C", 900, ["10 0.000 0", "45 0.010 0", "80 -0.005 0"]),
+    hole("D", 1160, ["10 0.055 0", "45 0.055 0", "80 0.055 0", "80 0.055 0"]),
+  ]
+
+  expect report_on(holes) == """
+    RECHECK: 3 passed, 0 failed, 1 to recheck
+
+    Hole  Verdict  Smallest  Largest  Taper  Ovality  Off axis
+    A     PASS      130.030  130.030  0.000    0.000     0.010
+    B     PASS      130.030  130.030  0.000    0.000     0.010
+    C     RECHECK   130.030  130.030  0.000    0.000     0.036
+    D     PASS      130.030  130.030  0.000    0.000     0.017
+
+    Sizes are in mm at 20 °C. The common axis runs from x=-0.005 y=0.000 at 10 to x=0.040 y=0.000 at 1240.
+
+    Measure again
+      C: the center at depth 80 of C (line 29): if it was misread, the row may be in line
+      C: the center at depth 10 of D (line 36): if it was misread, the row may be in line
+      C: the center at depth 45 of D (line 37): if it was misread, the row may be in line
+      Add each new reading as another line. If it bears out a fault, the hole fails. If it shows
+      that the old reading was a slip, take that line out yourself, as the checker never will.
+    """
+}
