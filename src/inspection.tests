@@ -1,5 +1,7 @@
+import random
 import ./samples { b_moved_to, inspect_with }
 import ./units { Millimeters }
+import ./wording { millimeters }
 
 // The row's verdict comes first, and then each hole's.
 fn verdicts(changes: [(Int, Text)]) -> Text {
@@ -51,12 +53,14 @@ test "one wrong center neither passes nor fails" (hole: Place, error: Error) {
   expect inspected.holes[hole].standing is :doubtful([suspect]) and suspect.line == number
 }
 
-// The changes that give the twelve centers these x offsets, in micrometers.
+// The change that gives one of the twelve centers these offsets, in micrometers.
+fn center_at(at: Int, x: Int, y: Int) -> (Int, Text) {
+  (9 + at / 3 * 9 + at % 3, "center {10 + at % 3 * 40} {millimeters(x)} {millimeters(y)}")
+}
+
+// The changes that give the twelve centers these x offsets.
 fn centers_at(offsets: [Int]) -> List<(Int, Text)> {
-  List.filled_by(12, at => {
-    x = Millimeters.units(1000 * offsets[at])
-    (9 + at / 3 * 9 + at % 3, "center {10 + at % 3 * 40} {x} 0")
-  })
+  List.filled_by(12, at => center_at(at, offsets[at], 0))
 }
 
 type Scatter = Int where -10 <= it <= 10
@@ -72,6 +76,21 @@ test "one wrong center fails no hole of a row that's well within its limit" (
 
   offsets[each(0..12)] = slip
   expect inspect_with(centers_at(offsets)).verdict() != :failed
+}
+
+// The limit is the least that lets the row pass, so it often needs every center to line up.
+test "one wrong center fails no hole of a row that only just passes" (
+  seed: u64,
+  slip: (Slip, Slip),
+) {
+  set_time_limit(120s)
+  var rng = random.new(seed)  // Generated numbers would mostly be small.
+  var changes = List.filled_by(12, at => center_at(at, rng.below(101) - 50, rng.below(101) - 50))
+  furthest = inspect_with(changes).alignment.offsets.map(offset => offset.distance).max() else 0
+  changes.push((1, "alignment {millimeters(furthest)}"))
+  expect verdicts(changes) == "PASS: PASS PASS PASS PASS"
+
+  expect inspect_with(changes + [center_at(each(0..12), slip.0, slip.1)]).verdict() != :failed
 }
 
 // This is a limit of rule 4, and an open question in NOTES.md.
