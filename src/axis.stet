@@ -1,6 +1,6 @@
 // Fits a straight line through centers by least squares. The arithmetic is exact, so a center on
 // the very limit gets the same answer wherever the row is, and however it's tilted.
-part fit_proof
+part fit_proof, leeway, leeway_proof
 
 import big { Integer }
 import ./units { Millimeters }
@@ -181,8 +181,8 @@ pub fn Axis.at(self, position: Span) -> (i128, i128) {
 pub fn Axis.offset(self, point: Point) -> Offset {
   claim @line().measures(point, result)
 
-  x = @divisor.mul_int(point.x.units).sub(@x.at(point.position))
-  y = @divisor.mul_int(point.y.units).sub(@y.at(point.position))
+  x = @x_error(point)
+  y = @y_error(point)
   distance = @distance(x.mul(x).add(y.mul(y)))
   proof root_rounds_one_way(
     @line(),
@@ -191,6 +191,14 @@ pub fn Axis.offset(self, point: Point) -> Offset {
     @line().distance(point),
   )
   Offset { hole: point.hole, line: point.line, x: @micrometers(x), y: @micrometers(y), distance }
+}
+
+fn Axis.x_error(self, point: Point) -> Integer {
+  @divisor.mul_int(point.x.units).sub(@x.at(point.position))
+}
+
+fn Axis.y_error(self, point: Point) -> Integer {
+  @divisor.mul_int(point.y.units).sub(@y.at(point.position))
 }
 
 // Takes nanometers that have been multiplied by the divisor.

@@ -93,3 +93,28 @@ test "a square root is exact beside a square" (base: u64) {
   expect square_root(root.mul(root)) == root
   expect square_root(root.mul(root).sub_int(1)) == root.sub_int(1)
 }
+
+test "a row can need a center to be off the axis of the others" {
+  // Without the first, the third is 0.040 off. With the first at x=0.060, none is over 0.036 off.
+  points = [point(0, 9, 9), point(100, 0, 0), point(200, 0.06, 0), point(300, 0, 0)]
+  expect could_line_up(points, 0, 36)
+  expect not could_line_up(points, 0, 34)
+}
+
+test "no value helps a center that the axis always runs through" {
+  points = [point(0, 0, 0), point(0, 0.06, 0.08), point(500, 7, 7)]
+  expect could_line_up(points, 2, 50)
+  expect not could_line_up(points, 2, 48)
+}
+
+test "a row could line up as closely as it did before any one center was changed" (
+  steps: [(Step, Step, Step); 5],
+  x: Span,
+  y: Span,
+) {
+  var points = points_of(steps)
+  furthest = distances(points).max() else 0
+  at = each(0..5)
+  points[at] = point(points[at].position, x, y)
+  expect could_line_up(points, at, Int(furthest))
+}

@@ -195,16 +195,16 @@ proof fn square_grows(a: Int, b: Int) {
 }
 
 // Comparing a rounded distance with a limit decides whether the exact one is within it.
-pub proof fn rounding_decides(line: Line, point: Point, offset: Offset, limit: Int) {
-  require line.divisor > 0, limit >= 0, line.measures(point, offset)
+pub proof fn rounding_decides(line: Line, point: Point, limit: Int) {
+  require line.divisor > 0, limit >= 0
 
-  claim (offset.distance <= limit) == line.is_within(point, limit)
+  claim (line.distance(point) <= limit) == line.is_within(point, limit)
 
   edge = (1000 * limit + 500) * line.divisor
-  if offset.distance <= limit {
-    square_grows((1000 * offset.distance + 500) * line.divisor, edge)
+  if line.distance(point) <= limit {
+    square_grows((1000 * line.distance(point) + 500) * line.divisor, edge)
   } else {
-    square_grows(edge, (1000 * offset.distance - 500) * line.divisor)
+    square_grows(edge, (1000 * line.distance(point) - 500) * line.divisor)
   }
 }
 

@@ -6,10 +6,10 @@ pub proof fn in_line_is_on_axis(line: Line, holes: [Hole], index: Int, judged: A
   require is_common_axis(line, every_center(holes), judged), judged.supports(:in_line, index)
   claim is_on_axis(line, holes[index], index, judged.limit)
 
-  prove every at, point in every_center(holes) {
+  prove every point in every_center(holes) {
     if point.hole == index { line.is_within(point, judged.limit.units) }
   } by {
-    axis.rounding_decides(line, point, judged.offsets[at], judged.limit.units)
+    axis.rounding_decides(line, point, judged.limit.units)
   }
 }
 
