@@ -7,12 +7,6 @@
   welded. Some temperature would explain almost any wrong size, so doubting it would make nearly
   every such failure a RECHECK. A fix needs more on the sheet: a second temperature, or a range.
   A hole's `at=` is the same: with a beam that's tilted 1 mm in a meter, 240 for 420 gets it welded.
-- **Should rule 4 cover a row that's only just in line?** It doesn't always hold there today. Such a
-  row can pass with a center and be slightly out without it. If that center is misread, it then
-  doesn't clear its hole, which can fail and be sent for welding. In random rows that passed, one
-  slip did that to about 1 in 100 with centers scattered up to the limit, and to none of 15,000 within
-  two thirds of it. The ticket that added clearing says exactly which holes are spared, so that's
-  kept. A fix would also spare a hole if some other value of one center would let the row pass.
 - **Should a hole be judged out to its faces?** It's judged only where it was measured. An askew hole
   is further off at its faces, so it can pass, or be recut and not clean up there, against rule 6.
   Centers 0.029 off at depths 30 and 60 of 90 pass, though the faces are 0.087 off. A fix would ask
@@ -43,8 +37,8 @@
    compared with a limit.
 2. A suspicious reading is never dropped to make a hole pass.
 3. Adding the same offset to every center never changes the verdict on their alignment.
-4. One wrong reading never fails a row that's otherwise good. (The first two open questions are the
-   known cases in which it does.)
+4. One wrong diameter never fails a row that would otherwise pass, and nor does one wrong center that
+   isn't borne out.
 5. A hole that hasn't been measured all over never passes.
 6. The crew is never told to recut a hole that has too little metal left. (The open questions on
    temperatures, faces and another hole's center are the known cases in which they are.)
@@ -70,6 +64,9 @@
   measured again, except any that's borne out (see README.md). Each is left out alone, and the row
   is judged again with no further trials. It clears a hole if none of that hole's centers is
   then named.
+- A hole that's still out of line is cleared if some other x and y for any one center of the row that
+  isn't borne out would put the whole row in line. If the best value misses the limit by 0.002 or
+  less, the owner accepts either answer. Here it may clear at 0.001 over, and never does at 0.002.
 - A cleared hole gets nothing about being out of line, bored on the axis or recut. It gets a line
   under "Measure again" for each center that clears it, after its diameters and in the sheet's order.
   Holes that wait on it name it, and other holes' verdicts, lines and figures don't change.

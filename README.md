@@ -38,6 +38,10 @@ its diameters fail it, and that center, which may be another hole's, is to be me
 center isn't tried once it's *borne out* by a repeat at the same depth, no further from it than the
 alignment limit.
 
+A row that's only just in line can need every one of its centers. So a hole is also cleared if some
+other x and y for any one center that isn't borne out would put the whole row in line. Each such
+center is to be measured again.
+
 **Measure three centers in each hole.** Where a hole has only two and something else is wrong in the
 row, the sheet often can't tell a slip from a hole that's askew, and a sound hole can fail. And
 before you weld or recut a hole that's out of line, settle any doubtful centers in the others, since
@@ -48,10 +52,6 @@ further off at its faces than at its centers.
 
 **Don't set the bar for a recut by the common axis.** The hole that's out of line has dragged it. Use
 the holes that the recut names: the x and y under "Out of tolerance" are measured from their axis.
-
-**In a row that's only just in line, one slip can still fail a sound hole,** even with three centers.
-That happens if the row would be slightly out without that center. So if one of a failed hole's
-centers is far off and the others only just, measure them again before you weld it.
 
 **Check the temperature lines yourself.** The checker never doubts one, and a wrong one moves all the
 diameters below it alike. `part=72` for 27 takes 0.052 off a 100 mm hole in steel. That's enough to
@@ -114,8 +114,11 @@ named for measuring again, and which missing readings are listed.
 - In a row of three or more holes, if there's just one that the others line up without, and it's off
   their axis, no other hole is called out of line. That's the hole that the readings point to, and no
   proof can say that it's the one that was really bored wrong.
-- A hole is never called out of line while one of the centers to try clears it. It's spared only if
-  one does, and then the centers found for it are exactly those that do.
+- A hole is never called out of line while one of the centers to try clears it, and then the centers
+  found for it are exactly those that do.
+- No hole is called out of line while some other x and y for one center that isn't borne out would put
+  the row in line. If nothing else clears a hole, the centers found for it are all of those, and none
+  whose best value misses the limit by more than 0.001. A hole is spared only in these two ways.
 - Trying centers never makes a hole pass, and never stops one from passing.
 
 **Verdicts.** A hole passes only if it's fully measured, and all its diameters and centers, with none

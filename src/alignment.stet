@@ -1,5 +1,5 @@
 // Decides whether the centers share one axis, and if they don't, what's to blame.
-part blame, clearing, regroup, shift_proof, standing_proof
+part blame, clearing, misreading, regroup, shift_proof, standing_proof
 
 import ./axis { Axis, Line, Offset, Point }
 import ./sheet { Center, Hole }
@@ -12,6 +12,7 @@ pub data Alignment {
   offsets: List<Offset>,
   diagnosis: Diagnosis,
   trials: List<Trial>,
+  misread: List<Point>,  // With another x and y, any one of these would put the row in line.
 }
 
 pub type Diagnosis =
@@ -94,6 +95,9 @@ pub spec fn is_judged(alignment: Alignment, points: [Point]) -> Bool {
     and is_diagnosed(alignment.diagnosis, points, alignment.limit)
     and alignment.diagnosis == diagnose(points, alignment.limit)
     and are_trials(alignment.trials, points, alignment.limit, alignment.diagnosis)
+    and are_sought(
+      alignment.misread, points, alignment.limit, alignment.diagnosis, alignment.trials,
+    )
 }
 
 // A row is called misaligned only if it's still out whichever one center is left out.
@@ -155,11 +159,13 @@ fn judge_relative(points: [Point], limit: Limit) -> Alignment {
 
   common = axis.fit(points)
   diagnosis = diagnose(points, limit)
+  trials = try_centers(points, limit, diagnosis)
   Alignment {
     limit,
     offsets: points.map(point => common.offset(point)),
     diagnosis,
-    trials: try_centers(points, limit, diagnosis),
+    trials,
+    misread: find_misread(points, limit, diagnosis, trials),
   }
 }
 
@@ -236,6 +242,8 @@ pub type Standing =
   | out_of_line(List<Offset>)
   // It looks out of line, but wouldn't without any one of these centers, which may be other holes'.
   | cleared_by(List<Point>)
+  // No center clears it that way, but the row may be in line if any one of these was misread.
+  | cleared_if_misread(List<Point>)
   // It's too far from the common axis, but it's another hole's centers that pull the axis away.
   | unsettled
 
@@ -253,8 +261,8 @@ pub fn Alignment.standing(self, hole: Int) -> Standing {
       if own.size == 1 { return :doubtful(own) }
       if own.size > 1 {
         clearing = @trials.filter(trial => not trial.diagnosis.names(hole))
-        if clearing.is_empty() { return :out_of_line(own) }
-        return :cleared_by(clearing.map(trial => trial.left_out))
+        if not clearing.is_empty() { return :cleared_by(clearing.map(trial => trial.left_out)) }
+        return if @misread.is_empty() { :out_of_line(own) } else { :cleared_if_misread(@misread) }
       }
     }
   }
@@ -265,20 +273,24 @@ pub fn Alignment.standing(self, hole: Int) -> Standing {
 
 // A hole is in line exactly when all its centers are near the common axis and none is named, so no
 // trial can make or stop a pass. It's out of line only in a misaligned row, on the word of at least
-// two centers, and if every trial still names it.
+// two centers, if every trial still names it, and if no center may have been misread.
 pub spec fn Alignment.supports(self, standing: Standing, hole: Int) -> Bool {
   is_near = every offset in @offsets {
     if offset.hole == hole { offset.distance <= @limit.units }
   }
 
   (standing is :in_line) == (is_near and not is_named(@diagnosis, hole))
-    and (standing is :out_of_line(_) | :cleared_by(_))
+    and (standing is :out_of_line(_) | :cleared_by(_) | :cleared_if_misread(_))
       == (@diagnosis is :misaligned(_) and named_centers(@diagnosis, hole).size >= 2)
     and match standing {
       :in_line => true
       :out_of_line(strays) => @diagnosis is :misaligned(_)
         and strays == named_centers(@diagnosis, hole)
         and strays.size >= 2
+        and @misread.is_empty()
+        and every trial in @trials { is_named(trial.diagnosis, hole) }
+      :cleared_if_misread(centers) => centers.size > 0
+        and centers == @misread
         and every trial in @trials { is_named(trial.diagnosis, hole) }
       :cleared_by(centers) => centers.size > 0
         and (every trial in @trials {

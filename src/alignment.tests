@@ -27,6 +27,7 @@ fn summary(points: [Point]) -> Text {
     :out_of_line(_) => "out"
     :doubtful(suspects) => suspects.map(suspect => "{suspect.line}?").join("")
     :cleared_by(centers) => centers.map(center => "({center.line}?)").join("")
+    :cleared_if_misread(centers) => centers.map(center => "[{center.line}?]").join("")
   })
 
   words.join(" ")
@@ -203,7 +204,7 @@ test "the centers that clear a hole are those of a plain model, in the sheet's o
   whole = judge(points, limit)
   for hole in 0..3 {
     match whole.standing(hole) {
-      :out_of_line(_) => expect model_clearing(points, hole).is_empty()
+      :out_of_line(_) | :cleared_if_misread(_) => expect model_clearing(points, hole).is_empty()
       :cleared_by(centers) => {
         expect centers.map(center => center.line)
           == model_clearing(points, hole).map(center => center.line)
@@ -234,7 +235,9 @@ test "if most holes are sound, they're blamed only where that leaves fewer holes
 
   points = row(offsets.map(offset => List.filled(3, offset)))
   whole = judge(points, limit)
-  blamed = holes_of(points).filter(hole => whole.standing(hole) is :out_of_line(_) | :cleared_by(_))
+  blamed = holes_of(points).filter(
+    hole => whole.standing(hole) is :out_of_line(_) | :cleared_by(_) | :cleared_if_misread(_)
+  )
   expect blamed.all(hole => offsets[hole] != 0) or blamed.size < displaced
 }
 
@@ -254,7 +257,9 @@ test "repeats that agree leave no hole cleared" (first: Trouble, second: Trouble
   once = troubled_row(first, second, [third])
   twice = once + once.map(point => Point { ..point, line: point.line + once.size })
   whole = judge(twice, limit)
-  for hole in 0..3 { expect whole.standing(hole) is not :cleared_by(_) }
+  for hole in 0..3 {
+    expect whole.standing(hole) is not :cleared_by(_) | :cleared_if_misread(_)
+  }
 }
 
 test "a repeat bears a center out if their distance rounds to the limit" {

@@ -21,7 +21,7 @@ fn try_centers(points: [Point], limit: Limit, diagnosis: Diagnosis) -> List<Tria
       }
     }
 
-    if diagnosis.names(point.hole) and not points.any(other => bears_out(other, point, limit)) {
+    if diagnosis.names(point.hole) and not has_agreeing_repeat(point, points, limit) {
       trials.push(try_center(points, limit, blamed, at))
     }
   }
@@ -58,6 +58,10 @@ fn Diagnosis.names(self, hole: Int) -> Bool {
   }
 }
 
+fn has_agreeing_repeat(point: Point, points: [Point], limit: Limit) -> Bool {
+  points.any(other => bears_out(other, point, limit))
+}
+
 // Compares squares, which is exact. Half a micrometer over the limit is the first distance that
 // rounds to more than it.
 fn bears_out(other: Point, point: Point, limit: Limit) -> Bool {
@@ -72,9 +76,15 @@ fn bears_out(other: Point, point: Point, limit: Limit) -> Bool {
 }
 
 // No center clears a hole that's out of line, and a cleared hole is given exactly those that do.
+// Other values for a center count only if leaving one out doesn't clear the hole.
 pub spec fn is_checked(standing: Standing, points: [Point], limit: Limit, hole: Int) -> Bool {
   match standing {
-    :out_of_line(_) => every at in 0..points.size { not clears(points, limit, at, hole) }
+    :out_of_line(_) => every at in 0..points.size {
+      not clears(points, limit, at, hole) and not may_be_misread(points, limit, at)
+    }
+    :cleared_if_misread(centers) => centers.size > 0
+      and are_misread(centers, points, limit, points.size)
+      and every at in 0..points.size { not clears(points, limit, at, hole) }
     :cleared_by(centers) => centers.size > 0
       and (every at, point in points {
         if clears(points, limit, at, hole) { centers.has(point) }
@@ -109,7 +119,7 @@ spec fn is_named(diagnosis: Diagnosis, hole: Int) -> Bool {
 }
 
 // The hole has another center at the same depth, at a distance that rounds to the limit or less.
-spec fn is_borne_out(points: [Point], limit: Limit, at: Int) -> Bool {
+pub spec fn is_borne_out(points: [Point], limit: Limit, at: Int) -> Bool {
   require 0 <= at < points.size
 
   point = points[at]

@@ -1,6 +1,6 @@
 // Puts the checks together, and gives each hole and the whole row a verdict.
 import ./alignment { Alignment, Standing, Trial }
-import ./axis { Line }
+import ./axis { Line, Span }
 import ./coverage { Gap }
 import ./heat
 import ./sheet { Hole, Sheet }
@@ -75,7 +75,7 @@ pub proof fn there_is_something_to_do(job: Sheet) {
   claim if inspect(job) returns inspected
       and alignment.from_first(alignment.points_of(job.holes)) returns points {
     alignment.is_straight(points, job.alignment) or any findings in inspected.holes {
-      findings.standing is :doubtful(_) | :out_of_line(_) | :cleared_by(_)
+      findings.standing is :doubtful(_) | :out_of_line(_) | :cleared_by(_) | :cleared_if_misread(_)
     }
   }
 
@@ -112,6 +112,19 @@ pub proof fn one_wrong_center_fails_nothing(job: Sheet, at: Int) {
   claim if inspect(job) returns inspected
       and alignment.from_first(alignment.points_of(job.holes)) returns points {
     if 0 <= at < points.size and alignment.is_straight(points.without(at), job.alignment) {
+      every findings in inspected.holes { findings.standing is not :out_of_line(_) }
+    }
+  }
+}
+
+// If the row would be in line with the true value of one center, misreading that center can't put
+// any hole out of line, unless a repeat bears it out.
+pub proof fn one_misread_center_fails_nothing(job: Sheet, at: Int, true_x: Span, true_y: Span) {
+  claim if inspect(job) returns inspected
+      and alignment.from_first(alignment.points_of(job.holes)) returns points {
+    if 0 <= at < points.size
+        and alignment.is_straight(axis.with_value(points, at, true_x, true_y), job.alignment)
+        and not alignment.is_borne_out(points, job.alignment, at) {
       every findings in inspected.holes { findings.standing is not :out_of_line(_) }
     }
   }

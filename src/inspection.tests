@@ -93,13 +93,12 @@ test "one wrong center fails no hole of a row that only just passes" (
   expect inspect_with(changes + [center_at(each(0..12), slip.0, slip.1)]).verdict() != :failed
 }
 
-// This is a limit of rule 4, and an open question in NOTES.md.
-test "one wrong center can fail a hole of a row that only lines up with that center" {
+test "one wrong center fails no hole of a row that only lines up with that center" {
   good = centers_at([19, -7, 17, -14, -19, 19, 2, 20, 10, -2, 15, 11])
   expect verdicts(good) == "PASS: PASS PASS PASS PASS"
-  expect verdicts(good + [(18, "center 10 -0.3 0")]) == "FAIL: RECHECK FAIL RECHECK PASS"
+  expect verdicts(good + [(18, "center 10 -0.3 0")]) == "RECHECK: RECHECK RECHECK RECHECK PASS"
 
-  // Without that center, B's next one is beyond the limit, so it doesn't clear B.
+  // Without that center, B's next one is beyond the limit, so leaving it out doesn't clear B.
   expect inspect_with(good + [(18, "")]).holes[1].standing is :doubtful(suspects)
     and suspects.any(suspect => suspect.line == 19)
 }

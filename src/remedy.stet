@@ -29,7 +29,7 @@ pub fn advise(findings: Findings) -> Remedy {
           :out_of_line(strays) => every stray in strays {
             reading.size.units + 2 * stray.distance <= size.units
           }
-          :doubtful(_) | :cleared_by(_) | :unsettled => false
+          :doubtful(_) | :cleared_by(_) | :cleared_if_misread(_) | :unsettled => false
         }
       }
   }
@@ -75,7 +75,7 @@ pub fn advise(findings: Findings) -> Remedy {
   strays: List<Offset> = match findings.standing {
     :in_line => []
     :out_of_line(own) => own
-    :doubtful(_) | :cleared_by(_) | :unsettled => return :measure_first
+    :doubtful(_) | :cleared_by(_) | :cleared_if_misread(_) | :unsettled => return :measure_first
   }
 
   needed = cleanup_size(findings.readings, strays) else return :measure_first

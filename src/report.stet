@@ -129,7 +129,15 @@ fn doubts(findings: Findings, inspected: Inspection) -> List<Text> {
 
   if findings.standing is :cleared_by(centers) {
     for center in centers {
-      items.push(describe_clearing(center, findings.hole, inspected))
+      items.push(
+        "{name_center(center, inspected)}: without it, {findings.hole.name} wouldn't be out of line"
+      )
+    }
+  }
+
+  if findings.standing is :cleared_if_misread(centers) {
+    for center in centers {
+      items.push("{name_center(center, inspected)}: if it was misread, the row may be in line")
     }
   }
 
@@ -147,10 +155,9 @@ fn describe_doubt(reading: Reading, faults: [Fault]) -> Text {
   "{located(reading)}: without it, there'd be no {listed(checks, "or")}"
 }
 
-fn describe_clearing(center: Point, cleared: Hole, inspected: Inspection) -> Text {
+fn name_center(center: Point, inspected: Inspection) -> Text {
   owner = inspected.holes[center.hole].hole
-  "the center at depth {depth_of(owner, center.line)} of {owner.name} (line {center.line}):"
-    + " without it, {cleared.name} wouldn't be out of line"
+  "the center at depth {depth_of(owner, center.line)} of {owner.name} (line {center.line})"
 }
 
 fn missing(findings: Findings) -> List<Text> {
@@ -176,7 +183,10 @@ fn describe_gap(gap: Gap) -> Text {
 fn waiting(findings: Findings, inspected: Inspection) -> List<Text> {
   if findings.standing is not :unsettled { return [] }
   suspects = inspected.holes.filter(
-    other => other.standing is :doubtful(_) | :out_of_line(_) | :cleared_by(_)
+    other => other.standing is :doubtful(_)
+      | :out_of_line(_)
+      | :cleared_by(_)
+      | :cleared_if_misread(_)
   )
   names = listed(suspects.map(other => other.hole.name), "and")
   ["off the common axis, which may have been pulled away by {names}"]
