@@ -293,3 +293,105 @@ test "each center that may have been misread is named, unless it's borne out" {
       that the old reading was a slip, take that line out yourself, as the checker never will.
     """
 }
+
+const moved_in_x: [Str; 3] = ["10 0.150 0", "45 0.150 0", "80 0.150 0"]
+
+test "a hole isn't recut on its present center while another hole has a center in doubt" {
+  holes = [
+    hole("A", 0, ["10 0 0", "45 -0.300 0", "80 0 0"]),
+    hole("B", 500, sound),
+    hole("C", 1000, moved_in_x, size: "129.600"),
+  ]
+
+  expect report_on(holes) == """
+    FAIL: 1 passed, 1 failed, 1 to recheck
+
+    Hole  Verdict  Smallest  Largest  Taper  Ovality  Off axis
+    A     RECHECK   130.030  130.030  0.000    0.000     0.192
+    B     PASS      130.030  130.030  0.000    0.000     0.025
+    C     FAIL      129.600  129.600  0.000    0.000     0.018
+
+    Sizes are in mm at 20 °C. The common axis runs from x=-0.116 y=0.000 at 10 to x=0.150 y=0.000 at 1080.
+
+    Out of tolerance
+      C: undersize, min 130.000: 129.600 at depth 10, 0° (line 23)
+
+    Measure again
+      A: the center at depth 45 of A (line 10): without it, A wouldn't be out of line
+      Add each new reading as another line. If it bears out a fault, the hole fails. If it shows
+      that the old reading was a slip, take that line out yourself, as the checker never will.
+
+    Waiting on other holes
+      C: no advice on cutting it while there's a doubt about A
+    """
+}
+
+test "another hole's center doesn't turn a recut into welding" {
+  holes = [
+    hole("A", 0, sound),
+    hole("B", 260, sound),
+    hole("C", 900, ["10 0 0", "45 0 0", "80 -0.035 0"]),
+    hole("D", 1160, moved_in_x, size: "129.750"),
+  ]
+
+  expect report_on(holes) == """
+    FAIL: 2 passed, 1 failed, 1 to recheck
+
+    Hole  Verdict  Smallest  Largest  Taper  Ovality  Off axis
+    A     PASS      130.030  130.030  0.000    0.000     0.023
+    B     PASS      130.030  130.030  0.000    0.000     0.008
+    C     RECHECK   130.030  130.030  0.000    0.000     0.103
+    D     FAIL      129.750  129.750  0.000    0.000     0.064
+
+    Sizes are in mm at 20 °C. The common axis runs from x=-0.023 y=0.000 at 10 to x=0.092 y=0.000 at 1240.
+
+    Out of tolerance
+      D: undersize, min 130.000: 129.750 at depth 10, 0° (line 32)
+      D: out of line, limit 0.030: the center at depth 10 (line 36) is 0.165 (x=0.165 y=0.000) from the axis of A, B and C
+      D: out of line, limit 0.030: the center at depth 45 (line 37) is 0.165 (x=0.165 y=0.000) from the axis of A, B and C
+      D: out of line, limit 0.030: the center at depth 80 (line 38) is 0.166 (x=0.166 y=0.000) from the axis of A, B and C
+
+    Measure again
+      D: line 29: without it, there'd be enough metal to recut
+      Add each new reading as another line. If it bears out a fault, the hole fails. If it shows
+      that the old reading was a slip, take that line out yourself, as the checker never will.
+
+    Waiting on other holes
+      C: off the common axis, which may have been pulled away by D
+    """
+}
+
+test "another hole's center doesn't turn welding into a recut" {
+  holes = [
+    hole("A", 0, sound),
+    hole("B", 260, sound),
+    hole("C", 900, ["10 0 0", "45 0 0", "80 0.035 0"]),
+    hole("D", 1160, moved_in_x, size: "129.780"),
+  ]
+
+  expect report_on(holes) == """
+    FAIL: 2 passed, 1 failed, 1 to recheck
+
+    Hole  Verdict  Smallest  Largest  Taper  Ovality  Off axis
+    A     PASS      130.030  130.030  0.000    0.000     0.023
+    B     PASS      130.030  130.030  0.000    0.000     0.011
+    C     RECHECK   130.030  130.030  0.000    0.000     0.074
+    D     FAIL      129.780  129.780  0.000    0.000     0.053
+
+    Sizes are in mm at 20 °C. The common axis runs from x=-0.023 y=0.000 at 10 to x=0.104 y=0.000 at 1240.
+
+    Out of tolerance
+      D: undersize, min 130.000: 129.780 at depth 10, 0° (line 32)
+      D: out of line, limit 0.030: the center at depth 10 (line 36) is 0.135 (x=0.135 y=0.000) from the axis of A, B and C
+      D: out of line, limit 0.030: the center at depth 45 (line 37) is 0.135 (x=0.135 y=0.000) from the axis of A, B and C
+      D: out of line, limit 0.030: the center at depth 80 (line 38) is 0.134 (x=0.134 y=0.000) from the axis of A, B and C
+
+    Measure again
+      D: line 29: without it, there'd be too little metal to recut
+      Add each new reading as another line. If it bears out a fault, the hole fails. If it shows
+      that the old reading was a slip, take that line out yourself, as the checker never will.
+
+    Waiting on other holes
+      C: off the common axis, which may have been pulled away by D
+    """
+}
