@@ -1,6 +1,7 @@
 import ./reader
 import ./samples { b_moved_to, inspect_with, sheet_with }
 import ./units { Millimeters }
+import ./wording { millimeters }
 
 fn for_b(changes: [(Int, Text)]) -> Remedy { advise(inspect_with(changes).holes[1]) }
 
@@ -66,6 +67,27 @@ test "no slip in a hole that has the metal to be recut sends it to be welded" (
   }
 
   expect for_b_of(each(2..=4), changes) is not :too_far_off(_)
+}
+
+type Displacement = Int where 150 <= it <= 400
+type Misreading = Int where -45 <= it <= 45
+
+// B is displaced, and has just the metal to be bored on the true axis, or a micrometer too little.
+test "whatever one center of another hole reads, a cut that's advised is the right one" (
+  displacement: Displacement,
+  slip: Misreading,
+) {
+  set_time_limit(120s)
+  spare = each(-1, 0)
+  size = millimeters(100_054 - 2 * displacement - spare)
+  (line, depth) = each((9, 10), (10, 50), (11, 90), (27, 10), (28, 50), (29, 90))
+  changes = b_sized([size, size, size, size]) + b_moved_to(millimeters(displacement))
+
+  // A small slip stays in the axis, and a large one is doubted.
+  x = millimeters(slip * each(1, 20))
+  remedy = for_b_of(each(3, 4), changes + [(line, "center {depth} {x} 0")])
+  if remedy is :recut(_) { expect spare >= 0 }
+  if remedy is :too_far_off(_) { expect spare < 0 }
 }
 
 // B's diameters are at depths 10 and 90, where it's 0.094 from the axis.
