@@ -69,7 +69,7 @@
   less, the owner accepts either answer. Here it may clear at 0.001 over, and never does at 0.002.
 - A cleared hole gets nothing about being out of line, bored on the axis or recut. It gets a line
   under "Measure again" for each center that clears it, after its diameters and in the sheet's order.
-  Holes that wait on it name it, and other holes' verdicts, lines and figures don't change.
+  Holes that wait on it name it, and other holes' verdicts and figures don't change.
 - A row of 12 holes with 5 centers each is checked within a second, however far out it is.
 - The axis comes from the centers that there are, so a hole's verdict can change as others are measured.
 - Too much metal is gone if oversize is confirmed, or if a hole is out of line and its largest
@@ -77,6 +77,8 @@
   of its own readings, the reading is to be measured again. Without a center that isn't borne out, the
   others are measured anew: from the holes that the row then points to, or else from the same ones.
 - No recut is advised while a hole has a doubtful or missing reading, or is waiting on another hole.
+- While other holes have a center listed under "Measure again", a hole that would be recut, or called
+  too far off to bore on the axis, waits on all of them instead. An oversize hole doesn't wait.
 - If a hole that's out of line has diameters nearer a face than its centers, a recut allows for the
   worst: that its outermost centers are each as far off as its furthest, on opposite sides. If that's
   over the max, centers at its outermost diameters are listed under "Not measured yet" instead.

@@ -247,6 +247,11 @@ pub type Standing =
   // It's too far from the common axis, but it's another hole's centers that pull the axis away.
   | unsettled
 
+// The report lists a center under this hole, to be measured again.
+pub fn Standing.has_center_in_doubt(self) -> Bool {
+  self is :doubtful(_) | :cleared_by(_) | :cleared_if_misread(_)
+}
+
 pub fn Alignment.standing(self, hole: Int) -> Standing {
   claim @supports(result, hole)
 

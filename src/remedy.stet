@@ -15,9 +15,36 @@ pub type Remedy =
   | check_stock(lines: List<Int>)
   // There's enough metal at its centers, but it takes one at each of these depths to be sure of it.
   | needs_centers(depths: List<Coordinate>)
+  // These other holes have a center in doubt, which may have moved the axis.
+  | wait_for(holes: List<Text>)
   | measure_first
 
-pub fn advise(findings: Findings) -> Remedy {
+// `row` is the findings on every hole.
+pub fn advise(findings: Findings, row: [Findings]) -> Remedy {
+  // No metal is cut, or welded for being off the axis, while any hole has a center in doubt.
+  claim if result is :recut(_) | :too_far_off(_) {
+    every other in row { other.standing is :in_line | :out_of_line(_) | :unsettled }
+  }
+
+  // Other holes can only hold such advice back, and never change it.
+  claim if own_remedy(findings) returns trusting {
+    doubted = row.filter(other => other.standing.has_center_in_doubt())
+    if trusting is :recut(_) | :too_far_off(_) and doubted.size > 0 {
+      result is :wait_for(names) and names == doubted.map(other => other.hole.name)
+    } else {
+      result == trusting
+    }
+  }
+
+  remedy = own_remedy(findings)
+  if remedy is not :recut(_) | :too_far_off(_) { return remedy }
+
+  doubted = row.filter(other => other.standing.has_center_in_doubt())
+  if doubted.is_empty() { remedy } else { :wait_for(doubted.map(other => other.hole.name)) }
+}
+
+// The advice if no other hole's center was misread.
+fn own_remedy(findings: Findings) -> Remedy {
   // A recut stays within the hole's limits, and reaches its wall at every reading, even on the side
   // that's furthest from the axis.
   claim if result is :recut(size) {
@@ -139,21 +166,21 @@ fn is_enough_without(line: Int, findings: Findings, strays: [Offset]) -> Bool {
 }
 
 // What the advice means for a hole that has been examined, in terms of its readings alone.
-pub proof fn advice_follows_the_readings(findings: Findings) {
+pub proof fn advice_follows_the_readings(findings: Findings, row: [Findings]) {
   require inspection.is_examined(findings, findings.hole)
 
   spec limits = findings.hole.limits
   spec readings = findings.readings
 
   // It's called oversize exactly when two of its diameters are over the max.
-  claim if advise(findings) returns remedy {
+  claim if advise(findings, row) returns remedy {
     (remedy is :oversize) == any i, a in readings {
       any j, b in readings { i != j and a.size > limits.max and b.size > limits.max }
     }
   }
 
   // It isn't recut until it's fully measured, and no fault rests on one diameter.
-  claim if advise(findings) returns remedy {
+  claim if advise(findings, row) returns remedy {
     if remedy is :recut(_) {
       coverage.is_fully_measured(findings.hole) and every check: Check {
         sizes.meets(check, limits, readings) or sizes.is_borne_out(check, limits, readings)

@@ -3,7 +3,7 @@ import ./samples { b_moved_to, inspect_with, sheet_with }
 import ./units { Millimeters }
 import ./wording { millimeters }
 
-fn for_b(changes: [(Int, Text)]) -> Remedy { advise(inspect_with(changes).holes[1]) }
+fn for_b(changes: [(Int, Text)]) -> Remedy { for_b_of(4, changes) }
 
 // The changes that set B's four diameters.
 fn b_sized(sizes: [Str]) -> List<(Int, Text)> {
@@ -37,7 +37,8 @@ test "one reading doesn't send a hole to be welded" {
 fn for_b_of(holes: Int, changes: [(Int, Text)]) -> Remedy {
   var job = reader.read(sheet_with(changes))
   job.holes.truncate(holes)
-  advise(inspection.inspect(job).holes[1])
+  row = inspection.inspect(job).holes
+  advise(row[1], row)
 }
 
 test "a slip that drags the axis of two holes doesn't send its own hole to be welded" {
@@ -45,8 +46,13 @@ test "a slip that drags the axis of two holes doesn't send its own hole to be we
   expect for_b_of(2, askew) is :recut(_)
   expect for_b_of(2, askew + [(19, "center 50 0 0.9")]) == :check_stock([19])
 
-  // A repeat that agrees settles it.
-  expect for_b_of(2, askew + [(19, "center 50 0 0.9\ncenter 50 0 0.9")]) is :too_far_off(_)
+  // A repeat that agrees settles it, once A's centers, which it puts in doubt, are repeated too.
+  repeated = askew + [(19, "center 50 0 0.9\ncenter 50 0 0.9")]
+  expect for_b_of(2, repeated) == :wait_for(["A"])
+  expect for_b_of(
+    2,
+    repeated + [(10, "center 10 0 0\ncenter 50 0 0\ncenter 50 0 0\ncenter 90 0 0")],
+  ) is :too_far_off(_)
 }
 
 type Error = Millimeters where -0.1 <= it <= 0.1
@@ -126,7 +132,7 @@ test "a recut on the axis reaches the wall at every diameter, wherever the cente
   }
 
   findings = inspect_with(changes).holes[1]
-  if findings.standing is :out_of_line(_) and advise(findings) is :recut(size) {
+  if findings.standing is :out_of_line(_) and for_b(changes) is :recut(size) {
     for depth in [10, 90] {
       expect 99_700 + 2 * (shift + tilt * (depth - 50)).abs() <= size.units
     }

@@ -17,7 +17,7 @@ const how_to_repeat = """
 pub fn write(inspected: Inspection) -> Text {
   overview.write(inspected)
     + section("Out of tolerance", inspected, findings => out_of_tolerance(findings, inspected))
-    + section("Too much metal gone", inspected, findings => metal_gone(findings))
+    + section("Too much metal gone", inspected, findings => metal_gone(findings, inspected))
     + section("Can be recut", inspected, findings => recut(findings, inspected))
     + section(
       "Measure again",
@@ -25,7 +25,7 @@ pub fn write(inspected: Inspection) -> Text {
       findings => doubts(findings, inspected),
       footer: how_to_repeat,
     )
-    + section("Not measured yet", inspected, findings => missing(findings))
+    + section("Not measured yet", inspected, findings => missing(findings, inspected))
     + section("Waiting on other holes", inspected, findings => waiting(findings, inspected))
 }
 
@@ -88,13 +88,13 @@ fn reference(inspected: Inspection) -> Text {
   listed(blamed.reference.map(hole => inspected.holes[hole].hole.name), "and")
 }
 
-fn remedy_for(findings: Findings) -> Remedy? {
-  if findings.verdict() is :failed { remedy.advise(findings) } else { none }
+fn remedy_for(findings: Findings, inspected: Inspection) -> Remedy? {
+  if findings.verdict() is :failed { remedy.advise(findings, inspected.holes) } else { none }
 }
 
-fn metal_gone(findings: Findings) -> List<Text> {
+fn metal_gone(findings: Findings, inspected: Inspection) -> List<Text> {
   max_size = findings.hole.limits.max
-  match remedy_for(findings) {
+  match remedy_for(findings, inspected) {
     some(:oversize) => findings.readings.filter(reading => reading.size > max_size).map(reading => {
       "{located(reading)} is {reading.size - max_size} over the max"
     })
@@ -106,7 +106,7 @@ fn metal_gone(findings: Findings) -> List<Text> {
 }
 
 fn recut(findings: Findings, inspected: Inspection) -> List<Text> {
-  some(:recut(size)) = remedy_for(findings) else return []
+  some(:recut(size)) = remedy_for(findings, inspected) else return []
   center = if findings.standing is :in_line {
     "its present center"
   } else {
@@ -141,7 +141,7 @@ fn doubts(findings: Findings, inspected: Inspection) -> List<Text> {
     }
   }
 
-  if remedy_for(findings) is some(:check_stock(lines)) {
+  if remedy_for(findings, inspected) is some(:check_stock(lines)) {
     for line in lines {
       items.push("line {line}: without it, there'd be enough metal to recut")
     }
@@ -160,9 +160,9 @@ fn name_center(center: Point, inspected: Inspection) -> Text {
   "the center at depth {depth_of(owner, center.line)} of {owner.name} (line {center.line})"
 }
 
-fn missing(findings: Findings) -> List<Text> {
+fn missing(findings: Findings, inspected: Inspection) -> List<Text> {
   var items = findings.gaps.map(gap => describe_gap(gap))
-  if remedy_for(findings) is some(:needs_centers(depths)) {
+  if remedy_for(findings, inspected) is some(:needs_centers(depths)) {
     for depth in depths {
       items.push("a center at depth {plain(depth)}, to see if a recut would clean up there")
     }
@@ -181,12 +181,13 @@ fn describe_gap(gap: Gap) -> Text {
 }
 
 fn waiting(findings: Findings, inspected: Inspection) -> List<Text> {
+  if remedy_for(findings, inspected) is some(:wait_for(doubted)) {
+    return ["no advice on cutting it while there's a doubt about {listed(doubted, "and")}"]
+  }
+
   if findings.standing is not :unsettled { return [] }
   suspects = inspected.holes.filter(
-    other => other.standing is :doubtful(_)
-      | :out_of_line(_)
-      | :cleared_by(_)
-      | :cleared_if_misread(_)
+    other => other.standing is :out_of_line(_) or other.standing.has_center_in_doubt()
   )
   names = listed(suspects.map(other => other.hole.name), "and")
   ["off the common axis, which may have been pulled away by {names}"]

@@ -97,6 +97,16 @@ test "with two slips, each is measured from the holes that have none" {
     == "B: the center at depth 50 (line 19) is 0.400 (x=0.400 y=0.000) from the axis of A and C"
 }
 
+test "a cut waits for every hole that has a center in doubt, but an oversize hole doesn't" {
+  slips: List<(Int, Text)> = [(19, "center 50 0.06 0"), (37, "center 50 0 0.06")]
+  undersize: List<(Int, Text)> = [(5, "diameter 10 0 99.99"), (7, "diameter 90 0 99.99")]
+  oversize: List<(Int, Text)> = [(5, "diameter 10 0 100.06"), (7, "diameter 90 0 100.06")]
+  expect lines_under("Waiting on other holes", slips + undersize)[0]
+    == "A: no advice on cutting it while there's a doubt about B and D"
+  expect lines_under("Can be recut", slips + undersize).is_empty()
+  expect lines_under("Too much metal gone", slips + oversize).size == 2
+}
+
 // A has a slip, and D has no centers. With B displaced as well, the slip makes A look out of line.
 const slip_in_a: List<(Int, Text)> = [(9, "center 10 0.3 0"), (36, ""), (37, ""), (38, "")]
 
