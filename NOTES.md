@@ -26,10 +26,6 @@
   be blamed on the wrong hole, which may then be sent for welding. That happened to about 1 in 100
   random rows. Moving the one that's named still straightens the row. Longer rows with several holes
   displaced can be as unclear, and the fewest holes that are found are blamed.
-- **Should "too much metal gone" wait for another hole's doubtful center?** It doesn't. A hole that's
-  truly out of line is measured from an axis that may include a slip, which can tip it from a recut
-  to welding, or the other way, against rule 6. One or the other happened to 15 in 1,000 random rows
-  of three with both troubles. The ticket that added clearing kept the lines of uncleared holes as they were.
 - **Which way does half a micrometer round?** Up, or away from 0 for a negative x or y.
 
 ## Rules that must always hold
@@ -41,7 +37,7 @@
    isn't borne out.
 5. A hole that hasn't been measured all over never passes.
 6. The crew is never told to recut a hole that has too little metal left. (The open questions on
-   temperatures, faces and another hole's center are the known cases in which they are.)
+   temperatures and faces are the known cases in which they are.)
 7. A hole is never called out of line while one of the centers to try clears it.
 8. Trying centers never makes a hole pass, and never stops one from passing.
 
@@ -79,6 +75,10 @@
 - No recut is advised while a hole has a doubtful or missing reading, or is waiting on another hole.
 - While other holes have a center listed under "Measure again", a hole that would be recut, or called
   too far off to bore on the axis, waits on all of them instead. An oversize hole doesn't wait.
+- Otherwise, if it's out of line, each center of the other holes that it's measured from is left out
+  in turn, unless it's borne out. The same holes' axis is fitted again, and the sum above is worked
+  out anew. Each center that reverses the answer is to be measured again, in place of the advice.
+  As with its own centers, only those that are then beyond the limit count as a distance to move.
 - If a hole that's out of line has diameters nearer a face than its centers, a recut allows for the
   worst: that its outermost centers are each as far off as its furthest, on opposite sides. If that's
   over the max, centers at its outermost diameters are listed under "Not measured yet" instead.

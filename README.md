@@ -42,10 +42,12 @@ A row that's only just in line can need every one of its centers. So a hole is a
 other x and y for any one center that isn't borne out would put the whole row in line. Each such
 center is to be measured again.
 
+Other holes' centers set the axis that a hole is cut on. So the report doesn't say to recut a hole, or
+that it's too far off to recut, while another hole has a center to measure again. And if one center
+of another hole decides between those two, it asks for that center instead.
+
 **Measure three centers in each hole.** Where a hole has only two and something else is wrong in the
-row, the sheet often can't tell a slip from a hole that's askew, and a sound hole can fail. And
-before you weld or recut a hole that's out of line, settle any doubtful centers in the others, since
-they can move the axis that it's measured from.
+row, the sheet often can't tell a slip from a hole that's askew, and a sound hole can fail.
 
 **Measure close to the faces.** A hole is judged only where it was measured, and one that's askew is
 further off at its faces than at its centers.
@@ -128,15 +130,18 @@ sheet that wasn't checked.
 
 **Remedies.**
 - A hole is called oversize exactly when two of its diameters are over the max.
-- Otherwise, it's called too far off exactly when it's out of line, and its largest diameter plus
+- Otherwise, its own readings make it too far off exactly when it's out of line, and its largest diameter plus
   twice its furthest center's distance is over the max, whichever one of its lines is left out. If
   that rests on one line, the lines to measure again are exactly those that it rests on. The axis is
   fitted again without each center that's left out, unless that one is borne out.
-- A recut is advised exactly when the hole has no reading missing or in doubt, isn't waiting on
-  another, and is sure to have enough metal left. It starts at the least size within the hole's limits
+- They call for a recut exactly when the hole has no reading missing or in doubt, isn't pulled off the
+  axis by another, and is sure to have enough metal left. It starts at the least size within the hole's limits
   that's sure to cover the move to the axis at every measured diameter. Beyond the outermost centers,
   that allows for a hole that's askew. Only tested: that the allowance is enough for a straight bore,
   and which centers are asked for when there isn't the metal for it.
+- Either of those is advised unless another hole has a center in doubt, or else leaving one center out
+  of the axis would reverse whether too much metal is gone. Exactly those holes or centers are named
+  instead. The centers tried are all those of the other holes in that axis that aren't borne out.
 
 **The report** is only tested: that it prints these findings and remedies, under the right hole, and
 its table, wording and order. So is the speed.

@@ -1,5 +1,5 @@
 // Decides whether the centers share one axis, and if they don't, what's to blame.
-part blame, clearing, misreading, regroup, shift_proof, standing_proof
+part blame, clearing, misreading, refit, regroup, shift_proof, standing_proof
 
 import ./axis { Axis, Line, Offset, Point }
 import ./sheet { Center, Hole }

@@ -1,5 +1,5 @@
 // Puts the checks together, and gives each hole and the whole row a verdict.
-import ./alignment { Alignment, Standing, Trial }
+import ./alignment { Alignment, Refit, Standing, Trial }
 import ./axis { Line, Span }
 import ./coverage { Gap }
 import ./heat
@@ -22,6 +22,7 @@ pub data Findings {
   gaps: List<Gap>,
   standing: Standing,
   trials: List<Trial>,  // Those that leave out one of its own centers.
+  refits: List<Refit>,  // These leave out a center of another hole.
 }
 
 pub fn inspect(job: Sheet) -> Inspection {
@@ -34,6 +35,11 @@ pub fn inspect(job: Sheet) -> Inspection {
 
   claim every index, findings in result.holes {
     findings.trials == result.alignment.trials.filter(trial => trial.left_out.hole == index)
+  }
+
+  claim every index, findings in result.holes {
+    points = alignment.from_first(alignment.points_of(job.holes))
+    result.alignment.are_refits(findings.refits, points, index, findings.standing)
   }
 
   // A hole is never called out of line while one of the centers to try clears it, and is spared
@@ -59,12 +65,14 @@ pub fn inspect(job: Sheet) -> Inspection {
   }
 
   aligned = alignment.judge(alignment.points_of(job.holes), job.alignment)
+  relative = alignment.from_first(alignment.points_of(job.holes))
   var holes = List<Findings>()
   for index, hole in job.holes {
     invariant holes.size == index
 
     trials = aligned.trials.filter(trial => trial.left_out.hole == index)
-    holes.push(examine(hole, aligned.standing(index), trials))
+    standing = aligned.standing(index)
+    holes.push(examine(hole, standing, trials, aligned.refits(relative, index, standing)))
   }
 
   Inspection { alignment: aligned, holes }
@@ -152,12 +160,13 @@ pub spec fn is_examined(findings: Findings, hole: Hole) -> Bool {
       == (findings.standing is :out_of_line(_) or sizes.fails_for_sure(hole.limits, readings))
 }
 
-fn examine(hole: Hole, standing: Standing, trials: [Trial]) -> Findings {
-  claim is_examined(result, hole) and result.standing == standing and result.trials == trials
+fn examine(hole: Hole, standing: Standing, trials: [Trial], refits: [Refit]) -> Findings {
+  claim is_examined(result, hole) and result.standing == standing
+  claim result.trials == trials and result.refits == refits
 
   readings = hole.diameters.map(diameter => sizes.corrected(diameter))
   faults = sizes.find_faults(hole.limits, readings)
-  Findings { hole, readings, faults, gaps: coverage.find_gaps(hole), standing, trials }
+  Findings { hole, readings, faults, gaps: coverage.find_gaps(hole), standing, trials, refits }
 }
 
 pub fn Findings.verdict(self) -> Verdict {

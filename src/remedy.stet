@@ -13,6 +13,8 @@ pub type Remedy =
   | too_far_off(size: i128)
   // It looks too far off, but wouldn't without any one of these lines.
   | check_stock(lines: List<Int>)
+  // It looks as if it can be recut, but would be too far off without any one of these lines.
+  | check_spare(lines: List<Int>)
   // There's enough metal at its centers, but it takes one at each of these depths to be sure of it.
   | needs_centers(depths: List<Coordinate>)
   // These other holes have a center in doubt, which may have moved the axis.
@@ -26,13 +28,26 @@ pub fn advise(findings: Findings, row: [Findings]) -> Remedy {
     every other in row { other.standing is :in_line | :out_of_line(_) | :unsettled }
   }
 
-  // Other holes can only hold such advice back, and never change it.
-  claim if own_remedy(findings) returns trusting {
+  // Nor does that rest on any one center of another hole.
+  claim every refit in findings.refits {
+    is_short_without = is_short(findings.readings, refit.strays, findings.hole.limits.max)
+    (if result is :recut(_) { not is_short_without })
+      and if result is :too_far_off(_) { is_short_without }
+  }
+
+  // Other holes only hold such advice back, and only for those two reasons.
+  claim if own_remedy(findings) returns own {
     doubted = row.filter(other => other.standing.has_center_in_doubt())
-    if trusting is :recut(_) | :too_far_off(_) and doubted.size > 0 {
+    if own is not :recut(_) | :too_far_off(_) {
+      result == own
+    } else if doubted.size > 0 {
       result is :wait_for(names) and names == doubted.map(other => other.hole.name)
     } else {
-      result == trusting
+      match result {
+        :check_stock(lines) => own is :too_far_off(_) and are_reversals(lines, findings, true)
+        :check_spare(lines) => own is :recut(_) and are_reversals(lines, findings, false)
+        else => result == own
+      }
     }
   }
 
@@ -40,7 +55,17 @@ pub fn advise(findings: Findings, row: [Findings]) -> Remedy {
   if remedy is not :recut(_) | :too_far_off(_) { return remedy }
 
   doubted = row.filter(other => other.standing.has_center_in_doubt())
-  if doubted.is_empty() { remedy } else { :wait_for(doubted.map(other => other.hole.name)) }
+  if not doubted.is_empty() { return :wait_for(doubted.map(other => other.hole.name)) }
+
+  is_too_far_off = remedy is :too_far_off(_)
+  lines = findings.refits
+    .filter(
+      refit => lacks_metal(findings.readings, refit.strays, findings.hole.limits.max)
+        != is_too_far_off
+    )
+    .map(refit => refit.line)
+  if lines.is_empty() { return remedy }
+  if is_too_far_off { :check_stock(lines) } else { :check_spare(lines) }
 }
 
 // The advice if no other hole's center was misread.
@@ -161,8 +186,14 @@ fn is_enough_without(line: Int, findings: Findings, strays: [Offset]) -> Bool {
     none => strays.filter(stray => stray.line != line)
   }
 
-  needed = cleanup_size(findings.readings.filter(reading => reading.line != line), moves)
-  not (needed is some(size) and size > findings.hole.limits.max.units)
+  readings = findings.readings.filter(reading => reading.line != line)
+  not lacks_metal(readings, moves, findings.hole.limits.max)
+}
+
+fn lacks_metal(readings: [Reading], strays: [Offset], max_size: Rounded) -> Bool {
+  claim result == is_short(readings, strays, max_size)
+
+  cleanup_size(readings, strays) is some(size) and size > max_size.units
 }
 
 // What the advice means for a hole that has been examined, in terms of its readings alone.
@@ -241,5 +272,15 @@ spec fn causes_shortage(line: Int, findings: Findings, moves: [Offset]) -> Bool 
   match findings.trials.first_where(trial => trial.left_out.line == line) {
     some(trial) => not is_short(readings, trial.strays, max_size)
     none => not is_short(readings, moves.filter(move => move.line != line), max_size)
+  }
+}
+
+// There are some, and they're exactly the other holes' lines without which the answer is reversed.
+spec fn are_reversals(lines: [Int], findings: Findings, was_short: Bool) -> Bool {
+  lines.size > 0 and every line: Int {
+    lines.has(line) == any refit in findings.refits {
+      refit.line == line
+        and is_short(findings.readings, refit.strays, findings.hole.limits.max) != was_short
+    }
   }
 }

@@ -75,6 +75,12 @@ test "no slip in a hole that has the metal to be recut sends it to be welded" (
   expect for_b_of(each(2..=4), changes) is not :too_far_off(_)
 }
 
+test "another hole's center decides the cut once a repeat bears it out" {
+  moved = b_sized(rough) + b_moved_to("0.078")
+  expect for_b(moved + [(9, "center 10 0.02 0")]) == :check_spare([9])
+  expect for_b(moved + [(9, "center 10 0.02 0\ncenter 10 0.02 0")]) is :recut(_)
+}
+
 type Displacement = Int where 150 <= it <= 400
 type Misreading = Int where -45 <= it <= 45
 

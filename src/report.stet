@@ -141,13 +141,13 @@ fn doubts(findings: Findings, inspected: Inspection) -> List<Text> {
     }
   }
 
-  if remedy_for(findings, inspected) is some(:check_stock(lines)) {
-    for line in lines {
-      items.push("line {line}: without it, there'd be enough metal to recut")
-    }
+  items + match remedy_for(findings, inspected) {
+    some(:check_stock(lines)) =>
+      lines.map(line => "line {line}: without it, there'd be enough metal to recut")
+    some(:check_spare(lines)) =>
+      lines.map(line => "line {line}: without it, there'd be too little metal to recut")
+    else => []
   }
-
-  items
 }
 
 fn describe_doubt(reading: Reading, faults: [Fault]) -> Text {
