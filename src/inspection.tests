@@ -1,6 +1,6 @@
 import random
-import ./samples { b_moved_to, inspect_with }
-import ./units { Millimeters }
+import ./samples { b_moved_to, inspect_with, sheet_with }
+import ./units { Celsius, Millimeters }
 import ./wording { millimeters }
 
 // The row's verdict comes first, and then each hole's.
@@ -101,4 +101,24 @@ test "one wrong center fails no hole of a row that only lines up with that cente
   // Without that center, B's next one is beyond the limit, so leaving it out doesn't clear B.
   expect inspect_with(good + [(18, "")]).holes[1].standing is :doubtful(suspects)
     and suspects.any(suspect => suspect.line == 19)
+}
+
+type Apart = Celsius where 20 < it <= 250
+type Bore = Millimeters where 99 <= it <= 101
+
+test "a hole is only rechecked, whatever its size, if one temperature is far from the other" (
+  apart: Apart,
+  size: Bore,
+) {
+  set_time_limit(120s)
+  wrong = Celsius(22) + apart * each(1, -1)
+  figures = each("part={wrong} gauge=22", "part=22 gauge={wrong}")
+  var changes =
+    List.filled_by(4, at => (14 + at, "diameter {10 + at / 2 * 80} {at % 2 * 90} {size}"))
+
+  // The line is above all of B's diameters, some of them or none.
+  above = each(14, 16, 18)
+  text = sheet_with(changes)
+  changes.push((above, "temperature {figures}\n{text.lines()[above - 1]}"))
+  expect verdicts(changes) == "RECHECK: PASS RECHECK PASS PASS"
 }
