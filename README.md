@@ -91,8 +91,8 @@ and in its back third, two angles at least 45° apart, and each of its angles at
 The proofs cover every run that ends without a crash. That none crashes is only tested, though an
 overflow is checked for at run time and would stop the program.
 
-**Reading.** A sheet that's accepted has a hole for each hole line, with exactly the diameters and
-centers written below it, and with the values written. Each diameter has the latest temperatures of
+**Reading.** A sheet that's accepted has a hole for each hole line, with exactly the temperatures,
+diameters and centers written below it, and with the values written. Each diameter has the latest temperatures of
 its own hole, and no line but a blank one or a comment is passed over. Only tested: that a proper
 sheet is accepted, which mistakes refuse one, such as an odd line break in a comment, and the messages.
 

@@ -4,6 +4,9 @@ import ./units { CorrectedSize, Expansion, Length, Rounded, Temperature }
 // The part or the gauge, as it was when a reading was taken.
 pub data Body { expansion: Expansion, temperature: Temperature }
 
+// One temperature line of a sheet.
+pub data Temperatures { line: Int, part: Temperature, gauge: Temperature }
+
 const reference_temperature: Temperature = 20
 
 // An expansion has three decimal places of a millionth, and a temperature has two.

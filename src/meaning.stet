@@ -20,7 +20,7 @@ spec fn are_understood(lines: [Str], end: Int) -> Bool {
     kind = kind_of(lines[at])
     kind is not :unknown
       and if kind is :alignment | :expansion { latest(kind, lines, at) < 0 }
-      and if kind is :diameter | :center { holes_before(lines, at) > 0 }
+      and if kind is :temperature | :diameter | :center { holes_before(lines, at) > 0 }
   }
 }
 
@@ -40,11 +40,20 @@ spec fn is_hole(hole: Hole, index: Int, lines: [Str], end: Int) -> Bool {
       and holes_before(lines, at) == index
       and says_hole(values_of(lines[at]), hole.name, hole.position, hole.length, hole.limits)
   })
+    and hole.temperatures.map(taken => taken.line)
+      == numbers_in_hole(:temperature, index, lines, end)
     and hole.diameters.map(diameter => diameter.line)
       == numbers_in_hole(:diameter, index, lines, end)
     and hole.centers.map(center => center.line) == numbers_in_hole(:center, index, lines, end)
+    and (every taken in hole.temperatures { are_temperatures(taken, lines) })
     and (every diameter in hole.diameters { is_diameter(diameter, lines) })
     and every center in hole.centers { is_center(center, lines) }
+}
+
+spec fn are_temperatures(taken: Temperatures, lines: [Str]) -> Bool {
+  opaque
+  at = taken.line - 1
+  0 <= at < lines.size and says_temperatures(values_of(lines[at]), taken.part, taken.gauge)
 }
 
 spec fn is_diameter(diameter: Diameter, lines: [Str]) -> Bool {

@@ -3,7 +3,7 @@
 part meaning, reader_proof
 
 import ./fields { Field, Mistake, check_names, named }
-import ./heat { Body }
+import ./heat { Body, Temperatures }
 import ./sheet { Center, Diameter, Hole, Limits, Sheet }
 import ./units { Celsius, Coordinate, Degrees, Expansion, Length, Limit, Millimeters }
 import ./units { PartsPerMillion, Rounded }
@@ -20,7 +20,7 @@ type Draft {
 }
 
 pub fn read(text: Str) -> Sheet {
-  // Every diameter and center is kept, in its own hole and with its own temperatures.
+  // Every reading is kept in its own hole, and each diameter has its own temperatures.
   claim if succeeds { is_written(result, text.trim_prefix("\u{feff}").lines()) }
 
   lines = text.trim_prefix("\u{feff}").lines()
@@ -60,7 +60,7 @@ fn Draft.add_line(edit self, number: Int, line: Str) {
     "alignment" => @set_alignment(values)
     "expansion" => @set_expansions(values)
     "hole" => @add_hole(values)
-    "temperature" => @set_temperatures(values)
+    "temperature" => @set_temperatures(number, values)
     "diameter" => @add_diameter(number, values)
     "center" => @add_center(number, values)
     else => fail Mistake {
@@ -138,15 +138,18 @@ fn overlap(a: Hole, b: Hole) -> Bool {
   a.position < b.position + b.length and b.position < a.position + a.length
 }
 
-fn Draft.set_temperatures(edit self, values: [Str]) {
-  claim if succeeds { @has_set_temperatures(old self, values) }
+fn Draft.set_temperatures(edit self, line: Int, values: [Str]) {
+  claim if succeeds { @has_set_temperatures(old self, line, values) }
 
   check_names(values, ["part", "gauge"])
-  if @holes.is_empty() { fail Mistake { message: "a hole line has to come first" } }
+  edit hole = @holes.last() else fail Mistake { message: "a hole line has to come first" }
   expansions = @expansions else fail Mistake { message: "an expansion line has to come first" }
+  part = named(values, "part").temperature()
+  gauge = named(values, "gauge").temperature()
+  hole.temperatures.push(Temperatures { line, part, gauge })
   @conditions = Conditions {
-    part: Body { expansion: expansions.part, temperature: named(values, "part").temperature() },
-    gauge: Body { expansion: expansions.gauge, temperature: named(values, "gauge").temperature() },
+    part: Body { expansion: expansions.part, temperature: part },
+    gauge: Body { expansion: expansions.gauge, temperature: gauge },
   }
 }
 

@@ -23,6 +23,7 @@ test "every kind of line is read" {
     position: 0,
     length: 80,
     limits: Limits { min: 100, max: 100.054, taper: 0.02, ovality: 0.015 },
+    temperatures: [Temperatures { line: 4, part: 31.5, gauge: 22 }],
     diameters: [Diameter { line: 6, depth: 10, angle: 90, measured: 100.0312, part, gauge }],
     centers: [Center { line: 7, depth: 70, x: 0.01, y: -0.02 }],
   }
@@ -115,6 +116,7 @@ test "any sheet that's written properly is accepted, and reads back" (entries: L
   var holes: List<Hole> = [Hole { name: "A", position: 0, length: 80, limits }]
   var part = Body { expansion: 11.5, temperature: 31.5 }
   var gauge = Body { expansion: 8, temperature: 22 }
+  holes[0].temperatures.push(Temperatures { line: 4, part: 31.5, gauge: 22 })
   for entry in entries {
     line = lines.size + 1
     last = holes.size - 1
@@ -125,9 +127,15 @@ test "any sheet that's written properly is accepted, and reads back" (entries: L
         )
         lines.push("temperature part={part.temperature} gauge={gauge.temperature}")
         holes.push(Hole { name: "H{line}", position: Coordinate(80 * line), length: 80, limits })
+        holes[last + 1].temperatures.push(Temperatures {
+          line: line + 1,
+          part: part.temperature,
+          gauge: gauge.temperature,
+        })
       }
       :heat(of_part, of_gauge) => {
         lines.push("temperature gauge={of_gauge} part={of_part}")
+        holes[last].temperatures.push(Temperatures { line, part: of_part, gauge: of_gauge })
         part.temperature = of_part
         gauge.temperature = of_gauge
       }

@@ -29,7 +29,7 @@ spec fn Draft.follows(self, before: Draft, number: Int, line: Str) -> Bool {
     :unknown => false
     :alignment => @has_set_alignment(before, values)
     :expansion => @has_set_expansions(before, values)
-    :temperature => @has_set_temperatures(before, values)
+    :temperature => @has_set_temperatures(before, number, values)
     :hole => @has_added_hole(before, values)
     :diameter => @has_added_diameter(before, number, values)
     :center => @has_added_center(before, number, values)
@@ -50,13 +50,21 @@ spec fn Draft.has_set_expansions(self, before: Draft, values: [Str]) -> Bool {
     and self == Draft { ..before, expansions: @expansions }
 }
 
-spec fn Draft.has_set_temperatures(self, before: Draft, values: [Str]) -> Bool {
+spec fn Draft.has_set_temperatures(self, before: Draft, number: Int, values: [Str]) -> Bool {
   @conditions is some(now)
     and @expansions is some(given)
     and now.part.expansion == given.part
     and now.gauge.expansion == given.gauge
     and says_temperatures(values, now.part.temperature, now.gauge.temperature)
-    and self == Draft { ..before, conditions: @conditions }
+    and @differs_in_last_hole(Draft { ..before, conditions: @conditions })
+    and @holes.last() is some(hole)
+    and before.holes.last() is some(was)
+    and hole.temperatures.last() is some(taken)
+    and hole.temperatures == was.temperatures + [taken]
+    and hole == Hole { ..was, temperatures: hole.temperatures }
+    and taken.line == number
+    and taken.part == now.part.temperature
+    and taken.gauge == now.gauge.temperature
 }
 
 spec fn Draft.has_added_hole(self, before: Draft, values: [Str]) -> Bool {
@@ -68,6 +76,7 @@ spec fn Draft.has_added_hole(self, before: Draft, values: [Str]) -> Bool {
 
 spec fn is_new_hole(hole: Hole, values: [Str]) -> Bool {
   says_hole(values, hole.name, hole.position, hole.length, hole.limits)
+    and hole.temperatures.size == 0
     and hole.diameters.size == 0
     and hole.centers.size == 0
 }

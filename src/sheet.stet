@@ -1,5 +1,5 @@
 // What a crew's sheet says. Each reading keeps its line number, so that a report can point to it.
-import ./heat { Body }
+import ./heat { Body, Temperatures }
 import ./units { Angle, Coordinate, Length, Limit }
 
 // `alignment` is how far a center may be from the common axis.
@@ -10,6 +10,7 @@ pub data Hole {
   position: Coordinate,  // Where its front face is along the row. Depths run on from there.
   length: Length,
   limits: Limits,
+  temperatures: List<Temperatures> = [],
   diameters: List<Diameter> = [],
   centers: List<Center> = [],
 }
