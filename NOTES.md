@@ -1,12 +1,6 @@
 # Notes
 
 ## Open questions about the spec
-- **Should rule 4 cover a temperature?** It doesn't hold for one today. A temperature line corrects
-  all the diameters below it, so they bear each other out: `part=72` for 27 fails a good hole as
-  undersize and advises a recut, or passes an oversize one, and `gauge=72` sends a good one to be
-  welded. Some temperature would explain almost any wrong size, so doubting it would make nearly
-  every such failure a RECHECK. A fix needs more on the sheet: a second temperature, or a range.
-  A hole's `at=` is the same: with a beam that's tilted 1 mm in a meter, 240 for 420 gets it welded.
 - **Should a hole be judged out to its faces?** It's judged only where it was measured. An askew hole
   is further off at its faces, so it can pass, or be recut and not clean up there, against rule 6.
   Centers 0.029 off at depths 30 and 60 of 90 pass, though the faces are 0.087 off. A fix would ask
@@ -36,14 +30,18 @@
 4. One wrong diameter never fails a row that would otherwise pass, and nor does one wrong center that
    isn't borne out.
 5. A hole that hasn't been measured all over never passes.
-6. The crew is never told to recut a hole that has too little metal left. (The open questions on
-   temperatures and faces are the known cases in which they are.)
+6. The crew is never told to recut a hole that has too little metal left, where it was measured
+   and by the figures that are trusted.
 7. A hole is never called out of line while one of the centers to try clears it.
 8. Trying centers never makes a hole pass, and never stops one from passing.
+9. A hole with a doubtful temperature never passes, and never fails on its diameters.
 
 ## Other rules
 - A value exactly on its limit passes. Taper and ovality are differences of rounded sizes, and a
   center's distance from the axis is rounded once too.
+- A hole with a doubtful temperature (see README.md) gets no line about size, taper, ovality, metal or
+  recutting, but keeps its table figures and its missing readings. Each doubtful line comes first
+  among its lines under "Measure again", in the sheet's order, even if it has no diameters below it.
 - A repeat at the same depth and angle counts toward both taper and ovality. 180° is the same as 0°.
 - If some diameters each explain all of a hole's doubtful faults, only those are to be measured again.
 - If the row lines up without one center, each such center is to be measured again. If some of them

@@ -23,7 +23,7 @@ begins:
 |-|-|-|
 | PASS | 0 | Fully measured, and every reading is within its limits. |
 | FAIL | 1 | A fault that doesn't rest on any one diameter or center, within the limits below. |
-| RECHECK | 3 | A fault rests on one reading, a reading is missing, or another hole pulls the axis away. |
+| RECHECK | 3 | A fault rests on one reading, a temperature is doubtful, a reading is missing, or another hole pulls the axis away. |
 
 The exit code is that of the worst hole, or 2 if the sheet can't be read or the report written.
 
@@ -42,6 +42,10 @@ A row that's only just in line can need every one of its centers. So a hole is a
 other x and y for any one center that isn't borne out would put the whole row in line. Each such
 center is to be measured again.
 
+A temperature line is *doubtful* if the part and the gauge are more than 20 °C apart, unless another
+temperature line of that hole has both figures within 3 °C of it. The hole is then RECHECK, or FAIL if
+it's out of line, and its sizes aren't judged. If the part really was that hot, add a second line.
+
 Other holes' centers set the axis that a hole is cut on. So the report doesn't say to recut a hole, or
 that it's too far off to recut, while another hole has a center to measure again. And if one center
 of another hole decides between those two, it asks for that center instead.
@@ -55,11 +59,9 @@ further off at its faces than at its centers.
 **Don't set the bar for a recut by the common axis.** The hole that's out of line has dragged it. Use
 the holes that the recut names: the x and y under "Out of tolerance" are measured from their axis.
 
-**Check the temperature lines yourself.** The checker never doubts one, and a wrong one moves all the
-diameters below it alike. `part=72` for 27 takes 0.052 off a 100 mm hole in steel. That's enough to
-fail a good hole as undersize and advise a recut, or to pass one that's oversize. The same slip in
-`gauge=` can send a good hole to be welded. The expansions, the limits and each hole's `at=` are
-taken on trust too.
+**Check small differences in temperature yourself.** A slip that leaves the part and the gauge within
+20 °C of each other goes unseen, and moves all the diameters below it alike: `part=37` for 27 takes
+0.012 off a 100 mm hole in steel. Each hole's `at=`, the limits and the expansions are trusted too.
 
 ## The sheet
 
@@ -97,9 +99,12 @@ its own hole, and no line but a blank one or a comment is passed over. Only test
 sheet is accepted, which mistakes refuse one, such as an odd line break in a comment, and the messages.
 
 **Sizes.** A corrected size is the whole micrometer nearest to the formula's exact value. A hole fails
-on size, taper or ovality exactly when that fault is still there whichever one diameter is left out,
-so changing one diameter of a good hole never fails it. Only tested: which diameters are quoted, or
-named for measuring again, and which missing readings are listed.
+on size, taper or ovality exactly when none of its temperatures is doubtful and that fault is still
+there whichever one diameter is left out, so changing one diameter of a good hole never fails it. Only
+tested: which diameters are quoted, or named for measuring again, and which missing readings are listed.
+
+**Temperatures.** The lines that are doubted are exactly those of the rule above. A hole that has one
+never passes, fails only for being out of line, and gets no advice on its metal.
 
 **Alignment.**
 - No line is closer to the centers, by least squares, than the common axis. A center's distance from
@@ -128,7 +133,7 @@ left out, are within their limits. The row passes exactly when every hole does, 
 when one does. The exit code is that of the row's verdict, unless it's 2, and it's always 2 for a
 sheet that wasn't checked.
 
-**Remedies.**
+**Remedies,** for a hole with no doubtful temperature.
 - A hole is called oversize exactly when two of its diameters are over the max.
 - Otherwise, its own readings make it too far off exactly when it's out of line, and its largest diameter plus
   twice its furthest center's distance is over the max, whichever one of its lines is left out. If

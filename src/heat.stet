@@ -1,5 +1,6 @@
-// Corrects a measured size to what it would be at 20 °C, where a drawing's limits apply.
-import ./units { CorrectedSize, Expansion, Length, Rounded, Temperature }
+// Corrects a measured size to what it would be at 20 °C, where a drawing's limits apply, and finds
+// the temperatures that shouldn't be believed.
+import ./units { Celsius, CorrectedSize, Expansion, Length, Rounded, Temperature }
 
 // The part or the gauge, as it was when a reading was taken.
 pub data Body { expansion: Expansion, temperature: Temperature }
@@ -35,4 +36,33 @@ pub fn corrected(measured: Length, part: Body, gauge: Body) -> CorrectedSize {
 // 1 + α (T - 20 °C), times 10¹¹.
 spec fn exact_growth(body: Body) -> Int {
   100_000_000_000 + body.expansion.units * (body.temperature.units - 2000)
+}
+
+const most_apart: Celsius = 20
+const agreeing_within: Celsius = 3
+
+pub fn Temperatures.apart(self) -> Celsius { (@part - @gauge).abs() }
+
+// Takes one hole's lines, and returns those that are to be measured again, in their order.
+pub fn find_doubtful(lines: [Temperatures]) -> List<Temperatures> {
+  claim result == lines.filter(taken => is_doubtful(taken, lines))
+
+  lines.filter(
+    taken => taken.apart() > most_apart and not lines.any(other => bears_out(other, taken))
+  )
+}
+
+fn bears_out(other: Temperatures, taken: Temperatures) -> Bool {
+  other.line != taken.line
+    and (other.part - taken.part).abs() <= agreeing_within
+    and (other.gauge - taken.gauge).abs() <= agreeing_within
+}
+
+// Its figures are more than 20 °C apart, and no other line has both within 3 °C of them.
+pub spec fn is_doubtful(taken: Temperatures, lines: [Temperatures]) -> Bool {
+  not (-2000 <= taken.part.units - taken.gauge.units <= 2000) and every other in lines {
+    other.line == taken.line
+      or not (-300 <= other.part.units - taken.part.units <= 300)
+      or not (-300 <= other.gauge.units - taken.gauge.units <= 300)
+  }
 }

@@ -26,3 +26,25 @@ test "matches the formula in floating point" (measured: Length, part: Body, gaug
   exact = F64(measured) * gauge_growth / part_growth
   expect (F64(corrected(measured, part, gauge)) - exact).abs() < 0.000_500_01
 }
+
+// Returns the numbers, from 1, of the doubtful lines among these parts and gauges.
+fn doubted(figures: [(Temperature, Temperature)]) -> List<Int> {
+  lines = List.filled_by(figures.size, at => {
+    Temperatures { line: at + 1, part: figures[at].0, gauge: figures[at].1 }
+  })
+
+  find_doubtful(lines).map(taken => taken.line)
+}
+
+test "temperatures are doubted beyond 20 °C apart, either way" {
+  expect doubted([(40, 20), (-5, 15), (90, 90)]).is_empty()
+  expect doubted([(40.01, 20), (-5, 15.01), (90, 90)]) == [1, 2]
+}
+
+test "another line bears one out if both its figures are within 3 °C" {
+  expect doubted([(72, 21), (72, 21)]).is_empty()
+  expect doubted([(72, 21), (69, 24)]).is_empty()
+  expect doubted([(42, 20), (39, 20)]).is_empty()
+  expect doubted([(72, 21), (72, 24.01)]) == [1, 2]
+  expect doubted([(72, 21), (72, 60), (27, 21)]) == [1]
+}

@@ -2,7 +2,7 @@
 import ./alignment { Alignment, Refit, Standing, Trial }
 import ./axis { Line, Span }
 import ./coverage { Gap }
-import ./heat
+import ./heat { Temperatures }
 import ./sheet { Hole, Sheet }
 import ./sizes { Check, Fault, Reading }
 
@@ -17,8 +17,9 @@ pub data Inspection { alignment: Alignment, holes: List<Findings> }
 // All that's known about one hole.
 pub data Findings {
   hole: Hole,
+  doubtful_temperatures: List<Temperatures>,
   readings: List<Reading>,
-  faults: List<Fault>,
+  faults: List<Fault>,  // There are none while a temperature is in doubt, since every size is too.
   gaps: List<Gap>,
   standing: Standing,
   trials: List<Trial>,  // Those that leave out one of its own centers.
@@ -138,11 +139,26 @@ pub proof fn one_misread_center_fails_nothing(job: Sheet, at: Int, true_x: Span,
   }
 }
 
+// A hole with a doubtful temperature never passes, and fails only for being out of line.
+pub proof fn a_doubtful_temperature_decides_nothing(job: Sheet, index: Int, taken: Temperatures) {
+  require 0 <= index < job.holes.size
+  require job.holes[index].temperatures.has(taken)
+  require heat.is_doubtful(taken, job.holes[index].temperatures)
+  claim if inspect(job) returns inspected {
+    findings = inspected.holes[index]
+    findings.verdict() == if findings.standing is :out_of_line(_) { :failed } else { :recheck }
+  }
+}
+
 // Every diameter is corrected. The hole passes exactly when it's fully measured, in line and within
-// all its limits, and fails exactly when it has a fault that doesn't rest on one reading.
+// all its limits, and fails exactly when it has a fault that doesn't rest on one reading. Its sizes
+// count toward neither while a temperature is in doubt.
 pub spec fn is_examined(findings: Findings, hole: Hole) -> Bool {
   readings = findings.readings
+  are_sizes_known = findings.doubtful_temperatures.is_empty()
   findings.hole == hole
+    and findings.doubtful_temperatures
+      == hole.temperatures.filter(taken => heat.is_doubtful(taken, hole.temperatures))
     and readings.size == hole.diameters.size
     and (every at, d in hole.diameters {
       readings[at].size == heat.corrected(d.measured, d.part, d.gauge)
@@ -150,14 +166,20 @@ pub spec fn is_examined(findings: Findings, hole: Hole) -> Bool {
         and readings[at].angle == d.angle
         and readings[at].line == d.line
     })
-    and sizes.are_faults(findings.faults, hole.limits, readings)
+    and (if are_sizes_known {
+      sizes.are_faults(findings.faults, hole.limits, readings)
+    } else {
+      findings.faults.is_empty()
+    })
     and findings.gaps.is_empty() == coverage.is_fully_measured(hole)
     and (findings.verdict() is :passed)
       == (coverage.is_fully_measured(hole)
         and findings.standing is :in_line
+        and are_sizes_known
         and sizes.meets_all(hole.limits, readings))
     and (findings.verdict() is :failed)
-      == (findings.standing is :out_of_line(_) or sizes.fails_for_sure(hole.limits, readings))
+      == (findings.standing is :out_of_line(_)
+        or (are_sizes_known and sizes.fails_for_sure(hole.limits, readings)))
 }
 
 fn examine(hole: Hole, standing: Standing, trials: [Trial], refits: [Refit]) -> Findings {
@@ -165,13 +187,29 @@ fn examine(hole: Hole, standing: Standing, trials: [Trial], refits: [Refit]) -> 
   claim result.trials == trials and result.refits == refits
 
   readings = hole.diameters.map(diameter => sizes.corrected(diameter))
-  faults = sizes.find_faults(hole.limits, readings)
-  Findings { hole, readings, faults, gaps: coverage.find_gaps(hole), standing, trials, refits }
+  doubtful_temperatures = heat.find_doubtful(hole.temperatures)
+  faults: List<Fault> = if doubtful_temperatures.is_empty() {
+    sizes.find_faults(hole.limits, readings)
+  } else {
+    []
+  }
+
+  Findings {
+    hole,
+    doubtful_temperatures,
+    readings,
+    faults,
+    gaps: coverage.find_gaps(hole),
+    standing,
+    trials,
+    refits,
+  }
 }
 
 pub fn Findings.verdict(self) -> Verdict {
   if @standing is :out_of_line(_) or @faults.any(fault => fault.is_confirmed()) { return :failed }
-  if @standing is :in_line and @faults.is_empty() and @gaps.is_empty() { :passed } else { :recheck }
+  is_complete = @gaps.is_empty() and @doubtful_temperatures.is_empty()
+  if is_complete and @standing is :in_line and @faults.is_empty() { :passed } else { :recheck }
 }
 
 pub fn Inspection.verdict(self) -> Verdict {

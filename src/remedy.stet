@@ -23,6 +23,9 @@ pub type Remedy =
 
 // `row` is the findings on every hole.
 pub fn advise(findings: Findings, row: [Findings]) -> Remedy {
+  // Nothing is said of a hole's metal while one of its temperatures is in doubt.
+  claim are_sizes_known(findings) or result is :measure_first
+
   // No metal is cut, or welded for being off the axis, while any hole has a center in doubt.
   claim if result is :recut(_) | :too_far_off(_) {
     every other in row { other.standing is :in_line | :out_of_line(_) | :unsettled }
@@ -86,13 +89,15 @@ fn own_remedy(findings: Findings) -> Remedy {
       }
   }
 
-  claim (result is :oversize) == is_oversize(findings)
+  claim are_sizes_known(findings) or result is :measure_first
+  claim (result is :oversize) == (are_sizes_known(findings) and is_oversize(findings))
 
   // Otherwise, a hole that's short of metal is too far off exactly when no one line is the cause.
   spec moves = moves_of(findings)
   spec max_size = findings.hole.limits.max
   claim (result is :too_far_off(_) | :check_stock(_))
-    == (not is_oversize(findings)
+    == (are_sizes_known(findings)
+      and not is_oversize(findings)
       and moves.size > 0
       and is_short(findings.readings, moves, max_size))
   claim if result is :too_far_off(size) {
@@ -119,6 +124,7 @@ fn own_remedy(findings: Findings) -> Remedy {
         or not is_sure(size.units - 1, findings, moves))
   }
 
+  if not findings.doubtful_temperatures.is_empty() { return :measure_first }
   if findings.faults.any(fault => fault.check is :oversize and fault.is_confirmed()) {
     return :oversize
   }
@@ -203,11 +209,13 @@ pub proof fn advice_follows_the_readings(findings: Findings, row: [Findings]) {
   spec limits = findings.hole.limits
   spec readings = findings.readings
 
-  // It's called oversize exactly when two of its diameters are over the max.
+  // It's called oversize exactly when two of its diameters are over the max, and no temperature is
+  // in doubt.
   claim if advise(findings, row) returns remedy {
-    (remedy is :oversize) == any i, a in readings {
-      any j, b in readings { i != j and a.size > limits.max and b.size > limits.max }
-    }
+    (remedy is :oversize)
+      == (are_sizes_known(findings) and any i, a in readings {
+        any j, b in readings { i != j and a.size > limits.max and b.size > limits.max }
+      })
   }
 
   // It isn't recut until it's fully measured, and no fault rests on one diameter.
@@ -222,6 +230,8 @@ pub proof fn advice_follows_the_readings(findings: Findings, row: [Findings]) {
   sizes.oversize_takes_two(limits, readings)
 }
 
+spec fn are_sizes_known(findings: Findings) -> Bool { findings.doubtful_temperatures.size == 0 }
+
 spec fn is_oversize(findings: Findings) -> Bool {
   any fault in findings.faults { fault.check is :oversize and fault.is_confirmed() }
 }
@@ -229,6 +239,7 @@ spec fn is_oversize(findings: Findings) -> Bool {
 // No reading is missing or in doubt, and the hole isn't waiting on another.
 spec fn is_settled(findings: Findings) -> Bool {
   findings.standing is :in_line | :out_of_line(_)
+    and are_sizes_known(findings)
     and findings.readings.size > 0
     and findings.gaps.is_empty()
     and every fault in findings.faults { fault.is_confirmed() }

@@ -151,14 +151,13 @@ test "a hole isn't recut while a reading is in doubt or missing" {
   expect for_b(b_sized(rough) + [change]) == :measure_first
 }
 
-// This is a limit of rule 4, and an open question in NOTES.md.
-test "one mistyped temperature can condemn a good hole, or pass a bad one" {
+test "one mistyped temperature neither condemns a good hole nor passes a bad one" {
   expect inspect_with([(13, "temperature part=27 gauge=20")]).verdict() == :passed
-  expect inspect_with([(13, "temperature part=72 gauge=20")]).verdict() == :failed
-  expect for_b([(13, "temperature part=72 gauge=20")]) == :recut(100)
-  expect for_b([(13, "temperature part=20 gauge=72")]) == :oversize
+  expect inspect_with([(13, "temperature part=72 gauge=20")]).verdict() == :recheck
+  expect for_b([(13, "temperature part=72 gauge=20")]) == :measure_first
+  expect for_b([(13, "temperature part=20 gauge=72")]) == :measure_first
 
   large = b_sized(["100.09", "100.09", "100.09", "100.09"])
   expect for_b(large + [(13, "temperature part=27 gauge=20")]) == :oversize
-  expect inspect_with(large + [(13, "temperature part=72 gauge=20")]).verdict() == :passed
+  expect inspect_with(large + [(13, "temperature part=72 gauge=20")]).verdict() == :recheck
 }

@@ -2,6 +2,7 @@
 import ./alignment
 import ./axis { Offset, Point }
 import ./coverage { Gap }
+import ./heat { Temperatures }
 import ./inspection { Findings, Inspection }
 import ./overview
 import ./remedy { Remedy }
@@ -117,8 +118,11 @@ fn recut(findings: Findings, inspected: Inspection) -> List<Text> {
 }
 
 fn doubts(findings: Findings, inspected: Inspection) -> List<Text> {
-  var items = sizes.doubtful_readings(findings.faults)
-    .map(reading => describe_doubt(reading, findings.faults))
+  var items = findings.doubtful_temperatures.map(taken => describe_temperatures(taken))
+  for reading in sizes.doubtful_readings(findings.faults) {
+    items.push(describe_doubt(reading, findings.faults))
+  }
+
   if findings.standing is :doubtful(suspects) {
     for suspect in suspects {
       items.push(
@@ -148,6 +152,11 @@ fn doubts(findings: Findings, inspected: Inspection) -> List<Text> {
       lines.map(line => "line {line}: without it, there'd be too little metal to recut")
     else => []
   }
+}
+
+fn describe_temperatures(taken: Temperatures) -> Text {
+  apart = taken.apart().text().without_trailing_zeros()
+  "the part and gauge temperatures (line {taken.line}) are {apart} °C apart"
 }
 
 fn describe_doubt(reading: Reading, faults: [Fault]) -> Text {

@@ -75,18 +75,23 @@ test "a hole within its limits can still be too far off to save" {
     == ["B: boring it on the axis takes it to 100.160, and the max is 100.054"]
 }
 
+// The changes that give this size to four diameters, from this line on.
+fn sized(line: Int, size: Str) -> List<(Int, Text)> {
+  List.filled_by(4, at => (line + at, "diameter {10 + at / 2 * 80} {at % 2 * 90} {size}"))
+}
+
 test "a recut gives its sizes and its center" {
-  warm: List<(Int, Text)> = [(13, "temperature part=120 gauge=20")]
-  expect lines_under("Can be recut", warm)
+  small = sized(14, "99.905")
+  expect lines_under("Can be recut", small)
     == ["B: to between 100.000 and 100.054, on its present center"]
-  expect lines_under("Can be recut", warm + b_moved_to("0.07"))
+  expect lines_under("Can be recut", small + b_moved_to("0.07"))
     == ["B: to between 100.045 and 100.054, on the axis of A, C and D"]
-  expect lines_under("Measure again", warm + b_moved_to("0.07") + [(19, "center 50 0.7 0")])[0]
+  expect lines_under("Measure again", small + b_moved_to("0.07") + [(19, "center 50 0.7 0")])[0]
     == "B: line 19: without it, there'd be enough metal to recut"
 }
 
 test "a recut that may not clean up waits for a center at the outermost diameter" {
-  changes: List<(Int, Text)> = [(13, "temperature part=120 gauge=20"), (20, "center 70 0.07 0")]
+  changes = sized(14, "99.905") + [(20, "center 70 0.07 0")]
   expect lines_under("Not measured yet", b_moved_to("0.07") + changes)
     == ["B: a center at depth 90, to see if a recut would clean up there"]
   expect lines_under("Can be recut", b_moved_to("0.07") + changes).is_empty()
@@ -132,7 +137,7 @@ test "a cleared hole that's oversize has still lost too much metal" {
 
 test "a cleared hole gets no line about having enough metal to recut" {
   // At 98.905, A is so small that only the slip would take it over its max.
-  expect about_a("Measure again", [(4, "temperature part=1000 gauge=20")])
+  expect about_a("Measure again", sized(5, "98.905"))
     == ["A: the center at depth 10 of A (line 9): without it, A wouldn't be out of line"]
 }
 
@@ -155,4 +160,30 @@ test "an oversize hole names its largest diameter, and none that's just on the m
 test "a hole that waits on a doubtful center names its hole" {
   expect lines_under("Waiting on other holes", [(19, "center 50 0.9 0")])[0]
     == "A: off the common axis, which may have been pulled away by B"
+}
+
+const mistyped: List<(Int, Text)> = [(4, "temperature part=72 gauge=22")]
+
+test "a doubtful temperature comes before a hole's centers, and in place of its diameters" {
+  expect about_a("Measure again", mistyped + [(7, "diameter 90 0 100.200")]) == [
+    "A: the part and gauge temperatures (line 4) are 50 °C apart",
+    "A: the center at depth 10 of A (line 9): without it, A wouldn't be out of line",
+  ]
+}
+
+test "a hole with a doubtful temperature is told what's missing, and nothing about its metal" {
+  // With a sound temperature, these ask for a center for a recut, a diameter, and welding.
+  hole = each(
+    sized(14, "99.905") + [(20, "center 70 0.07 0")],
+    sized(14, "99.905") + [(15, "diameter 10 90 100.2")],
+    sized(14, "100.2"),
+  )
+  changes = b_moved_to("0.07") + hole + [(13, "temperature part=20 gauge=40.01")]
+  expect lines_under("Out of tolerance", changes).all(line => line.starts_with("B: out of line"))
+  expect lines_under("Measure again", changes).filter(line => line.starts_with("B:"))
+    == ["B: the part and gauge temperatures (line 13) are 20.01 °C apart"]
+  expect lines_under(each("Too much metal gone", "Can be recut", "Not measured yet"), changes)
+    .is_empty()
+  expect lines_under("Not measured yet", changes + [(16, "")])
+    == ["B: the diameter at depth 90, 0°"]
 }
