@@ -469,3 +469,37 @@ test "temperatures that are far apart are believed if another line of the hole a
       C: off the common axis, which may have been pulled away by D
     """
 }
+
+test "a recut on other holes' axis gives that axis at the hole's faces" {
+  holes = [
+    hole("A", 0, ["10 0.1010 -0.052", "45 0.1045 -0.059", "80 0.1080 -0.066"]),
+    hole("B", 260, ["10 0.1270 -0.104", "45 0.1305 -0.111", "80 0.1340 -0.118"]),
+    hole("C", 900, ["10 0.1910 0.068", "45 0.1945 0.061", "80 0.1980 0.054"], size: "129.300"),
+    hole("D", 1160, ["10 0.2170 -0.284", "45 0.2205 -0.291", "80 0.2240 -0.298"]),
+  ]
+
+  expect report_on(holes) == """
+    FAIL: 1 passed, 1 failed, 2 to recheck
+
+    Hole  Verdict  Smallest  Largest  Taper  Ovality  Off axis
+    A     PASS      130.030  130.030  0.000    0.000     0.016
+    B     RECHECK   130.030  130.030  0.000    0.000     0.044
+    C     FAIL      129.300  129.300  0.000    0.000     0.194
+    D     RECHECK   130.030  130.030  0.000    0.000     0.142
+
+    Sizes are in mm at 20 °C. The common axis runs from x=0.101 y=-0.044 at 10 to x=0.224 y=-0.156 at 1240.
+
+    Out of tolerance
+      C: undersize, min 130.000: 129.300 at depth 10, 0° (line 23)
+      C: out of line, limit 0.030: the center at depth 10 (line 27) is 0.300 (x=0.000 y=0.300) from the axis of A, B and D
+      C: out of line, limit 0.030: the center at depth 45 (line 28) is 0.300 (x=0.000 y=0.300) from the axis of A, B and D
+      C: out of line, limit 0.030: the center at depth 80 (line 29) is 0.300 (x=0.000 y=0.300) from the axis of A, B and D
+
+    Can be recut
+      C: to between 130.000 and 130.063, on the axis of A, B and D, from x=0.190 y=-0.230 at 900 to x=0.199 y=-0.248 at 990
+
+    Waiting on other holes
+      B: off the common axis, which may have been pulled away by C
+      D: off the common axis, which may have been pulled away by C
+    """
+}
