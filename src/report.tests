@@ -187,3 +187,32 @@ test "a hole with a doubtful temperature is told what's missing, and nothing abo
   expect lines_under("Not measured yet", changes + [(16, "")])
     == ["B: the diameter at depth 90, 0°"]
 }
+
+type Shift = Int where -900_000 <= it <= 900_000
+type Tilt = Int where -9 <= it <= 9
+type Displacement = Int where 200 <= it.abs() <= 400
+
+// The sound holes are exactly on one line, which is shifted, and tilted in micrometers for each
+// millimeter. A recut has to put the displaced hole on it.
+test "the axis that's given for a recut is the one that the sound holes are on" (
+  shift: (Shift, Shift),
+  tilt: (Tilt, Tilt),
+  displacement: Displacement,
+) {
+  set_time_limit(120s)
+  displaced = each(0..4)
+  var changes = sized(5 + 9 * displaced, "99")
+  for at in 0..12 {
+    (hole, depth) = (at / 3, 10 + at % 3 * 40)
+    x = shift.0 + tilt.0 * (500 * hole + depth) + if hole == displaced { displacement } else { 0 }
+    y = shift.1 + tilt.1 * (500 * hole + depth)
+    changes.push((9 + 9 * hole + at % 3, "center {depth} {millimeters(x)} {millimeters(y)}"))
+  }
+
+  faces = [500 * displaced, 500 * displaced + 100].map(z => {
+    "x={millimeters(shift.0 + tilt.0 * z)} y={millimeters(shift.1 + tilt.1 * z)} at {z}"
+  })
+
+  expect lines_under("Can be recut", changes) is [line]
+    and line.ends_with(", from {faces[0]} to {faces[1]}")
+}
