@@ -5,9 +5,6 @@
   is further off at its faces, so it can pass, or be recut and not clean up there, against rule 6.
   Centers 0.029 off at depths 30 and 60 of 90 pass, though the faces are 0.087 off. A fix would ask
   for readings nearer the faces, or extend the hole's own axis, which magnifies any noise.
-- **Should the report give the axis that a recut is on?** It gives only the common axis, which the
-  hole has dragged: by 0.090, for one hole of four that's 0.300 off. A bar that's set by it would leave
-  the hole out of line. The ticket that added clearing fixed the report's lines, so none was added.
 - **What is a center offset "at an angle"?** Here a center is an x and a y offset from the crew's
   reference line, at one depth. Only diameters have an angle.
 - **What makes a reading doubtful?** Here, a fault that would go away without that one reading. So
@@ -80,6 +77,8 @@
 - If a hole that's out of line has diameters nearer a face than its centers, a recut allows for the
   worst: that its outermost centers are each as far off as its furthest, on opposite sides. If that's
   over the max, centers at its outermost diameters are listed under "Not measured yet" instead.
+- Every recut "on the axis of" some holes gives that axis at the hole's two faces, in the sheet's
+  coordinates. That includes one whose axis is partly its own, as in a row of two.
 - One line that can't be understood refuses the whole sheet, as do overlapping holes, a repeated
   name and a depth outside its hole. Each hole needs its own temperature line. Lines end in LF or
   CR LF, and any other line break in a comment refuses the sheet, since it could hide a reading.

@@ -57,7 +57,7 @@ row, the sheet often can't tell a slip from a hole that's askew, and a sound hol
 further off at its faces than at its centers.
 
 **Don't set the bar for a recut by the common axis.** The hole that's out of line has dragged it. Use
-the holes that the recut names: the x and y under "Out of tolerance" are measured from their axis.
+the x and y that the recut gives for the hole's two faces.
 
 **Check small differences in temperature yourself.** A slip that leaves the part and the gauge within
 20 °C of each other goes unseen, and moves all the diameters below it alike: `part=37` for 27 takes
@@ -149,4 +149,4 @@ sheet that wasn't checked.
   instead. The centers tried are all those of the other holes in that axis that aren't borne out.
 
 **The report** is only tested: that it prints these findings and remedies, under the right hole, and
-its table, wording and order. So is the speed.
+its table, wording and order, and the axis that it gives for a recut. So is the speed.

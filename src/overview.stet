@@ -4,7 +4,7 @@ import ./alignment
 import ./axis
 import ./inspection { Findings, Inspection, Verdict }
 import ./sizes { Reading }
-import ./wording { millimeters, plain }
+import ./wording { course, millimeters }
 
 pub fn write(inspected: Inspection) -> Text {
   "{headline(inspected)}\n\n{hole_table(inspected)}\n{axis_line(inspected)}\n"
@@ -60,7 +60,7 @@ fn widest_spread(readings: [Reading], key: fn(Reading) -> Int) -> i128? {
   spreads.max()
 }
 
-// This is in the crew's own coordinates. It isn't the axis for a recut, which names its own holes.
+// This is in the crew's own coordinates. It isn't the axis for a recut, which is given with it.
 fn axis_line(inspected: Inspection) -> Text {
   points = alignment.points_of(inspected.holes.map(findings => findings.hole))
   positions = points.map(point => point.position).sorted()
@@ -68,11 +68,6 @@ fn axis_line(inspected: Inspection) -> Text {
     return "Sizes are in mm at 20 °C. There are too few centers to fit an axis."
   }
 
-  common = axis.fit(points)
-  ends = [positions[0], positions[positions.size - 1]].map(position => {
-    (x, y) = common.at(position)
-    "x={millimeters(x)} y={millimeters(y)} at {plain(position)}"
-  })
-
-  "Sizes are in mm at 20 °C. The common axis runs from {ends[0]} to {ends[1]}."
+  common = course(axis.fit(points), positions[0], positions[positions.size - 1])
+  "Sizes are in mm at 20 °C. The common axis runs {common}."
 }

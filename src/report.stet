@@ -8,7 +8,7 @@ import ./overview
 import ./remedy { Remedy }
 import ./sheet { Hole, Limits }
 import ./sizes { Fault, Reading }
-import ./wording { listed, located, millimeters, place, plain }
+import ./wording { course, listed, located, millimeters, place, plain }
 
 const how_to_repeat = """
   Add each new reading as another line. If it bears out a fault, the hole fails. If it shows
@@ -111,10 +111,19 @@ fn recut(findings: Findings, inspected: Inspection) -> List<Text> {
   center = if findings.standing is :in_line {
     "its present center"
   } else {
-    "the axis of {reference(inspected)}"
+    "the axis of {reference(inspected)}, {reference_at_faces(findings.hole, inspected)}"
   }
 
   ["to between {size} and {findings.hole.limits.max}, on {center}"]
+}
+
+// This is in the crew's own coordinates, so that they can set the bar by it.
+fn reference_at_faces(hole: Hole, inspected: Inspection) -> Text {
+  :misaligned(blamed) =
+    inspected.alignment.diagnosis else panic("a hole is only out of line in a misaligned row")
+  points = alignment.points_of(inspected.holes.map(findings => findings.hole))
+  fitted = axis.fit(points.filter(point => blamed.reference.has(point.hole)))
+  course(fitted, hole.position, hole.position + hole.length)
 }
 
 fn doubts(findings: Findings, inspected: Inspection) -> List<Text> {

@@ -84,8 +84,9 @@ test "a recut gives its sizes and its center" {
   small = sized(14, "99.905")
   expect lines_under("Can be recut", small)
     == ["B: to between 100.000 and 100.054, on its present center"]
-  expect lines_under("Can be recut", small + b_moved_to("0.07"))
-    == ["B: to between 100.045 and 100.054, on the axis of A, C and D"]
+  expect lines_under("Can be recut", small + b_moved_to("0.07")) == [
+    "B: to between 100.045 and 100.054, on the axis of A, C and D, from x=0.000 y=0.000 at 500 to x=0.000 y=0.000 at 600",
+  ]
   expect lines_under("Measure again", small + b_moved_to("0.07") + [(19, "center 50 0.7 0")])[0]
     == "B: line 19: without it, there'd be enough metal to recut"
 }
@@ -215,4 +216,12 @@ test "the axis that's given for a recut is the one that the sound holes are on" 
 
   expect lines_under("Can be recut", changes) is [line]
     and line.ends_with(", from {faces[0]} to {faces[1]}")
+}
+
+test "a recut on an axis that the hole itself is part of gives that axis too" {
+  askew: List<(Int, Text)> = [(18, "center 10 -0.06 0"), (20, "center 90 0.06 0")]
+  no_other_centers = [27, 28, 29, 36, 37, 38].map(line => (line, Text("")))
+  expect lines_under("Can be recut", sized(14, "99.9") + askew + no_other_centers) == [
+    "B: to between 100.026 and 100.054, on the axis of A and B, from x=0.003 y=0.000 at 500 to x=0.004 y=0.000 at 600",
+  ]
 }

@@ -1,4 +1,5 @@
 // How numbers, places and lists are written in a report.
+import ./axis { Axis, Span }
 import ./sizes { Reading }
 import ./units { Degrees, Millimeters }
 
@@ -16,6 +17,16 @@ pub fn place(depth: Millimeters, angle: Degrees) -> Text {
 
 pub fn located(reading: Reading) -> Text {
   "{reading.size} at {place(reading.depth, reading.angle)} (line {reading.line})"
+}
+
+// Says where an axis is at two positions along the row.
+pub fn course(fitted: Axis, start: Span, end: Span) -> Text {
+  ends = [start, end].map(position => {
+    (x, y) = fitted.at(position)
+    "x={millimeters(x)} y={millimeters(y)} at {plain(position)}"
+  })
+
+  "from {ends[0]} to {ends[1]}"
 }
 
 pub fn listed(items: [Text], conjunction: Str) -> Text {

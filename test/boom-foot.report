@@ -21,7 +21,7 @@ Too much metal gone
   right-outer: 130.077 at depth 80, 90° (line 40) is 0.014 over the max
 
 Can be recut
-  right-inner: to between 130.037 and 130.063, on the axis of left-outer, left-inner and right-outer
+  right-inner: to between 130.037 and 130.063, on the axis of left-outer, left-inner and right-outer, from x=0.146 y=-0.070 at 900 to x=0.150 y=-0.072 at 990
 
 Measure again
   left-inner: 130.389 at depth 80, 0° (line 19): without it, there'd be no oversize, taper or ovality
