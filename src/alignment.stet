@@ -249,6 +249,8 @@ pub type Standing =
 
 // The report lists a center under this hole, to be measured again.
 pub fn Standing.has_center_in_doubt(self) -> Bool {
+  claim result == (self is not :in_line | :out_of_line(_) | :unsettled)
+
   self is :doubtful(_) | :cleared_by(_) | :cleared_if_misread(_)
 }
 

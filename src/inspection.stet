@@ -38,16 +38,17 @@ pub fn inspect(job: Sheet) -> Inspection {
     findings.trials == result.alignment.trials.filter(trial => trial.left_out.hole == index)
   }
 
+  spec points = alignment.from_first(alignment.points_of(job.holes))
   claim every index, findings in result.holes {
-    points = alignment.from_first(alignment.points_of(job.holes))
     result.alignment.are_refits(findings.refits, points, index, findings.standing)
   }
 
-  // A hole is never called out of line while one of the centers to try clears it, and is spared
-  // only by the centers that do.
+  // A hole is never called out of line while a center clears it, by being left out or by having
+  // another value, and is spared only by the centers that do.
   claim every index, findings in result.holes {
-    points = alignment.from_first(alignment.points_of(job.holes))
     alignment.is_checked(findings.standing, points, job.alignment, index)
+  } by {
+    alignment.standing_is_checked(result.alignment, points, findings.standing, index)
   }
 
   // The offsets are from the least-squares line of the sheet's centers, and a hole doesn't pass

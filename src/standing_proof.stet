@@ -13,6 +13,33 @@ pub proof fn in_line_is_on_axis(line: Line, holes: [Hole], index: Int, judged: A
   }
 }
 
+pub proof fn standing_is_checked(
+  judged: Alignment,
+  points: [Point],
+  standing: Standing,
+  hole: Int,
+) {
+  require is_judged(judged, points), judged.supports(standing, hole)
+  claim is_checked(standing, points, judged.limit, hole) by { cases standing }
+
+  if standing is :cleared_by(centers) {
+    prove judged.diagnosis.accuses(hole)
+    prove every at, point in points {
+      if clears(points, judged.limit, at, hole) { centers.has(point) }
+    } by {
+      prove any trial in judged.trials {
+        is_trial(trial, points, judged.limit, judged.diagnosis, at)
+      }
+    }
+  }
+
+  if standing is :out_of_line(_) | :cleared_if_misread(_) {
+    prove is_left_out_of_line(hole, judged.diagnosis, judged.trials)
+    prove are_misread(judged.misread, points, judged.limit, points.size)
+    prove every at in 0..points.size { not clears(points, judged.limit, at, hole) }
+  }
+}
+
 pub proof fn a_hole_is_suspected(judged: Alignment, points: [Point], count: Int) {
   require is_judged(judged, points), every point in points { 0 <= point.hole < count }
   claim is_straight(points, judged.limit)
