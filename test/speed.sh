@@ -22,3 +22,22 @@ for scatter in 3 999999; do
   [ "$code" = 1 ] || { echo "expected exit code 1 within a second, but got $code"; exit 1; }
   grep -qx 'FAIL: 0 passed, 12 failed, 0 to recheck' report
 done
+
+# Two holes have repeats that are just too far apart for any axis to be near both. For every other
+# center, that leaves a thin gap between two discs of values, which the search has to rule out.
+awk 'BEGIN {
+  print "alignment 0.030"
+  for (hole = 1; hole <= 12; hole++) {
+    print "hole H" hole, "at=" hole * 300, "length=100 min=100 max=100.054 taper=0.02 ovality=0.02"
+    print "center 50 0 0"
+    off = (hole == 4 || hole == 8) ? 0.0316 : 0
+    for (depth = 10; depth < 100; depth += 80) {
+      for (side = -1; side <= 1; side += 2) print "center", depth, side * off * 0.6, side * off * 0.8
+    }
+  }
+}' > sheet
+
+code=0
+(ulimit -t 1; exec "$PROGRAM" sheet) > report || code=$?
+[ "$code" = 1 ] || { echo "expected exit code 1 within a second, but got $code"; exit 1; }
+grep -qx 'FAIL: 0 passed, 2 failed, 10 to recheck' report
