@@ -1,23 +1,11 @@
 # Notes
 
 ## Open questions about the spec
-- **Should a hole be judged out to its faces?** It's judged only where it was measured. An askew hole
-  is further off at its faces, so it can pass, or be recut and not clean up there, against rule 6.
-  Centers 0.029 off at depths 30 and 60 of 90 pass, though the faces are 0.087 off. A fix would ask
-  for readings nearer the faces, or extend the hole's own axis, which magnifies any noise.
-- **What is a center offset "at an angle"?** Here a center is an x and a y offset from the crew's
-  reference line, at one depth. Only diameters have an angle.
-- **What makes a reading doubtful?** Here, a fault that would go away without that one reading. So
-  a lone reading 1 µm over the limit is measured again, just like a wild one.
-- **Which axis?** Least squares over every center, with the tolerance as a radius around it. A
-  minimum-zone fit would pass a few marginal rows that this one doesn't.
-- **Are centers corrected for heat?** No. Scaling offsets by each hole's own temperature would
-  break rule 3, and 30 °C changes an offset of 1 mm in steel by only a third of a micrometer.
-- **Which of three holes is the displaced one?** Any two nearly line up, so a small displacement can
-  be blamed on the wrong hole, which may then be sent for welding. That happened to about 1 in 100
-  random rows. Moving the one that's named still straightens the row. Longer rows with several holes
-  displaced can be as unclear, and the fewest holes that are found are blamed.
-- **Which way does half a micrometer round?** Up, or away from 0 for a negative x or y.
+- **With another hole's center left out, is a hole that's then within the limit short of metal?** Here
+  it isn't: only centers beyond the limit count as a distance to move, as when one of its own is left
+  out. So a marginal hole has that center measured again before it's welded.
+- **Is a recut on an axis that's partly the hole's own "on other holes' axis"?** Here it is, so every
+  recut "on the axis of" some holes gives the figures, even in a row of two.
 
 ## Rules that must always hold
 1. A size is corrected for heat exactly, and rounded once to whole micrometers, before it's
@@ -27,8 +15,8 @@
 4. One wrong diameter never fails a row that would otherwise pass, and nor does one wrong center that
    isn't borne out.
 5. A hole that hasn't been measured all over never passes.
-6. The crew is never told to recut a hole that has too little metal left, where it was measured
-   and by the figures that are trusted.
+6. The crew is never told to recut a hole that has too little metal left. (The limits that the
+   owner has settled, below, are the known cases in which they are.)
 7. A hole is never called out of line while one of the centers to try clears it.
 8. Trying centers never makes a hole pass, and never stops one from passing.
 9. A hole with a doubtful temperature never passes, and never fails on its diameters.
@@ -61,7 +49,8 @@
 - A cleared hole gets nothing about being out of line, bored on the axis or recut. It gets a line
   under "Measure again" for each center that clears it, after its diameters and in the sheet's order.
   Holes that wait on it name it, and other holes' verdicts and figures don't change.
-- A row of 12 holes with 5 centers each is checked within a second, however far out it is.
+- A row of 12 holes with 5 centers each is checked within a second, however far out it is. Far
+  larger misaligned rows may be slow.
 - The axis comes from the centers that there are, so a hole's verdict can change as others are measured.
 - Too much metal is gone if oversize is confirmed, or if a hole is out of line and its largest
   diameter plus twice its furthest center's distance is over the max. If that sum rests on one
@@ -73,14 +62,25 @@
 - Otherwise, if it's out of line, each center of the other holes that it's measured from is left out
   in turn, unless it's borne out. The same holes' axis is fitted again, and the sum above is worked
   out anew. Each center that reverses the answer is to be measured again, in place of the advice.
-  As with its own centers, only those that are then beyond the limit count as a distance to move.
 - If a hole that's out of line has diameters nearer a face than its centers, a recut allows for the
   worst: that its outermost centers are each as far off as its furthest, on opposite sides. If that's
   over the max, centers at its outermost diameters are listed under "Not measured yet" instead.
-- Every recut "on the axis of" some holes gives that axis at the hole's two faces, in the sheet's
-  coordinates. That includes one whose axis is partly its own, as in a row of two.
+- A recut on other holes' axis gives that axis at the hole's two faces, in the sheet's coordinates.
 - One line that can't be understood refuses the whole sheet, as do overlapping holes, a repeated
   name and a depth outside its hole. Each hole needs its own temperature line. Lines end in LF or
   CR LF, and any other line break in a comment refuses the sheet, since it could hide a reading.
 - Limits have at most 3 decimal places and other lengths 6, and none is beyond 1 km. Temperatures
   (-273 to 1000) and angles (0 to 360) have 2 places, and expansions (-100 to 500) have 3.
+
+### Settled by the owner
+- Positions, limits and expansions are trusted, and a temperature slip that leaves the part and the
+  gauge within 20 °C of each other goes unseen.
+- A hole is judged only where it was measured, and not out to its faces.
+- Of three holes, the wrong one can be blamed. In longer rows with several holes displaced, the fewest
+  holes that are found are blamed.
+- A center is an x and a y offset from the crew's reference line, at one depth. Only diameters have an
+  angle. Centers aren't corrected for heat, which would break rule 3.
+- A diameter or a center is doubtful if a fault would go away without it. So a lone reading 1 µm over
+  the limit is measured again, just like a wild one.
+- The axis is by least squares over every center, with the tolerance as a radius around it.
+- Half a micrometer rounds up, or away from 0 for a negative x or y.

@@ -56,6 +56,9 @@ row, the sheet often can't tell a slip from a hole that's askew, and a sound hol
 **Measure close to the faces.** A hole is judged only where it was measured, and one that's askew is
 further off at its faces than at its centers.
 
+**Of three holes, the wrong one can be blamed.** Any two nearly line up, so a small displacement can
+get a sound hole sent for welding. Moving the one that's named still straightens the row.
+
 **Don't set the bar for a recut by the common axis.** The hole that's out of line has dragged it. Use
 the x and y that the recut gives for the hole's two faces.
 
@@ -94,9 +97,10 @@ The proofs cover every run that ends without a crash. That none crashes is only 
 overflow is checked for at run time and would stop the program.
 
 **Reading.** A sheet that's accepted has a hole for each hole line, with exactly the temperatures,
-diameters and centers written below it, and with the values written. Each diameter has the latest temperatures of
-its own hole, and no line but a blank one or a comment is passed over. Only tested: that a proper
-sheet is accepted, which mistakes refuse one, such as an odd line break in a comment, and the messages.
+diameters and centers written below it, and with the values written. Each diameter has the latest
+temperatures of its own hole, and no line but a blank one or a comment is passed over. Only tested:
+that a proper sheet is accepted, which mistakes refuse one, such as an odd line break in a comment,
+and the messages.
 
 **Sizes.** A corrected size is the whole micrometer nearest to the formula's exact value. A hole fails
 on size, taper or ovality exactly when none of its temperatures is doubtful and that fault is still
@@ -135,15 +139,15 @@ sheet that wasn't checked.
 
 **Remedies,** for a hole with no doubtful temperature.
 - A hole is called oversize exactly when two of its diameters are over the max.
-- Otherwise, its own readings make it too far off exactly when it's out of line, and its largest diameter plus
-  twice its furthest center's distance is over the max, whichever one of its lines is left out. If
-  that rests on one line, the lines to measure again are exactly those that it rests on. The axis is
-  fitted again without each center that's left out, unless that one is borne out.
-- They call for a recut exactly when the hole has no reading missing or in doubt, isn't pulled off the
-  axis by another, and is sure to have enough metal left. It starts at the least size within the hole's limits
-  that's sure to cover the move to the axis at every measured diameter. Beyond the outermost centers,
-  that allows for a hole that's askew. Only tested: that the allowance is enough for a straight bore,
-  and which centers are asked for when there isn't the metal for it.
+- Otherwise, its own readings make it too far off exactly when it's out of line, and its largest
+  diameter plus twice its furthest center's distance is over the max, whichever one of its lines is
+  left out. If that rests on one line, the lines to measure again are exactly those that it rests on.
+  The axis is fitted again without each center that's left out, unless that one is borne out.
+- They call for a recut exactly when the hole has no reading missing or in doubt, isn't pulled off
+  the axis by another, and is sure to have enough metal left. It starts at the least size within the
+  hole's limits that's sure to cover the move to the axis at every measured diameter. Beyond the
+  outermost centers, that allows for a hole that's askew. Only tested: that the allowance is enough
+  for a straight bore, and which centers are asked for when there isn't the metal for it.
 - Either of those is advised unless another hole has a center in doubt, or else leaving one center out
   of the axis would reverse whether too much metal is gone. Exactly those holes or centers are named
   instead. The centers tried are all those of the other holes in that axis that aren't borne out.
