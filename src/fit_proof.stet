@@ -200,6 +200,7 @@ pub proof fn rounding_decides(line: Line, point: Point, limit: Int) {
 
   claim (line.distance(point) <= limit) == line.is_within(point, limit)
 
+  // The distances that round to this one are all on one side of the edge.
   edge = (1000 * limit + 500) * line.divisor
   if line.distance(point) <= limit {
     square_grows((1000 * line.distance(point) + 500) * line.divisor, edge)

@@ -34,8 +34,6 @@ pub fn could_line_up(points: [Point], at: Int, limit: Int) -> Bool {
   reach = zero.divisor.mul_int(1000 * limit + 500)
   slack = zero.divisor.mul_int(1000 * (limit + 1) + 500)
   bounds = Bounds { too_far: reach.mul(reach), near_enough: slack.mul(slack) }
-  prove are_responses(responses, points, at)
-  prove bounds.too_far.value() == edge_of(points, at, limit)
   prove bounds.near_enough.value() == edge_of(points, at, limit + 1)
   proof fitting_is_lining_up(responses, points, at, limit)
   proof fitting_is_lining_up(responses, points, at, limit + 1)

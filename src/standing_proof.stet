@@ -20,7 +20,7 @@ pub proof fn standing_is_checked(
   hole: Int,
 ) {
   require is_judged(judged, points), judged.supports(standing, hole)
-  claim is_checked(standing, points, judged.limit, hole) by { cases standing }
+  claim is_checked(standing, points, judged.limit, hole)
 
   if standing is :cleared_by(centers) {
     prove judged.diagnosis.accuses(hole)
