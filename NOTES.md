@@ -1,11 +1,13 @@
 # Notes
 
 ## Open questions about the spec
-- **With another hole's center left out, is a hole that's then within the limit short of metal?** Here
-  it isn't: only centers beyond the limit count as a distance to move, as when one of its own is left
-  out. So a marginal hole has that center measured again before it's welded.
-- **Is a recut on an axis that's partly the hole's own "on other holes' axis"?** Here it is, so every
-  recut "on the axis of" some holes gives the figures, even in a row of two.
+- **Is a hole with just one diameter over its max "oversize", when a plan welds it?** Here it isn't: it
+  takes two, as in the report. So the rough holes' doubtful readings are measured again first.
+- **Should a hole that's to be welded need centers at its outermost diameters?** The ticket asks for
+  them only before a cut or a bush, and so does the plan. If a welded hole is askew, the least weld
+  can be too thin beyond its centers.
+- **Should `--plan` refuse bearings that don't have the row between them?** Here it doesn't. The plan is
+  for the exact axis and the bar's settings are rounded, which matters more far outside the bearings.
 
 ## Rules that must always hold
 1. A size is corrected for heat exactly, and rounded once to whole micrometers, before it's
@@ -20,6 +22,10 @@
 7. A hole is never called out of line while one of the centers to try clears it.
 8. Trying centers never makes a hole pass, and never stops one from passing.
 9. A hole with a doubtful temperature never passes, and never fails on its diameters.
+10. Worked as planned, every hole cleans up within its planned limits, and the row is in line.
+11. One wrong diameter, or one wrong center that isn't borne out, never gets a row cut that would
+    otherwise pass.
+12. The same offset on every center changes nothing in a plan but the bar's settings.
 
 ## Other rules
 - A value exactly on its limit passes. Taper and ovality are differences of rounded sizes, and a
@@ -72,6 +78,35 @@
 - Limits have at most 3 decimal places and other lengths 6, and none is beyond 1 km. Temperatures
   (-273 to 1000) and angles (0 to 360) have 2 places, and expansions (-100 to 500) have 3.
 
+### Plans
+- `bar` comes at most once, anywhere, with its front less than its back. A `bush` belongs to the hole
+  above it. Its min is above the max of that hole and of its earlier bushes, and not above its own
+  max. The skim and a bush's sizes are written like limits. Neither line changes the report.
+- `--plan` refuses a sheet with no `bar` or with over twelve holes, even if the row passes.
+- A hole's clean-up size is its largest diameter, plus twice the skim, plus twice its furthest center's
+  distance from the axis. It takes the first of these steps that applies:
+  1. Leave it, if all its readings are within the size, taper, ovality and alignment limits.
+  2. Cut it, if the clean-up size is at most its max.
+  3. Cut for the first bush whose max is enough.
+  4. Weld on (clean-up size − min) ÷ 2, rounded up, and then cut to its limits.
+- Steps 2 and 3 start from the larger of their min and the clean-up size.
+- If the row wouldn't be in line with the worked holes' centers moved onto the axis, step 1 is skipped
+  for every hole. If it would be in line by 0.002 or less, the owner accepts either answer. Here the
+  test is exact, so the holes are left.
+- The least-squares axis of every set of holes is tried, except a lone hole's if it welds another. The
+  plan has the fewest welds, then bushes, then cuts, then the least sum of all centers' squared rounded
+  distances, and then the set with the first hole on the sheet that the other lacks.
+- There's no plan if any of these has lines, and only the first that does is printed:
+  - The report's lines under "Measure again", except those under a hole that fails on size, taper or
+    ovality, followed by its lines under "Not measured yet".
+  - All those excepted lines, if the plan welds a hole that isn't oversize.
+  - The plan's own, hole by hole. Each diameter, and each center that isn't borne out, is left out in
+    turn. The same set's axis is fitted again if two depths remain, and otherwise stays. A line is
+    listed under its own hole, in the sheet's order, if any hole gets an earlier step or bush without
+    it than with it. Step 1 is never skipped on either side of that comparison. Then, if the plan gives
+    the hole step 2 or 3, a center is asked for at each outermost diameter beyond its centers.
+- Twelve holes with five centers each are planned within three seconds.
+
 ### Settled by the owner
 - Positions, limits and expansions are trusted, and a temperature slip that leaves the part and the
   gauge within 20 °C of each other goes unseen.
@@ -84,3 +119,7 @@
   the limit is measured again, just like a wild one.
 - The axis is by least squares over every center, with the tolerance as a radius around it.
 - Half a micrometer rounds up, or away from 0 for a negative x or y.
+- With another hole's center left out, a hole that's then within the limit isn't short of metal. Only
+  centers beyond the limit count as a distance to move, as when one of its own is left out.
+- Every recut "on the axis of" some holes gives the figures, even if that axis is partly the hole's own.
+- A plan tries only the axes of sets of holes, and a slip in a rough hole can still cost a weld.
