@@ -33,3 +33,11 @@ test "a sheet that can't be read gets no report" with scenarios {
       == CommandResult { exit_code: 2, stderr: "bores: the sheet isn't UTF-8 text\n" }
   })
 }
+
+test "a bar and a bush don't change the report" with scenarios {
+  with_tool(() => {
+    sheet = sheet_with(b_moved_to("0.05") + [(32, "diameter 10 0 101"), (33, "diameter 10 90 101")])
+    extra = "\nbush min=102 max=102.054\nbar front=-100 back=1700 skim=0.02"
+    expect run_command("", input: sheet + extra) == run_command("", input: sheet)
+  })
+}

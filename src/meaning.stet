@@ -1,13 +1,24 @@
 // Says what a sheet's lines mean, for the claim on reading it. A place in `lines` counts from 0.
 part of reader
 
-spec type Kind = blank | alignment | expansion | hole | temperature | diameter | center | unknown
+spec type Kind =
+  | blank
+  | alignment
+  | expansion
+  | bar
+  | hole
+  | bush
+  | temperature
+  | diameter
+  | center
+  | unknown
 
 // The sheet has what its lines say and nothing else, and no line is passed over.
 spec fn is_written(job: Sheet, lines: [Str]) -> Bool {
   at = latest(:alignment, lines, lines.size)
   at >= 0
     and says_alignment(values_of(lines[at]), job.alignment)
+    and is_bar(job.bar, lines, lines.size)
     and are_understood(lines, lines.size)
     and are_holes(job.holes, lines, lines.size)
 }
@@ -19,9 +30,17 @@ spec fn are_understood(lines: [Str], end: Int) -> Bool {
   every at in 0..end {
     kind = kind_of(lines[at])
     kind is not :unknown
-      and if kind is :alignment | :expansion { latest(kind, lines, at) < 0 }
-      and if kind is :temperature | :diameter | :center { holes_before(lines, at) > 0 }
+      and if kind is :alignment | :expansion | :bar { latest(kind, lines, at) < 0 }
+      and if kind is :bush | :temperature | :diameter | :center { holes_before(lines, at) > 0 }
   }
+}
+
+// It's from the bar line before `end`, or it's none if there isn't one.
+spec fn is_bar(bar: Bar?, lines: [Str], end: Int) -> Bool {
+  require 0 <= end <= lines.size
+
+  at = latest(:bar, lines, end)
+  if bar is some(given) { at >= 0 and says_bar(values_of(lines[at]), given) } else { at < 0 }
 }
 
 // There's a hole for each hole line before `end`, with the readings from there to the next one.
@@ -40,14 +59,22 @@ spec fn is_hole(hole: Hole, index: Int, lines: [Str], end: Int) -> Bool {
       and holes_before(lines, at) == index
       and says_hole(values_of(lines[at]), hole.name, hole.position, hole.length, hole.limits)
   })
+    and hole.bushes.map(bush => bush.line) == numbers_in_hole(:bush, index, lines, end)
     and hole.temperatures.map(taken => taken.line)
       == numbers_in_hole(:temperature, index, lines, end)
     and hole.diameters.map(diameter => diameter.line)
       == numbers_in_hole(:diameter, index, lines, end)
     and hole.centers.map(center => center.line) == numbers_in_hole(:center, index, lines, end)
+    and (every bush in hole.bushes { is_bush(bush, lines) })
     and (every taken in hole.temperatures { are_temperatures(taken, lines) })
     and (every diameter in hole.diameters { is_diameter(diameter, lines) })
     and every center in hole.centers { is_center(center, lines) }
+}
+
+spec fn is_bush(bush: Bush, lines: [Str]) -> Bool {
+  opaque
+  at = bush.line - 1
+  0 <= at < lines.size and says_bush(values_of(lines[at]), bush)
 }
 
 spec fn are_temperatures(taken: Temperatures, lines: [Str]) -> Bool {
@@ -124,7 +151,9 @@ spec fn kind_of(line: Str) -> Kind {
   keyword = words_of(line).first() else return :blank
   if keyword == "alignment" { return :alignment }
   if keyword == "expansion" { return :expansion }
+  if keyword == "bar" { return :bar }
   if keyword == "hole" { return :hole }
+  if keyword == "bush" { return :bush }
   if keyword == "temperature" { return :temperature }
   if keyword == "diameter" { return :diameter }
   if keyword == "center" { return :center }
@@ -139,6 +168,18 @@ spec fn says_alignment(values: [Str], limit: Limit) -> Bool {
 spec fn says_expansions(values: [Str], part: PartsPerMillion, gauge: PartsPerMillion) -> Bool {
   opaque
   sets(values, "part", part) and sets(values, "gauge", gauge)
+}
+
+spec fn says_bar(values: [Str], bar: Bar) -> Bool {
+  opaque
+  sets<Millimeters>(values, "front", bar.front)
+    and sets<Millimeters>(values, "back", bar.back)
+    and sets<Rounded>(values, "skim", bar.skim)
+}
+
+spec fn says_bush(values: [Str], bush: Bush) -> Bool {
+  opaque
+  sets<Rounded>(values, "min", bush.min) and sets<Rounded>(values, "max", bush.max)
 }
 
 spec fn says_temperatures(values: [Str], part: Celsius, gauge: Celsius) -> Bool {

@@ -4,7 +4,7 @@ part meaning, reader_proof
 
 import ./fields { Field, Mistake, check_names, named }
 import ./heat { Body, Temperatures }
-import ./sheet { Center, Diameter, Hole, Limits, Sheet }
+import ./sheet { Bar, Bush, Center, Diameter, Hole, Limits, Sheet }
 import ./units { Celsius, Coordinate, Degrees, Expansion, Length, Limit, Millimeters }
 import ./units { PartsPerMillion, Rounded }
 
@@ -15,6 +15,7 @@ data Conditions { part: Body, gauge: Body }
 type Draft {
   alignment: Limit? = none,
   expansions: Expansions? = none,
+  bar: Bar? = none,
   conditions: Conditions? = none,  // From the current hole's latest temperature line.
   holes: List<Hole> = [],
 }
@@ -38,7 +39,7 @@ pub fn read(text: Str) -> Sheet {
 
   if draft.holes.is_empty() { fail Mistake { message: "the sheet has no holes" } }
   alignment = draft.alignment else fail Mistake { message: "the sheet has no alignment line" }
-  Sheet { alignment, holes: draft.holes }
+  Sheet { alignment, bar: draft.bar, holes: draft.holes }
 }
 
 fn Draft.add_line(edit self, number: Int, line: Str) {
@@ -59,12 +60,15 @@ fn Draft.add_line(edit self, number: Int, line: Str) {
   match keyword {
     "alignment" => @set_alignment(values)
     "expansion" => @set_expansions(values)
+    "bar" => @set_bar(values)
     "hole" => @add_hole(values)
+    "bush" => @add_bush(number, values)
     "temperature" => @set_temperatures(number, values)
     "diameter" => @add_diameter(number, values)
     "center" => @add_center(number, values)
     else => fail Mistake {
-      message: "\"{keyword}\" isn't alignment, expansion, hole, temperature, diameter or center",
+      message: "\"{keyword}\" isn't alignment, expansion, bar, hole, bush, temperature,"
+        + " diameter or center",
     }
   }
 }
@@ -91,6 +95,24 @@ fn Draft.set_expansions(edit self, values: [Str]) {
     part: named(values, "part").expansion(),
     gauge: named(values, "gauge").expansion(),
   }
+}
+
+fn Draft.set_bar(edit self, values: [Str]) {
+  claim if succeeds { @has_set_bar(old self, values) }
+
+  check_names(values, ["front", "back", "skim"])
+  if @bar is not none { fail Mistake { message: "bar is given twice" } }
+  bar = Bar {
+    front: named(values, "front").coordinate(),
+    back: named(values, "back").coordinate(),
+    skim: named(values, "skim").limit(),
+  }
+
+  if bar.front >= bar.back {
+    fail Mistake { message: "the bar's front must be less than its back" }
+  }
+
+  @bar = bar
 }
 
 fn Draft.add_hole(edit self, values: [Str]) {
@@ -136,6 +158,22 @@ fn read_hole(values: [Str]) -> Hole {
 
 fn overlap(a: Hole, b: Hole) -> Bool {
   a.position < b.position + b.length and b.position < a.position + a.length
+}
+
+fn Draft.add_bush(edit self, line: Int, values: [Str]) {
+  claim if succeeds { @has_added_bush(old self, line, values) }
+
+  check_names(values, ["min", "max"])
+  edit hole = @holes.last() else fail Mistake { message: "a hole line has to come first" }
+  bush = Bush { line, min: named(values, "min").limit(), max: named(values, "max").limit() }
+  if bush.min > bush.max { fail Mistake { message: "min is above max" } }
+
+  largest = hole.bushes.last()?.max else hole.limits.max
+  if bush.min <= largest {
+    fail Mistake { message: "the bush's min must be above {largest}, the max before it" }
+  }
+
+  hole.bushes.push(bush)
 }
 
 fn Draft.set_temperatures(edit self, line: Int, values: [Str]) {

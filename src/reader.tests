@@ -170,3 +170,43 @@ test "a second value for the part or the gauge is refused, and not dropped" {
   expect refusal_of_line("temperature part=27 gauge=20 part=72") == "part is given twice"
   expect refusal("expansion part=1 gauge=1 gauge=2") == "line 1: gauge is given twice"
 }
+
+test "a bar may come anywhere, and neither it nor a bush ends a temperature" {
+  var lines = "{start}\nbush max=101.05 min=101\ndiameter 1 0 100".lines()
+  lines.insert(each(0..=6), "bar skim=0.02 front=-150.000001 back=1400")
+  job = read(lines.join("\n"))
+  expect job.bar == Bar { front: -150.000001, back: 1400, skim: 0.02 }
+  expect job.holes[0].bushes.map(bush => "{bush.min} {bush.max}") == ["101.000 101.050"]
+  expect job.holes[0].diameters[0].part.temperature == 31.5
+}
+
+test "a bar is described in full, and only once" {
+  bar = "bar front=0 back=0.000001 skim=0"
+  expect refusal_of_line(bar) == "accepted"
+  expect refusal_of_line("{bar}\n{bar}") == "line 6: bar is given twice"
+  expect refusal_of_line("bar front=0 back=1") == "skim= is missing"
+  expect refusal_of_line("{bar} skim=1") == "skim is given twice"
+  expect refusal_of_line("bar front=5 back={each(4, 5)} skim=0")
+    == "the bar's front must be less than its back"
+  expect refusal_of_line("bar front=0 back=1 skim=-0.001").starts_with("skim must be from 0")
+  expect refusal_of_line("bar front=0 back=1 skim=0.0005").contains("at most 3 decimal places")
+}
+
+test "each bush is larger than its own hole, and than that hole's earlier bushes" {
+  bush = "bush min=100.055 max=101"
+  expect refusal_of_line("{bush}\nbush min=101.001 max=101.001") == "accepted"
+  expect refusal_of_line("bush min=100.054 max=101")
+    == "the bush's min must be above 100.054, the max before it"
+  expect refusal_of_line("{bush}\nbush min=101 max=102")
+    == "line 6: the bush's min must be above 101.000, the max before it"
+  expect refusal_of_line("{bush}\nhole B at=90 length=9 min=1 max=2 taper=1 ovality=1\n{bush}")
+    == "accepted"
+}
+
+test "a bush is described in full, below a hole" {
+  expect refusal("bush min=1 max=2") == "line 1: a hole line has to come first"
+  expect refusal_of_line("bush min=102 max=101.999") == "min is above max"
+  expect refusal_of_line("bush min=102") == "max= is missing"
+  expect refusal_of_line("bush min=102 max=103 taper=1").starts_with(`"taper" isn't one of min`)
+  expect refusal_of_line("bush min=102.0005 max=103").contains("at most 3 decimal places")
+}

@@ -7,6 +7,7 @@ spec fn Draft.is_from(self, lines: [Str], end: Int) -> Bool {
   alignment_at = latest(:alignment, lines, end)
   expansion_at = latest(:expansion, lines, end)
   are_understood(lines, end)
+    and is_bar(@bar, lines, end)
     and are_holes(@holes, lines, end)
     and (if @alignment is some(limit) {
       alignment_at >= 0 and says_alignment(values_of(lines[alignment_at]), limit)
@@ -29,6 +30,8 @@ spec fn Draft.follows(self, before: Draft, number: Int, line: Str) -> Bool {
     :unknown => false
     :alignment => @has_set_alignment(before, values)
     :expansion => @has_set_expansions(before, values)
+    :bar => @has_set_bar(before, values)
+    :bush => @has_added_bush(before, number, values)
     :temperature => @has_set_temperatures(before, number, values)
     :hole => @has_added_hole(before, values)
     :diameter => @has_added_diameter(before, number, values)
@@ -48,6 +51,13 @@ spec fn Draft.has_set_expansions(self, before: Draft, values: [Str]) -> Bool {
     and @expansions is some(given)
     and says_expansions(values, given.part, given.gauge)
     and self == Draft { ..before, expansions: @expansions }
+}
+
+spec fn Draft.has_set_bar(self, before: Draft, values: [Str]) -> Bool {
+  before.bar is none
+    and @bar is some(bar)
+    and says_bar(values, bar)
+    and self == Draft { ..before, bar: @bar }
 }
 
 spec fn Draft.has_set_temperatures(self, before: Draft, number: Int, values: [Str]) -> Bool {
@@ -76,9 +86,21 @@ spec fn Draft.has_added_hole(self, before: Draft, values: [Str]) -> Bool {
 
 spec fn is_new_hole(hole: Hole, values: [Str]) -> Bool {
   says_hole(values, hole.name, hole.position, hole.length, hole.limits)
+    and hole.bushes.size == 0
     and hole.temperatures.size == 0
     and hole.diameters.size == 0
     and hole.centers.size == 0
+}
+
+spec fn Draft.has_added_bush(self, before: Draft, number: Int, values: [Str]) -> Bool {
+  @differs_in_last_hole(before)
+    and @holes.last() is some(hole)
+    and before.holes.last() is some(was)
+    and hole.bushes.last() is some(bush)
+    and hole.bushes == was.bushes + [bush]
+    and hole == Hole { ..was, bushes: hole.bushes }
+    and bush.line == number
+    and says_bush(values, bush)
 }
 
 spec fn Draft.has_added_diameter(self, before: Draft, number: Int, values: [Str]) -> Bool {
