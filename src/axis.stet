@@ -1,6 +1,6 @@
 // Fits a straight line through centers by least squares. The arithmetic is exact, so a center on
 // the very limit gets the same answer wherever the row is, and however it's tilted.
-part fit_proof, leeway, leeway_proof
+part fit_proof, leeway, leeway_proof, moving
 
 import big { Integer }
 import ./units { Millimeters }
@@ -105,7 +105,7 @@ pub spec fn best_line(points: [Point]) -> Line {
 
   proof formulas_are_best(points)
 
-  if spread(points) == 0 { level_line(points) } else { sloped_line(points) }
+  solution(points, totals_of(points))
 }
 
 // A center's distance from the line, in whole micrometers.
@@ -121,8 +121,25 @@ pub spec fn Line.distance(self, point: Point) -> Int {
   (root(quotient) + 1) / 2
 }
 
+// The totals of some centers' x and y, and of each of those times its position.
+data Sums { x: Integer, y: Integer, x_moment: Integer, y_moment: Integer }
+
 pub fn fit(points: [Point]) -> Axis {
   claim result.line() == best_line(points)
+
+  sums = Sums {
+    x: total(points, point => point.x.units),
+    y: total(points, point => point.y.units),
+    x_moment: total(points, point => i128(point.position.units) * point.x.units),
+    y_moment: total(points, point => i128(point.position.units) * point.y.units),
+  }
+
+  solve(points, sums)
+}
+
+// Fits an axis to centers that have these points' positions, and these sums.
+fn solve(points: [Point], sums: Sums) -> Axis {
+  claim result.line() == solution(points, sums.totals())
 
   proof formulas_are_best(points)
   count = Integer.from_int(points.size)
@@ -131,27 +148,23 @@ pub fn fit(points: [Point]) -> Axis {
   divisor = count.mul(squares).sub(positions.mul(positions))
   prove divisor.value() == spread(points)  // So it's never negative.
 
-  xs = total(points, point => point.x.units)
-  ys = total(points, point => point.y.units)
   if divisor.is_zero() {
     level = Integer.from_int(0)
     return Axis {
-      x: Trace { start: xs, slope: level },
-      y: Trace { start: ys, slope: level },
+      x: Trace { start: sums.x, slope: level },
+      y: Trace { start: sums.y, slope: level },
       divisor: Integer.from_int(max(points.size, 1)),
     }
   }
 
-  x_moments = total(points, point => i128(point.position.units) * point.x.units)
-  y_moments = total(points, point => i128(point.position.units) * point.y.units)
   Axis {
     x: Trace {
-      start: xs.mul(squares).sub(positions.mul(x_moments)),
-      slope: count.mul(x_moments).sub(positions.mul(xs)),
+      start: sums.x.mul(squares).sub(positions.mul(sums.x_moment)),
+      slope: count.mul(sums.x_moment).sub(positions.mul(sums.x)),
     },
     y: Trace {
-      start: ys.mul(squares).sub(positions.mul(y_moments)),
-      slope: count.mul(y_moments).sub(positions.mul(ys)),
+      start: sums.y.mul(squares).sub(positions.mul(sums.y_moment)),
+      slope: count.mul(sums.y_moment).sub(positions.mul(sums.y)),
     },
     divisor,
   }

@@ -118,3 +118,25 @@ test "a row could line up as closely as it did before any one center was changed
   points[at] = point(points[at].position, x, y)
   expect could_line_up(points, at, Int(furthest))
 }
+
+// One center for each hole, 500 mm apart.
+fn row_of(xs: [Span]) -> List<Point> {
+  List.filled_by(xs.size, hole => Point { ..point(Span(500 * hole), xs[hole], 0), hole })
+}
+
+test "holes that are each near an axis can be out of line once the rest are moved onto it" {
+  level = fit([point(0, 0, 0), point(1000, 0, 0)])
+  row = row_of([-0.02, 0.02, 5])
+  expect level.would_line_up(row, [1], 14) and not level.would_line_up(row, [1], 12)
+  expect level.would_line_up(row, [0, 1], 20) and not level.would_line_up(row, [0, 1], 19)
+  expect level.would_line_up(row, [], 0)
+}
+
+test "a center is moved exactly onto the axis, even between two nanometers" {
+  // This axis is a third of a nanometer from 0 at the middle hole, which makes all the difference.
+  nudged = fit([point(0, 0, 0), point(1500, 0.000001, 0)])
+  level = fit([point(0, 0, 0), point(1500, 0, 0)])
+  row = row_of([0.03825, 9, 0.03825])
+  expect nudged.would_line_up(row, [0, 2], 25)
+  expect not level.would_line_up(row, [0, 2], 25)
+}

@@ -21,35 +21,41 @@ spec fn Line.is_solution(self, points: [Point]) -> Bool {
     and @divisor * sum_zy(points) == @y * sum_z(points) + @y_slope * sum_zz(points)
 }
 
-spec fn sloped_line(points: [Point]) -> Line {
+spec data Totals { x: Int, y: Int, x_moment: Int, y_moment: Int }
+
+spec fn Sums.totals(self) -> Totals {
+  Totals { x: @x.value(), y: @y.value(), x_moment: @x_moment.value(), y_moment: @y_moment.value() }
+}
+
+spec fn totals_of(points: [Point]) -> Totals {
+  Totals { x: sum_x(points), y: sum_y(points), x_moment: sum_zx(points), y_moment: sum_zy(points) }
+}
+
+// The formulas, for centers that have these points' positions and these totals.
+spec fn solution(points: [Point], totals: Totals) -> Line {
+  if spread(points) == 0 {
+    return Line { x: totals.x, x_slope: 0, y: totals.y, y_slope: 0, divisor: max(points.size, 1) }
+  }
+
   Line {
-    x: sum_x(points) * sum_zz(points) - sum_z(points) * sum_zx(points),
-    x_slope: points.size * sum_zx(points) - sum_z(points) * sum_x(points),
-    y: sum_y(points) * sum_zz(points) - sum_z(points) * sum_zy(points),
-    y_slope: points.size * sum_zy(points) - sum_z(points) * sum_y(points),
+    x: totals.x * sum_zz(points) - sum_z(points) * totals.x_moment,
+    x_slope: points.size * totals.x_moment - sum_z(points) * totals.x,
+    y: totals.y * sum_zz(points) - sum_z(points) * totals.y_moment,
+    y_slope: points.size * totals.y_moment - sum_z(points) * totals.y,
     divisor: spread(points),
   }
 }
 
-spec fn level_line(points: [Point]) -> Line {
-  Line { x: sum_x(points), x_slope: 0, y: sum_y(points), y_slope: 0, divisor: max(points.size, 1) }
-}
-
 proof fn formulas_are_best(points: [Point]) {
   claim spread(points) >= 0 and (spread(points) == 0) == is_at_one_position(points)
-  claim if spread(points) == 0 {
-    level_line(points).is_least_squares(points)
-  } else {
-    sloped_line(points).is_least_squares(points)
-  }
+  claim solution(points, totals_of(points)).is_least_squares(points)
 
   spread_is_zero_at_one_position(points)
-  if spread(points) == 0 {
-    if points.size > 0 { sums_at_one_position(points, points[0].position.units) }
-    solution_is_best(level_line(points), points)
-  } else {
-    solution_is_best(sloped_line(points), points)
+  if spread(points) == 0 and points.size > 0 {
+    sums_at_one_position(points, points[0].position.units)
   }
+
+  solution_is_best(solution(points, totals_of(points)), points)
 }
 
 proof fn sums_at_one_position(points: [Point], z: Int) {
