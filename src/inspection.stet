@@ -1,6 +1,6 @@
 // Puts the checks together, and gives each hole and the whole row a verdict.
 import ./alignment { Alignment, Refit, Standing, Trial }
-import ./axis { Line, Span }
+import ./axis { Line, Point, Span }
 import ./coverage { Gap }
 import ./heat { Temperatures }
 import ./sheet { Hole, Sheet }
@@ -211,6 +211,11 @@ pub fn Findings.verdict(self) -> Verdict {
   if @standing is :out_of_line(_) or @faults.any(fault => fault.is_confirmed()) { return :failed }
   is_complete = @gaps.is_empty() and @doubtful_temperatures.is_empty()
   if is_complete and @standing is :in_line and @faults.is_empty() { :passed } else { :recheck }
+}
+
+// These are in the crew's own coordinates.
+pub fn Inspection.points(self) -> List<Point> {
+  alignment.points_of(@holes.map(findings => findings.hole))
 }
 
 pub fn Inspection.verdict(self) -> Verdict {

@@ -1,6 +1,5 @@
 // The top of a report: the verdict, a table of the holes, and the common axis.
 import unicode
-import ./alignment
 import ./axis
 import ./inspection { Findings, Inspection, Verdict }
 import ./sizes { Reading }
@@ -62,7 +61,7 @@ fn widest_spread(readings: [Reading], key: fn(Reading) -> Int) -> i128? {
 
 // This is in the crew's own coordinates. It isn't the axis for a recut, which is given with it.
 fn axis_line(inspected: Inspection) -> Text {
-  points = alignment.points_of(inspected.holes.map(findings => findings.hole))
+  points = inspected.points()
   positions = points.map(point => point.position).sorted()
   if positions.first() == positions.last() {
     return "Sizes are in mm at 20 °C. There are too few centers to fit an axis."

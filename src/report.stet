@@ -1,5 +1,4 @@
 // Writes the report: an overview, and then what the crew has to act on.
-import ./alignment
 import ./axis { Offset, Point }
 import ./coverage { Gap }
 import ./heat { Temperatures }
@@ -121,8 +120,7 @@ fn recut(findings: Findings, inspected: Inspection) -> List<Text> {
 fn reference_at_faces(hole: Hole, inspected: Inspection) -> Text {
   :misaligned(blamed) =
     inspected.alignment.diagnosis else panic("a hole is only out of line in a misaligned row")
-  points = alignment.points_of(inspected.holes.map(findings => findings.hole))
-  fitted = axis.fit(points.filter(point => blamed.reference.has(point.hole)))
+  fitted = axis.fit(inspected.points().filter(point => blamed.reference.has(point.hole)))
   course(fitted, hole.position, hole.position + hole.length)
 }
 
