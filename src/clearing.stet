@@ -58,7 +58,7 @@ fn Diagnosis.names(self, hole: Int) -> Bool {
   }
 }
 
-fn has_agreeing_repeat(point: Point, points: [Point], limit: Limit) -> Bool {
+pub fn has_agreeing_repeat(point: Point, points: [Point], limit: Limit) -> Bool {
   points.any(other => bears_out(other, point, limit))
 }
 

@@ -61,6 +61,10 @@ fn Plan.is_better_than(self, other: Plan) -> Bool {
   @scatter.compare(other.scatter) < 0
 }
 
+pub fn Plan.reference_points(self, points: [Point]) -> List<Point> {
+  points.filter(point => @reference.has(point.hole))
+}
+
 // Counts the welds, the bushes and the cuts.
 pub fn Plan.tally(self) -> (Int, Int, Int) {
   (
@@ -85,7 +89,11 @@ fn Row.plan_on(self, reference: [Int]) -> Plan {
 }
 
 // Each hole's step, if every hole that's within its limits may be left.
-pub fn Row.steps_for(self, offsets: [Offset]) -> List<Step> {
+pub fn Row.steps_on(self, fitted: Axis) -> List<Step> {
+  @steps_for(@points.map(point => fitted.offset(point)))
+}
+
+fn Row.steps_for(self, offsets: [Offset]) -> List<Step> {
   List.filled_by(
     @stocks.size,
     hole => @stocks[hole].step(move_of(hole, offsets), @skim, @alignment),

@@ -1,0 +1,63 @@
+// Finds the readings that a plan's work rests on, and the centers that it still needs.
+import ./alignment
+import ./axis { Axis, Point }
+import ./inspection { Findings }
+import ./overhang
+import ./planning { Plan, Row }
+import ./units { Coordinate }
+import ./work { Step, Stock }
+
+// Returns this hole's lines without which some hole would take less work, in the sheet's order.
+// Both sides of that comparison leave every hole that's within its limits.
+pub fn costly_lines(hole: Int, findings: Findings, row: Row, plan: Plan) -> List<Int> {
+  fitted = axis.fit(plan.reference_points(row.points))
+  steps = row.steps_on(fitted)
+  var lines = List<Int>()
+  for reading in findings.readings {
+    var trial = copy row
+    trial.stocks[hole] = stock_without(reading.line, findings, row.stocks[hole])
+    if saves_work(trial.steps_on(fitted), steps) { lines.push(reading.line) }
+  }
+
+  for point in row.points {
+    if point.hole != hole or alignment.has_agreeing_repeat(point, row.points, row.alignment) {
+      continue
+    }
+
+    trial = Row { ..row, points: row.points.filter(other => other.line != point.line) }
+    refitted = refit(plan.reference_points(trial.points)) else fitted
+    if saves_work(trial.steps_on(refitted), steps) { lines.push(point.line) }
+  }
+
+  lines.sorted()
+}
+
+// Each fault already knows which diameters it rests on, so the hole needn't be checked again.
+fn stock_without(line: Int, findings: Findings, stock: Stock) -> Stock {
+  Stock {
+    ..stock,
+    widest: work.widest_of(findings.readings.filter(reading => reading.line != line)),
+    is_sound: findings.faults.all(fault => fault.suspects.any(suspect => suspect.line == line)),
+  }
+}
+
+// It takes two depths to give an axis a direction.
+fn refit(points: [Point]) -> Axis? {
+  if points.any(point => point.position != points[0].position) { axis.fit(points) } else { none }
+}
+
+fn saves_work(without: [Step], steps: [Step]) -> Bool {
+  for hole, step in steps {
+    if without[hole].rank() < step.rank() { return true }
+  }
+
+  false
+}
+
+// A cut is only sure to clean up between the hole's centers. Returns the depths that need one.
+pub fn centers_needed(findings: Findings, step: Step) -> List<Coordinate> {
+  if step is :leave | :weld(_) { return [] }
+  stretch = overhang.stretch_of(findings.hole)
+    else panic("a hole that's fully measured has a center near each face")
+  stretch.depths_beyond(findings.readings)
+}
