@@ -213,6 +213,10 @@ pub fn Findings.verdict(self) -> Verdict {
   if is_complete and @standing is :in_line and @faults.is_empty() { :passed } else { :recheck }
 }
 
+pub fn Findings.is_oversize(self) -> Bool {
+  @faults.any(fault => fault.check is :oversize and fault.is_confirmed())
+}
+
 // These are in the crew's own coordinates.
 pub fn Inspection.points(self) -> List<Point> {
   alignment.points_of(@holes.map(findings => findings.hole))

@@ -125,9 +125,7 @@ fn own_remedy(findings: Findings) -> Remedy {
   }
 
   if not findings.doubtful_temperatures.is_empty() { return :measure_first }
-  if findings.faults.any(fault => fault.check is :oversize and fault.is_confirmed()) {
-    return :oversize
-  }
+  if findings.is_oversize() { return :oversize }
 
   limits = findings.hole.limits
   strays: List<Offset> = match findings.standing {

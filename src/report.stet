@@ -7,6 +7,7 @@ import ./overview
 import ./remedy { Remedy }
 import ./sheet { Hole, Limits }
 import ./sizes { Fault, Reading }
+import ./units { Coordinate }
 import ./wording { course, listed, located, millimeters, place, plain }
 
 const how_to_repeat = """
@@ -36,15 +37,23 @@ fn section(
   items: fn(Findings) -> List<Text>,
   footer: Str = "",
 ) -> Text {
-  var body = ""
-  for findings in inspected.holes {
-    for item in items(findings) { body.add("  {findings.hole.name}: {item}\n") }
-  }
-
+  var body = by_hole(inspected, items).join("")
   if body.is_empty() { return "" }
   for line in footer.lines() { body.add("  {line}\n") }
   "\n{title}\n{body}"
 }
+
+// Returns a line for each item of each hole.
+pub fn by_hole(inspected: Inspection, items: fn(Findings) -> List<Text>) -> List<Text> {
+  var lines = List<Text>()
+  for findings in inspected.holes {
+    for item in items(findings) { lines.push(entry(findings, item)) }
+  }
+
+  lines
+}
+
+pub fn entry(findings: Findings, item: Str) -> Text { "  {findings.hole.name}: {item}\n" }
 
 fn out_of_tolerance(findings: Findings, inspected: Inspection) -> List<Text> {
   confirmed = findings.faults.filter(fault => fault.is_confirmed())
@@ -124,7 +133,7 @@ fn reference_at_faces(hole: Hole, inspected: Inspection) -> Text {
   course(fitted, hole.position, hole.position + hole.length)
 }
 
-fn doubts(findings: Findings, inspected: Inspection) -> List<Text> {
+pub fn doubts(findings: Findings, inspected: Inspection) -> List<Text> {
   var items = findings.doubtful_temperatures.map(taken => describe_temperatures(taken))
   for reading in sizes.doubtful_readings(findings.faults) {
     items.push(describe_doubt(reading, findings.faults))
@@ -176,15 +185,17 @@ fn name_center(center: Point, inspected: Inspection) -> Text {
   "the center at depth {depth_of(owner, center.line)} of {owner.name} (line {center.line})"
 }
 
-fn missing(findings: Findings, inspected: Inspection) -> List<Text> {
+pub fn missing(findings: Findings, inspected: Inspection) -> List<Text> {
   var items = findings.gaps.map(gap => describe_gap(gap))
   if remedy_for(findings, inspected) is some(:needs_centers(depths)) {
-    for depth in depths {
-      items.push("a center at depth {plain(depth)}, to see if a recut would clean up there")
-    }
+    for depth in depths { items.push(ask_for_center(depth)) }
   }
 
   items
+}
+
+pub fn ask_for_center(depth: Coordinate) -> Text {
+  "a center at depth {plain(depth)}, to see if a recut would clean up there"
 }
 
 fn describe_gap(gap: Gap) -> Text {

@@ -21,12 +21,12 @@ pub fn located(reading: Reading) -> Text {
 
 // Says where an axis is at two positions along the row.
 pub fn course(fitted: Axis, start: Span, end: Span) -> Text {
-  ends = [start, end].map(position => {
-    (x, y) = fitted.at(position)
-    "x={millimeters(x)} y={millimeters(y)} at {plain(position)}"
-  })
+  "from {coordinates(fitted, start)} to {coordinates(fitted, end)}"
+}
 
-  "from {ends[0]} to {ends[1]}"
+pub fn coordinates(fitted: Axis, position: Span) -> Text {
+  (x, y) = fitted.at(position)
+  "x={millimeters(x)} y={millimeters(y)} at {plain(position)}"
 }
 
 pub fn listed(items: [Text], conjunction: Str) -> Text {

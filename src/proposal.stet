@@ -1,0 +1,96 @@
+// Answers --plan: there's nothing to cut, or something to measure first, or a plan for the row.
+import ./axis
+import ./inspection { Findings, Inspection }
+import ./planning { Plan, Row }
+import ./report
+import ./second_look
+import ./sheet { Bar, Hole }
+import ./wording { coordinates, millimeters }
+import ./work { Step }
+
+pub type Proposal = nothing_to_cut | measure_first(requests: List<Text>) | cut(Plan)
+
+pub fn propose(inspected: Inspection, bar: Bar) -> Proposal {
+  if inspected.verdict() is :passed { return :nothing_to_cut }
+
+  // A hole that fails on its sizes is to be cut anyway, so its doubts seldom matter.
+  before_planning = doubts(inspected, of_rough_holes: false)
+    + report.by_hole(inspected, findings => report.missing(findings, inspected))
+  if not before_planning.is_empty() { return :measure_first(before_planning) }
+
+  row = planning.row_of(inspected, bar.skim)
+  plan = row.best_plan()
+  if welds_a_hole_with_metal(plan, inspected) {
+    before_welding = doubts(inspected, of_rough_holes: true)
+    if not before_welding.is_empty() { return :measure_first(before_welding) }
+  }
+
+  before_cutting = own_requests(inspected, row, plan)
+  if before_cutting.is_empty() { :cut(plan) } else { :measure_first(before_cutting) }
+}
+
+// The report's lines under "Measure again", either for the rough holes or for all the others.
+fn doubts(inspected: Inspection, of_rough_holes: Bool) -> List<Text> {
+  report.by_hole(inspected, findings => {
+    if is_rough(findings) == of_rough_holes { report.doubts(findings, inspected) } else { [] }
+  })
+}
+
+// It fails on size, taper or ovality.
+fn is_rough(findings: Findings) -> Bool { findings.faults.any(fault => fault.is_confirmed()) }
+
+fn welds_a_hole_with_metal(plan: Plan, inspected: Inspection) -> Bool {
+  for hole, step in plan.steps {
+    if step is :weld(_) and not inspected.holes[hole].is_oversize() { return true }
+  }
+
+  false
+}
+
+fn own_requests(inspected: Inspection, row: Row, plan: Plan) -> List<Text> {
+  var requests = List<Text>()
+  for hole, findings in inspected.holes {
+    for line in second_look.costly_lines(hole, findings, row, plan) {
+      requests.push(report.entry(findings, "line {line}: without it, there'd be less work"))
+    }
+
+    for depth in second_look.centers_needed(findings, plan.steps[hole]) {
+      requests.push(report.entry(findings, report.ask_for_center(depth)))
+    }
+  }
+
+  requests
+}
+
+pub fn Proposal.write(self, inspected: Inspection, bar: Bar) -> Text {
+  match self {
+    :nothing_to_cut => "PLAN: nothing to cut\n"
+    :measure_first(requests) => "NO PLAN: measure first\n\n{requests.join("")}"
+    :cut(plan) => write_plan(plan, inspected, bar)
+  }
+}
+
+fn write_plan(plan: Plan, inspected: Inspection, bar: Bar) -> Text {
+  (welds, bushes, cuts) = plan.tally()
+  left = plan.steps.count(step => step is :leave)
+  var text = "PLAN: {left} to leave, {cuts} to cut, {bushes} to bush, {welds} to weld\n\n"
+
+  // This is in the crew's own coordinates.
+  fitted = axis.fit(plan.reference_points(inspected.points()))
+  text.add("Set the bar to {coordinates(fitted, bar.front)} and {coordinates(fitted, bar.back)}.\n")
+  for hole, findings in inspected.holes {
+    text.add(report.entry(findings, describe_step(plan.steps[hole], findings.hole)))
+  }
+
+  text
+}
+
+fn describe_step(step: Step, hole: Hole) -> Text {
+  match step {
+    :leave => "leave"
+    :cut(from) => "cut to between {from} and {hole.limits.max}"
+    :bush(index, from) => "cut for a bush to between {from} and {hole.bushes[index].max}"
+    :weld(thickness) => "weld on {millimeters(thickness)} or more,"
+      + " then cut to between {hole.limits.min} and {hole.limits.max}"
+  }
+}
