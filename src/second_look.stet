@@ -1,6 +1,6 @@
 // Finds the readings that a plan's work rests on, and the centers that it still needs.
 import ./alignment
-import ./axis { Axis, Point }
+import ./axis { Point }
 import ./inspection { Findings }
 import ./overhang
 import ./planning { Plan, Row }
@@ -10,7 +10,8 @@ import ./work { Step, Stock }
 // Returns this hole's lines without which some hole would take less work, in the sheet's order.
 // Both sides of that comparison leave every hole that's within its limits.
 pub fn costly_lines(hole: Int, findings: Findings, row: Row, plan: Plan) -> List<Int> {
-  fitted = axis.fit(plan.reference_points(row.points))
+  reference = plan.reference_points(row.points)
+  fitted = axis.fit(reference)
   steps = row.steps_on(fitted)
   var lines = List<Int>()
   for reading in findings.readings {
@@ -24,8 +25,10 @@ pub fn costly_lines(hole: Int, findings: Findings, row: Row, plan: Plan) -> List
       continue
     }
 
-    trial = Row { ..row, points: row.points.filter(other => other.line != point.line) }
-    refitted = refit(plan.reference_points(trial.points)) else fitted
+    var trial = copy row
+    trial.points.retain(other => other.line != point.line)
+    rest = plan.reference_points(trial.points)
+    refitted = if has_two_depths(rest) { axis.fit(rest) } else { axis.fit(reference) }
     if saves_work(trial.steps_on(refitted), steps) { lines.push(point.line) }
   }
 
@@ -41,9 +44,9 @@ fn stock_without(line: Int, findings: Findings, stock: Stock) -> Stock {
   }
 }
 
-// It takes two depths to give an axis a direction.
-fn refit(points: [Point]) -> Axis? {
-  if points.any(point => point.position != points[0].position) { axis.fit(points) } else { none }
+// It takes two to give an axis a direction.
+fn has_two_depths(points: [Point]) -> Bool {
+  points.any(point => point.position != points[0].position)
 }
 
 fn saves_work(without: [Step], steps: [Step]) -> Bool {
