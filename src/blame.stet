@@ -144,11 +144,15 @@ pub spec fn without_hole(points: [Point], hole: Int) -> [Point] {
   points.filter(point => point.hole != hole)
 }
 
-spec fn scatter_of(points: [Point], line: Line) -> Int {
+pub spec fn scatter_of(points: [Point], line: Line) -> Int {
   points.sum(point => axis.square(line.distance(point)))
 }
 
-spec fn furthest_of(hole: Int, points: [Point], line: Line) -> Int {
+pub spec fn furthest_of(hole: Int, points: [Point], line: Line) -> Int {
+  claim every point in points {
+    if point.hole == hole { line.distance(point) <= result }
+  }
+
   last = points.last() else return 0
   max(
     furthest_of(hole, points[..points.size - 1], line),

@@ -24,6 +24,8 @@ pub fn Axis.would_line_up(self, points: [Point], left: [Int], limit: Int) -> Boo
   common = solve(points, sums)
   too_far = common.divisor.mul(@divisor).mul_int(1000 * limit + 500)
   bound = too_far.mul(too_far)
+  prove common.line() == solution(points, @line().totals_after(points, left))
+  prove bound.value() == square(common.line().divisor * @line().divisor * (1000 * limit + 500))
   points.all(point => @squared_error_after(point, left, common).compare(bound) < 0)
 }
 
@@ -31,8 +33,14 @@ fn Axis.squared_error_after(self, point: Point, left: [Int], common: Axis) -> In
   claim result.value() == @line().squared_error_after(point, left, common.line())
 
   (x, y) = @center_after(point, left)
-  x_error = common.divisor.mul(x).sub(common.x.at(point.position))
-  y_error = common.divisor.mul(y).sub(common.y.at(point.position))
+  common.squared_error_at(point.position, x, y)
+}
+
+fn Axis.squared_error_at(self, position: Span, x: Integer, y: Integer) -> Integer {
+  claim result.value() == @line().squared_error_at(position.units, x.value(), y.value())
+
+  x_error = @divisor.mul(x).sub(@x.at(position))
+  y_error = @divisor.mul(y).sub(@y.at(position))
   x_error.mul(x_error).add(y_error.mul(y_error))
 }
 
@@ -56,10 +64,12 @@ pub spec fn Line.lines_up(self, points: [Point], left: [Int], limit: Int) -> Boo
 }
 
 spec fn Line.squared_error_after(self, point: Point, left: [Int], common: Line) -> Int {
+  common.squared_error_at(point.position.units, @x_after(point, left), @y_after(point, left))
+}
+
+spec fn Line.squared_error_at(self, z: Int, x: Int, y: Int) -> Int {
   opaque
-  z = point.position.units
-  square(common.divisor * @x_after(point, left) - common.x - common.x_slope * z)
-    + square(common.divisor * @y_after(point, left) - common.y - common.y_slope * z)
+  square(@divisor * x - @x - @x_slope * z) + square(@divisor * y - @y - @y_slope * z)
 }
 
 spec fn Line.x_after(self, point: Point, left: [Int]) -> Int {
