@@ -219,6 +219,8 @@ pub fn Findings.is_oversize(self) -> Bool {
 
 // These are in the crew's own coordinates.
 pub fn Inspection.points(self) -> List<Point> {
+  claim result == alignment.every_center(@holes.map(findings => findings.hole))
+
   alignment.points_of(@holes.map(findings => findings.hole))
 }
 

@@ -21,6 +21,20 @@ pub spec fn Row.is_plan(self, plan: Plan) -> Bool {
     }
 }
 
+// If any hole is left, the row is in line once the others' centers are on the bar's axis. If none
+// is, they're all on that one straight line.
+pub proof fn the_row_ends_in_line(row: Row, plan: Plan) {
+  require row.is_plan(plan)
+
+  spec left = range_list(0, plan.steps.size).filter(hole => plan.steps.get(hole) is some(:leave))
+  claim left.size == 0 or row.axis_of(plan).lines_up(row.points, left, row.alignment.units)
+
+  if left.size > 0 {
+    prove plan.steps.get(left[0]) is some(:leave)
+    prove left == row.holes_within_limits(row.axis_of(plan))
+  }
+}
+
 spec fn Row.holes_within_limits(self, line: Line) -> [Int] {
   range_list(0, @stocks.size).filter(hole => @is_within_limits(hole, line))
 }

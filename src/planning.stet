@@ -19,6 +19,13 @@ pub data Row { alignment: Limit, skim: Limit, stocks: List<Stock>, points: List<
 pub data Plan { reference: List<Int>, steps: List<Step>, scatter: Integer }
 
 pub fn row_of(inspected: Inspection, skim: Limit) -> Row {
+  claim result.alignment == inspected.alignment.limit and result.skim == skim
+  claim result.points == alignment.from_first(inspected.points())
+  claim result.stocks.size == inspected.holes.size
+  claim every hole, findings in inspected.holes {
+    work.is_stock(result.stocks[hole], findings.hole, findings.readings)
+  }
+
   Row {
     alignment: inspected.alignment.limit,
     skim,

@@ -1,21 +1,44 @@
 // Answers --plan: there's nothing to cut, or something to measure first, or a plan for the row.
+part proposal_proof
+
+import ./alignment
 import ./axis
 import ./inspection { Findings, Inspection }
 import ./planning { Plan, Row }
 import ./report
 import ./second_look
-import ./sheet { Bar, Hole }
+import ./sheet { Bar, Hole, Sheet }
+import ./sizes
+import ./units { Limit, Rounded }
 import ./wording { coordinates, millimeters }
 import ./work { Step }
 
 pub type Proposal = nothing_to_cut | measure_first(requests: List<Text>) | cut(Plan)
 
 pub fn propose(inspected: Inspection, bar: Bar) -> Proposal {
+  claim (result is :nothing_to_cut) == (inspected.verdict() is :passed)
+  claim if result is :cut(plan) and planning.row_of(inspected, bar.skim) returns row {
+    row.best_plan() == plan and row.is_plan(plan)
+  }
+
+  // Nothing is cut while a reading is missing, or is in doubt in a hole that may be sound.
+  claim if result is :cut(_) {
+    every findings in inspected.holes { is_settled(findings) }
+  }
+
+  // Nor is a hole cut where there's no center on each side to show that it will clean up.
+  claim if result is :cut(plan) {
+    every hole, findings in inspected.holes {
+      if plan.steps.get(hole) is some(:cut(_) | :bush(_, _)) {
+        second_look.has_centers_around(findings)
+      }
+    }
+  }
+
   if inspected.verdict() is :passed { return :nothing_to_cut }
 
   // A hole that fails on its sizes is to be cut anyway, so its doubts seldom matter.
-  before_planning = doubts(inspected, of_rough_holes: false)
-    + report.by_hole(inspected, findings => report.missing(findings, inspected))
+  before_planning = doubts(inspected, of_rough_holes: false) + missing(inspected)
   if not before_planning.is_empty() { return :measure_first(before_planning) }
 
   row = planning.row_of(inspected, bar.skim)
@@ -31,9 +54,24 @@ pub fn propose(inspected: Inspection, bar: Bar) -> Proposal {
 
 // The report's lines under "Measure again", either for the rough holes or for all the others.
 fn doubts(inspected: Inspection, of_rough_holes: Bool) -> List<Text> {
+  claim if result.is_empty() {
+    every findings in inspected.holes {
+      if is_rough(findings) == of_rough_holes { report.has_no_doubts(findings) }
+    }
+  }
+
   report.by_hole(inspected, findings => {
     if is_rough(findings) == of_rough_holes { report.doubts(findings, inspected) } else { [] }
   })
+}
+
+// The report's lines under "Not measured yet".
+fn missing(inspected: Inspection) -> List<Text> {
+  claim if result.is_empty() {
+    every findings in inspected.holes { findings.gaps.is_empty() }
+  }
+
+  report.by_hole(inspected, findings => report.missing(findings, inspected))
 }
 
 // It fails on size, taper or ovality.
@@ -48,6 +86,14 @@ fn welds_a_hole_with_metal(plan: Plan, inspected: Inspection) -> Bool {
 }
 
 fn own_requests(inspected: Inspection, row: Row, plan: Plan) -> List<Text> {
+  claim if result.is_empty() {
+    every hole, findings in inspected.holes {
+      if plan.steps.get(hole) is some(:cut(_) | :bush(_, _)) {
+        second_look.has_centers_around(findings)
+      }
+    }
+  }
+
   var requests = List<Text>()
   for hole, findings in inspected.holes {
     for line in second_look.costly_lines(hole, findings, row, plan) {

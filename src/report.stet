@@ -45,6 +45,10 @@ fn section(
 
 // Returns a line for each item of each hole.
 pub fn by_hole(inspected: Inspection, items: fn(Findings) -> List<Text>) -> List<Text> {
+  claim if result.is_empty() {
+    every findings in inspected.holes { items(findings).is_empty() }
+  }
+
   var lines = List<Text>()
   for findings in inspected.holes {
     for item in items(findings) { lines.push(entry(findings, item)) }
@@ -134,6 +138,8 @@ fn reference_at_faces(hole: Hole, inspected: Inspection) -> Text {
 }
 
 pub fn doubts(findings: Findings, inspected: Inspection) -> List<Text> {
+  claim if result.is_empty() { has_no_doubts(findings) }
+
   var items = findings.doubtful_temperatures.map(taken => describe_temperatures(taken))
   for reading in sizes.doubtful_readings(findings.faults) {
     items.push(describe_doubt(reading, findings.faults))
@@ -170,6 +176,16 @@ pub fn doubts(findings: Findings, inspected: Inspection) -> List<Text> {
   }
 }
 
+pub spec fn has_no_doubts(findings: Findings) -> Bool {
+  findings.doubtful_temperatures.is_empty()
+    and (every fault in findings.faults { fault.is_confirmed() })
+    and match findings.standing {
+      :doubtful(suspects) => suspects.is_empty()
+      :cleared_by(centers) | :cleared_if_misread(centers) => centers.is_empty()
+      :in_line | :out_of_line(_) | :unsettled => true
+    }
+}
+
 fn describe_temperatures(taken: Temperatures) -> Text {
   apart = taken.apart().text().without_trailing_zeros()
   "the part and gauge temperatures (line {taken.line}) are {apart} °C apart"
@@ -186,6 +202,8 @@ fn name_center(center: Point, inspected: Inspection) -> Text {
 }
 
 pub fn missing(findings: Findings, inspected: Inspection) -> List<Text> {
+  claim if result.is_empty() { findings.gaps.is_empty() }
+
   var items = findings.gaps.map(gap => describe_gap(gap))
   if remedy_for(findings, inspected) is some(:needs_centers(depths)) {
     for depth in depths { items.push(ask_for_center(depth)) }

@@ -59,8 +59,18 @@ fn saves_work(without: [Step], steps: [Step]) -> Bool {
 
 // A cut is only sure to clean up between the hole's centers. Returns the depths that need one.
 pub fn centers_needed(findings: Findings, step: Step) -> List<Coordinate> {
+  claim if step is :cut(_) | :bush(_, _) and result.is_empty() { has_centers_around(findings) }
+
   if step is :leave | :weld(_) { return [] }
   stretch = overhang.stretch_of(findings.hole)
     else panic("a hole that's fully measured has a center near each face")
   stretch.depths_beyond(findings.readings)
+}
+
+pub spec fn has_centers_around(findings: Findings) -> Bool {
+  opaque
+  every reading in findings.readings {
+    (any center in findings.hole.centers { center.depth <= reading.depth })
+      and any center in findings.hole.centers { center.depth >= reading.depth }
+  }
 }

@@ -11,7 +11,7 @@ pub proof fn shift_changes_nothing(a: [Hole], b: [Hole], dx: Int, dy: Int, limit
   points_shift_too(a, b, dx, dy)
 }
 
-spec fn is_shifted_row(a: [Hole], b: [Hole], dx: Int, dy: Int) -> Bool {
+pub spec fn is_shifted_row(a: [Hole], b: [Hole], dx: Int, dy: Int) -> Bool {
   a.size == b.size and every h in 0..a.size { is_shifted_hole(a[h], b[h], dx, dy) }
 }
 
@@ -36,7 +36,7 @@ spec fn are_shifted_points(a: [Point], b: [Point], dx: Int, dy: Int) -> Bool {
   }
 }
 
-proof fn points_shift_too(a: [Hole], b: [Hole], dx: Int, dy: Int) {
+pub proof fn points_shift_too(a: [Hole], b: [Hole], dx: Int, dy: Int) {
   require is_shifted_row(a, b, dx, dy)
   claim are_shifted_points(every_center(a), every_center(b), dx, dy)
 

@@ -172,6 +172,10 @@ pub proof fn one_wrong_diameter_fails_nothing(
 // Returns the readings to take again. A wild reading spoils several checks, and makes a suspect of
 // its partner in each. So if some readings explain every doubtful fault, only those are returned.
 pub fn doubtful_readings(faults: [Fault]) -> List<Reading> {
+  claim if result.is_empty() {
+    every fault in faults { fault.is_confirmed() }
+  }
+
   doubtful = faults.filter(fault => not fault.is_confirmed())
   var suspects = doubtful.flat_map(fault => fault.suspects).sorted_by(reading => reading.line)
   suspects.dedup()
