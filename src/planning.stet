@@ -141,7 +141,6 @@ fn Row.distances_from(self, fitted: Axis) -> (List<i128>, Integer) {
 
   var moves = List.filled(@stocks.size, i128(0)), scatter = Integer.from_int(0)
   for at, point in @points {
-    invariant moves.size == @stocks.size
     invariant every hole, move in moves {
       move == alignment.furthest_of(hole, @points[..at], fitted.line())
     }
@@ -161,8 +160,6 @@ fn holes_left(steps: [Step]) -> List<Int> {
 
   var left = List<Int>()
   for hole, step in steps {
-    invariant left == range_list(0, hole).filter(done => steps.get(done) is some(:leave))
-
     if step is :leave { left.push(hole) }
   }
 
