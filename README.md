@@ -3,7 +3,7 @@
 Checks a line boring crew's measurements of a row of holes. It corrects each diameter to 20 °C,
 fits one axis through the centers, and tests each hole for size, taper, ovality and alignment. The
 report says what's out of tolerance, what to measure again, what can be recut, and where too much
-metal is already gone.
+metal is already gone. With `--plan`, it [plans one cut for the whole row](#planning-a-cut) instead.
 
     stet build
     tmp/main examples/boom-foot.sheet
@@ -91,15 +91,57 @@ and in its back third, two angles at least 45° apart, and each of its angles at
   one depth.
 - **Off axis** is the distance of the hole's furthest center from the least-squares axis of them all.
 
+## Planning a cut
+
+`tmp/main --plan SHEET` picks one axis to bore the whole row on, for up to twelve holes. The sheet needs a
+`bar` line, anywhere, and each hole may list bushes, smallest first. Neither changes the report.
+
+    bar front=-150 back=1400 skim=0.020   # where its bearings are along the row, and its least cut
+    bush min=132.000 max=132.063          # under a hole: limits that it may be bored to instead
+
+A plan looks like this:
+
+    PLAN: 1 to leave, 1 to cut, 1 to bush, 1 to weld
+
+    Set the bar to x=0.100 y=-0.050 at -150 and x=0.100 y=-0.050 at 1400.
+      A: leave
+      B: cut to between 130.000 and 130.063
+      C: cut for a bush to between 132.000 and 132.063
+      D: weld on 1.121 or more, then cut to between 130.000 and 130.063
+
+| First line | Exit code | Meaning |
+|-|-|-|
+| `PLAN: nothing to cut` | 0 | The row passes. |
+| `PLAN: 1 to leave, …` | 1 | Set the bar as it says, and give each hole its step. |
+| `NO PLAN: measure first` | 3 | Take the readings that it lists, and run it again. |
+
+A hole's *clean-up size* is its largest diameter, plus twice the skim, plus twice its furthest center's
+distance from the axis. A hole that's within all its limits is left, so long as the row will then be in
+line. Any other is cut if its max is enough for that size, or else cut for the first bush whose max is,
+or else welded. The axis that's taken has the fewest welds, then bushes, then cuts. [NOTES.md](NOTES.md#plans)
+has the exact rules.
+
+**Only some axes are tried:** the least-squares axis of each set of holes, except a lone hole's if it
+welds another. Some other axis may take less work.
+
+**A slip in a rough hole can still cost a weld.** A hole that fails on size, taper or ovality isn't
+measured again for every doubt, and readings are only left out on the set of holes that was chosen.
+
+**A weld is only worked out between the hole's centers.** If the hole is askew, it takes more near its faces.
+
+**Keep the row between the bearings.** A plan is for the exact axis, and the bar's settings are rounded to
+0.001. That moves it by less than 0.001 between the bearings, but by more the further it is beyond them.
+
 ## What's proved and what's tested
 
 The proofs cover every run that ends without a crash. That none crashes is only tested, though an
 overflow is checked for at run time and would stop the program.
 
-**Reading.** A sheet that's accepted has a hole for each hole line, with exactly the temperatures,
-diameters and centers written below it, and with the values written. Each diameter has the latest
-temperatures of its own hole, and no line but a blank one or a comment is passed over. Only tested:
-that a proper sheet is accepted, which mistakes refuse one, such as an odd line break in a comment,
+**Reading.** A sheet that's accepted has a hole for each hole line, with exactly the bushes,
+temperatures, diameters and centers written below it, and with the values written. It has a bar exactly
+when there's a bar line, with that line's values. Each diameter has the latest temperatures of its own
+hole, and no line but a blank one or a comment is passed over. Only tested: that a proper sheet is
+accepted, which mistakes refuse one, such as an odd line break in a comment or a bush that's too small,
 and the messages.
 
 **Sizes.** A corrected size is the whole micrometer nearest to the formula's exact value. A hole fails
@@ -134,8 +176,8 @@ never passes, fails only for being out of line, and gets no advice on its metal.
 
 **Verdicts.** A hole passes only if it's fully measured, and all its diameters and centers, with none
 left out, are within their limits. The row passes exactly when every hole does, and fails exactly
-when one does. The exit code is that of the row's verdict, unless it's 2, and it's always 2 for a
-sheet that wasn't checked.
+when one does. The exit code is that of the row's verdict, or with `--plan` that of its answer, unless
+it's 2, and it's always 2 for a sheet that wasn't checked.
 
 **Remedies,** for a hole with no doubtful temperature.
 - A hole is called oversize exactly when two of its diameters are over the max.
@@ -154,3 +196,23 @@ sheet that wasn't checked.
 
 **The report** is only tested: that it prints these findings and remedies, under the right hole, and
 its table, wording and order, and the axis that it gives for a recut. So is the speed.
+
+**Plans,** for the exact axis, with each size and distance rounded once.
+- There's nothing to cut exactly when the row passes. A row is only cut if it fails, which one wrong
+  diameter, or one wrong center that isn't borne out, can't make a good row do.
+- Each hole takes the first step that applies, with the least starting size or weld that will do.
+- A hole that's left is within all its limits. Any other cleans up within its planned limits, with the
+  skim, at its largest diameter and its furthest center. One that's cut or bushed has no diameter beyond
+  its centers.
+- If a hole is left, the row is in line once the others' centers are moved onto the axis. Holes that are
+  within their limits are only worked if it wouldn't be.
+- No set of holes that may be tried has an axis with fewer welds, then bushes, then cuts, and then a
+  smaller sum of squared distances. Only tested: which of two tied sets is taken.
+- If there's a plan both with and without the same offset on every center, it has the same set of holes
+  and the same steps. Only tested: that the offset doesn't change what's to be measured first.
+- There's no plan until every hole is fully measured, or while a hole that doesn't fail on size, taper or
+  ovality has a doubtful temperature, diameter or center.
+
+Only tested, against a model on drawn rows: the rest of what's to be measured first, including the lines
+without which there'd be less work, and all that's printed, including the bar's settings. The refusals
+and the speed are only tested too.
