@@ -31,6 +31,13 @@ test "a lone hole's axis is taken if it welds no other hole" {
   expect row.best_plan().reference == [0, 1] and row.best_plan().tally() == (2, 0, 0)
 }
 
+test "of two axes that take the same work, the one with the earlier hole on the sheet is taken" {
+  front = bore("A", 0, bushes: 1)
+  back = bore("B", 500, center: "0 0.48", bushes: 1)
+  holes: List<Text> = if each(true, false) { [front, back] } else { [back, front] }
+  expect row_with(holes).best_plan().steps == [:leave, :bush(0, 131.03)]
+}
+
 test "a lone hole may be welded on its own axis" {
   expect row_with([bore("A", 0, "130.1")]).best_plan().steps == [:weld(70)]
 }

@@ -29,6 +29,12 @@ test "a center is listed unless a repeat bears it out" {
   expect lines_in(around(slipped + "center 45 0.31 0\n")) == "[[], [], []]"
 }
 
+test "diameters and centers are listed together, in the sheet's order" {
+  // It takes both its widest diameter and its furthest center to put B over its max.
+  b = bore("B", 500, "129.9").replace("center 45 0 0", "center 45 0.03 0") + "diameter 80 0 130\n"
+  expect lines_in(around(b)) == "[[], [20, 22], []]"
+}
+
 test "a center is listed under its own hole if it moves the axis away from another" {
   tilted = bore("A", 0, "128").replace("center 10 0 0", "center 10 0.1 0")
   inspected = inspection.inspect(reader.read(job_of([tilted, bore("B", 500, bushes: 2)])))
