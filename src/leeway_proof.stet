@@ -62,6 +62,11 @@ proof fn value_fits(responses: [Response], points: [Point], at: Int, limit: Int,
   } by {
     errors_are_linear(points, at, index, x, y)
     rounding_decides(best_line(row), row[index], limit)
+
+    // The two sides compare the same square with the same edge.
+    prove responses[index].squared_error(x.units, y.units)
+      == best_line(row).squared_error(row[index])
+    prove edge_of(points, at, limit) == square((1000 * limit + 500) * best_line(row).divisor)
   }
 }
 
