@@ -1,18 +1,18 @@
 # Notes
 
 ## Open questions about the spec
-- **Is a hole with just one diameter over its max "oversize", when a plan welds it?** Here it isn't: it
-  takes two, as in the report. So the rough holes' doubtful readings are measured again first.
-- **Should a hole that's to be welded need centers at its outermost diameters?** The ticket asks for
-  them only before a cut or a bush, and so does the plan. If a welded hole is askew, the least weld
-  can be too thin beyond its centers.
-- **Should `--plan` refuse bearings that don't have the row between them?** Here it doesn't. The plan is
-  for the exact axis and the bar's settings are rounded, which matters more far outside the bearings.
+- **May a hole pass once its mistyped diameter is left out?** Here it doesn't, since SPEC.md and rule 2
+  forbid it. If its other diameters would pass it, as when the place has been measured again, it's
+  RECHECK until the crew corrects that line or takes it out. Only the list of mistyped diameters says why.
+- **May a plan leave such a hole?** Here it may, since a plan works from the other diameters and passes
+  no hole. But if they'd pass the whole row, the answer is "NO PLAN: measure first" and the list, since
+  "nothing to cut" says that the row passes.
 
 ## Rules that must always hold
 1. A size is corrected for heat exactly, and rounded once to whole micrometers, before it's
    compared with a limit.
-2. A suspicious reading is never dropped to make a hole pass.
+2. A suspicious reading is never dropped to make a hole pass. So a hole with a mistyped diameter
+   never passes.
 3. Adding the same offset to every center never changes the verdict on their alignment.
 4. One wrong diameter never fails a row that would otherwise pass, and nor does one wrong center that
    isn't borne out.
@@ -26,10 +26,19 @@
 11. One wrong diameter, or one wrong center that isn't borne out, never gets a row cut that would
     otherwise pass.
 12. The same offset on every center changes nothing in a plan but the bar's settings.
+13. Every diameter that's left out as mistyped is listed, with its line.
+14. Changing one mistyped size to another changes nothing but its own line in that list.
+15. The rules on mistyped diameters change no answer for a sheet that has none.
 
 ## Other rules
 - A value exactly on its limit passes. Taper and ovality are differences of rounded sizes, and a
   center's distance from the axis is rounded once too.
+- A diameter is mistyped if its corrected size is under a fifth of its hole's min, or over five times
+  its max, whatever its bushes and even if a temperature is doubtful. In the rules below, and in rules
+  6 and 10, a hole's diameters are the others. So a depth or an angle that has only mistyped diameters
+  is asked for only if the others leave the hole short of a third or a direction.
+- The report and every answer to `--plan` end with the mistyped diameters, if there are any, in the
+  sheet's order and with corrected sizes.
 - A hole with a doubtful temperature (see README.md) gets no line about size, taper, ovality, metal or
   recutting, but keeps its table figures and its missing readings. Each doubtful line comes first
   among its lines under "Measure again", in the sheet's order, even if it has no diameters below it.
@@ -105,6 +114,7 @@
     listed under its own hole, in the sheet's order, if any hole gets an earlier step or bush without
     it than with it. Step 1 is never skipped on either side of that comparison. Then, if the plan gives
     the hole step 2 or 3, a center is asked for at each outermost diameter beyond its centers.
+- Nor is there a plan for a row that only its mistyped diameters keep from passing.
 - Twelve holes with five centers each are planned within three seconds.
 
 ### Settled by the owner
@@ -123,3 +133,6 @@
   centers beyond the limit count as a distance to move, as when one of its own is left out.
 - Every recut "on the axis of" some holes gives the figures, even if that axis is partly the hole's own.
 - A plan tries only the axes of sets of holes, and a slip in a rough hole can still cost a weld.
+- When a plan welds a hole, it takes two diameters over the max to make it "oversize", as in the report.
+- A hole that's to be welded needs no centers at its outermost diameters.
+- `--plan` doesn't refuse bearings that don't have the row between them.
