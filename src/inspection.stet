@@ -3,6 +3,7 @@ import ./alignment { Alignment, Refit, Standing, Trial }
 import ./axis { Line, Point, Span }
 import ./coverage { Gap }
 import ./heat { Temperatures }
+import ./mistyping
 import ./sheet { Hole, Sheet }
 import ./sizes { Check, Fault, Reading }
 
@@ -16,7 +17,8 @@ pub data Inspection { alignment: Alignment, holes: List<Findings> }
 
 // All that's known about one hole.
 pub data Findings {
-  hole: Hole,
+  hole: Hole,  // Without its mistyped diameters.
+  mistyped: List<Reading>,
   doubtful_temperatures: List<Temperatures>,
   readings: List<Reading>,
   faults: List<Fault>,  // There are none while a temperature is in doubt, since every size is too.
@@ -74,7 +76,9 @@ pub fn inspect(job: Sheet) -> Inspection {
 
     trials = aligned.trials.filter(trial => trial.left_out.hole == index)
     standing = aligned.standing(index)
-    holes.push(examine(hole, standing, trials, aligned.refits(relative, index, standing)))
+    refits = aligned.refits(relative, index, standing)
+    mistyped = mistyping.find_mistyped(hole)
+    holes.push(examine(mistyping.without_mistyped(hole), mistyped, standing, trials, refits))
   }
 
   Inspection { alignment: aligned, holes }
@@ -183,7 +187,13 @@ pub spec fn is_examined(findings: Findings, hole: Hole) -> Bool {
         or (are_sizes_known and sizes.fails_for_sure(hole.limits, readings)))
 }
 
-fn examine(hole: Hole, standing: Standing, trials: [Trial], refits: [Refit]) -> Findings {
+fn examine(
+  hole: Hole,
+  mistyped: [Reading],
+  standing: Standing,
+  trials: [Trial],
+  refits: [Refit],
+) -> Findings {
   claim is_examined(result, hole) and result.standing == standing
   claim result.trials == trials and result.refits == refits
 
@@ -197,6 +207,7 @@ fn examine(hole: Hole, standing: Standing, trials: [Trial], refits: [Refit]) -> 
 
   Findings {
     hole,
+    mistyped,
     doubtful_temperatures,
     readings,
     faults,
@@ -209,8 +220,15 @@ fn examine(hole: Hole, standing: Standing, trials: [Trial], refits: [Refit]) -> 
 
 pub fn Findings.verdict(self) -> Verdict {
   if @standing is :out_of_line(_) or @faults.any(fault => fault.is_confirmed()) { return :failed }
+
+  // No reading is dropped to make a hole pass, not even a mistyped one.
+  if @is_otherwise_good() and @mistyped.is_empty() { :passed } else { :recheck }
+}
+
+// Nothing but a mistyped diameter could keep it from passing.
+pub fn Findings.is_otherwise_good(self) -> Bool {
   is_complete = @gaps.is_empty() and @doubtful_temperatures.is_empty()
-  if is_complete and @standing is :in_line and @faults.is_empty() { :passed } else { :recheck }
+  is_complete and @standing is :in_line and @faults.is_empty()
 }
 
 pub fn Findings.is_oversize(self) -> Bool {

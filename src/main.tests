@@ -74,3 +74,23 @@ test "--plan takes twelve holes, and refuses thirteen" with scenarios {
     expect run_command("--plan", input: job_of(holes)) == CommandResult { exit_code: 2, stderr }
   })
 }
+
+test "a sheet with a mistyped diameter never exits as if it had passed" with scenarios {
+  with_tool(() => {
+    sheet = job_of([bore("A", 0), bore("B", 600)]) + "diameter 10 0 13.003\n"
+    answer = run_command(each("", "--plan"), input: sheet)
+    expect answer.exit_code == 3
+    expect answer.stdout.ends_with(
+      "\n\nLeft out as mistyped\n  B: 13.003 at depth 10, 0° (line 22)\n"
+    )
+  })
+}
+
+test "a size that can't be read is refused, and not left out as mistyped" with scenarios {
+  with_tool(() => {
+    size = each("0", "-130.030", "1000000.001", "5.1193001", "130,030")
+    answer = run_command(each("", "--plan"), input: job_of([bore("A", 0, size)]))
+    expect answer.exit_code == 2 and answer.stdout == ""
+    expect answer.stderr.starts_with("bores: line 6: the size")
+  })
+}

@@ -37,6 +37,9 @@ pub fn propose(inspected: Inspection, bar: Bar) -> Proposal {
 
   if inspected.verdict() is :passed { return :nothing_to_cut }
 
+  // Only mistyped diameters keep the row from passing, and every answer ends by listing those.
+  if inspected.holes.all(findings => findings.is_otherwise_good()) { return :measure_first([]) }
+
   // A hole that fails on its sizes is to be cut anyway, so its doubts seldom matter.
   before_planning = doubts(inspected, of_rough_holes: false) + missing(inspected)
   if not before_planning.is_empty() { return :measure_first(before_planning) }
@@ -109,11 +112,14 @@ fn own_requests(inspected: Inspection, row: Row, plan: Plan) -> List<Text> {
 }
 
 pub fn Proposal.write(self, inspected: Inspection, bar: Bar) -> Text {
-  match self {
+  answer: Text = match self {
     :nothing_to_cut => "PLAN: nothing to cut\n"
+    :measure_first([]) => "NO PLAN: measure first\n"
     :measure_first(requests) => "NO PLAN: measure first\n\n{requests.join("")}"
     :cut(plan) => write_plan(plan, inspected, bar)
   }
+
+  answer + report.left_out(inspected)
 }
 
 fn write_plan(plan: Plan, inspected: Inspection, bar: Bar) -> Text {

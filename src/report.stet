@@ -28,6 +28,16 @@ pub fn write(inspected: Inspection) -> Text {
     )
     + section("Not measured yet", inspected, findings => missing(findings, inspected))
     + section("Waiting on other holes", inspected, findings => waiting(findings, inspected))
+    + left_out(inspected)
+}
+
+// Every report ends with this, and so does every answer to --plan.
+pub fn left_out(inspected: Inspection) -> Text {
+  section(
+    "Left out as mistyped",
+    inspected,
+    findings => findings.mistyped.map(reading => located(reading)),
+  )
 }
 
 // A section with nothing in it is left out.
