@@ -2,12 +2,13 @@
 import random { Rng }
 import ./alignment
 import ./inspection
-import ./plan_model { expected_plan }
+import ./plan_model { expected_plan, split_mistyped }
 import ./proposal
 import ./reader
-import ./sheet { Bar, Center, Limits, Sheet }
+import ./report
+import ./sheet { Bar, Center, Diameter, Limits, Sheet }
 import ./units { Millimeters, Rounded }
-import ./wording { millimeters }
+import ./wording { millimeters, plain }
 
 fn pick(edit rng: Rng, choices: [Int]) -> Int { choices[rng.below(choices.size)] }
 
@@ -74,6 +75,85 @@ test "the drawn rows get every kind of answer" {
     "nothing to cut", ": leave", ": cut to", "for a bush", "weld on", "less work", "clean up there",
   ] {
     expect plans.contains(words)
+  }
+}
+
+fn mistyped_size(edit rng: Rng) -> Millimeters {
+  Millimeters.units(
+    1000 * pick(edit rng, [1, 5_119, 13_003, 25_999, 650_316, 1_300_300, 1_000_000_000])
+  )
+}
+
+// A drawn row with up to three mistyped diameters. Each is in place of a reading, or beside one, or
+// at a depth of its own.
+fn mistyped_row(seed: u64) -> Sheet {
+  var job = drawn_row(seed), rng = random.new(~seed)
+  for typo in 0..1 + rng.below(3) {
+    edit diameters = job.holes[rng.below(job.holes.size)].diameters
+    at = rng.below(diameters.size)
+    wrong = Diameter { ..diameters[at], line: 1000 + typo, measured: mistyped_size(edit rng) }
+    match rng.below(4) {
+      0 => diameters[at].measured = wrong.measured
+      1 => diameters.push(Diameter { ..wrong, depth: Millimeters(pick(edit rng, [0, 45, 90])) })
+      else => diameters.push(wrong)
+    }
+  }
+
+  job
+}
+
+fn report_on(job: Sheet) -> Text { report.write(inspection.inspect(job)) }
+
+test "a plan for a row with mistyped diameters is what the model says" (seed: u64) {
+  job = mistyped_row(seed)
+  expect plan_for(job) == expected_plan(job, bar_of(job))
+}
+
+test "the rows with mistyped diameters get every kind of answer but a pass" {
+  plans = List.filled_by(150, seed => plan_for(mistyped_row(u64(seed)))).join("")
+  expect not plans.contains("nothing to cut")
+  for words in [
+    "first\n\nLeft out", "the diameter at", ": leave", ": cut to", "for a bush", "weld on",
+  ] {
+    expect plans.contains(words)
+  }
+}
+
+test "a report is that of the other diameters and a list, but passes no hole in it" (seed: u64) {
+  job = mistyped_row(seed)
+  (others, list) = split_mistyped(job)
+  var expected = report_on(others) + list
+  for hole in job.holes {
+    if list.contains("  {hole.name}: ") {
+      expected = expected.replace("\n{hole.name}     PASS   ", "\n{hole.name}     RECHECK")
+    }
+  }
+
+  verdicts = expected.lines()[3..3 + job.holes.size].map(row => Text(row[6..13].trim()))
+  (passed, failed) = (verdicts.count(one => one == "PASS"), verdicts.count(one => one == "FAIL"))
+  headline = "{if failed > 0 { "FAIL" } else { "RECHECK" }}: {passed} passed, {failed} failed,"
+    + " {verdicts.size - passed - failed} to recheck"
+  expect report_on(job) == headline + expected[expected.lines()[0].size..]
+}
+
+test "another mistyped size changes only its own line in the list" (seed: u64) {
+  var job = mistyped_row(seed), rng = random.new(seed)
+  before = [report_on(job), plan_for(job)]
+
+  edit hole = job.holes.first_where(one => one.diameters.any(d => not (26 <= d.measured <= 650)))
+    else panic("the row has a mistyped diameter")
+  edit typo =
+    hole.diameters.first_where(d => not (26 <= d.measured <= 650)) else panic("it has one")
+  was = typo.measured
+  typo.measured = mistyped_size(edit rng)
+  place = "at depth {plain(typo.depth)}, {typo.angle.units / 100}° (line {typo.line})\n"
+  from = "  {hole.name}: {millimeters(was.units / 1000)} {place}"
+  to = "  {hole.name}: {millimeters(typo.measured.units / 1000)} {place}"
+
+  for at, after in [report_on(job), plan_for(job)] {
+    (answer, some(list)) = before[at].cut_text("Left out as mistyped\n") else panic("it's listed")
+    expect list.contains(from)
+    expect after == "{answer}Left out as mistyped\n{list.replace(from, to)}"
   }
 }
 

@@ -185,7 +185,34 @@ fn lines_under(title: Str, printed: Str) -> List<Text> {
   body.cut_text("\n\n").0.lines().filter(line => line[3] == ':').map(line => "{line}\n")
 }
 
+// Returns the sheet without its mistyped diameters, and the list of them that ends an answer.
+pub fn split_mistyped(job: Sheet) -> (Sheet, Text) {
+  var others = copy job, list = ""
+  for hole, bore in job.holes {
+    for one in bore.diameters {
+      if 200 * bore.limits.min.units <= one.measured.units <= 5000 * bore.limits.max.units {
+        continue
+      }
+
+      others.holes[hole].diameters.retain(other => other.line != one.line)
+      list.add(
+        "  {bore.name}: {millimeters(one.measured.units / 1000)} at depth {plain(one.depth)},"
+      )
+      list.add(" {one.angle.units / 100}° (line {one.line})\n")
+    }
+  }
+
+  (others, if list.is_empty() { "" } else { "\nLeft out as mistyped\n{list}" })
+}
+
 pub fn expected_plan(job: Sheet, bar: Bar) -> Text {
+  (others, list) = split_mistyped(job)
+  answer = plan_from(others, bar)
+  would_pass_by_dropping = answer == "PLAN: nothing to cut\n" and not list.is_empty()
+  if would_pass_by_dropping { "NO PLAN: measure first\n{list}" } else { answer + list }
+}
+
+fn plan_from(job: Sheet, bar: Bar) -> Text {
   printed = report.write(inspection.inspect(job))
   if printed.starts_with("PASS") { return "PLAN: nothing to cut\n" }
 
