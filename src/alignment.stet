@@ -44,6 +44,14 @@ pub spec fn every_center(holes: [Hole]) -> [Point] {
   every_center(holes[..index]) + last.centers.map(center => point_of(index, last, center))
 }
 
+pub proof fn points_ignore_diameters(a: [Hole], b: [Hole]) {
+  require a.size == b.size
+  require every index, hole in a { b[index] == Hole { ..hole, diameters: b[index].diameters } }
+  claim every_center(a) == every_center(b)
+
+  if a.size > 0 { points_ignore_diameters(a[..a.size - 1], b[..b.size - 1]) }
+}
+
 pub fn point_of(index: Int, hole: Hole, center: Center) -> Point {
   claim result.hole == index and result.line == center.line
   claim result.position.units == hole.position.units + center.depth.units

@@ -33,7 +33,12 @@ pub fn inspect(job: Sheet) -> Inspection {
   claim alignment.is_judged(result.alignment, alignment.from_first(alignment.points_of(job.holes)))
   claim result.holes.size == job.holes.size
   claim every index, findings in result.holes {
-    is_examined(findings, job.holes[index]) and result.alignment.supports(findings.standing, index)
+    is_examined(findings) and result.alignment.supports(findings.standing, index)
+  }
+
+  claim every index, findings in result.holes {
+    mistyping.is_rest(findings.hole, job.holes[index])
+      and mistyping.are_mistyped(findings.mistyped, job.holes[index])
   }
 
   claim every index, findings in result.holes {
@@ -156,32 +161,28 @@ pub proof fn a_doubtful_temperature_decides_nothing(job: Sheet, index: Int, take
 }
 
 // Every diameter is corrected. The hole passes exactly when it's fully measured, in line and within
-// all its limits, and fails exactly when it has a fault that doesn't rest on one reading. Its sizes
-// count toward neither while a temperature is in doubt.
-pub spec fn is_examined(findings: Findings, hole: Hole) -> Bool {
+// all its limits, with none mistyped, and fails exactly when it has a fault that doesn't rest on
+// one reading. Its sizes count toward neither while a temperature is in doubt.
+pub spec fn is_examined(findings: Findings) -> Bool {
+  hole = findings.hole
   readings = findings.readings
   are_sizes_known = findings.doubtful_temperatures.is_empty()
-  findings.hole == hole
-    and findings.doubtful_temperatures
+  findings.doubtful_temperatures
       == hole.temperatures.filter(taken => heat.is_doubtful(taken, hole.temperatures))
-    and readings.size == hole.diameters.size
-    and (every at, d in hole.diameters {
-      readings[at].size == heat.corrected(d.measured, d.part, d.gauge)
-        and readings[at].depth == d.depth
-        and readings[at].angle == d.angle
-        and readings[at].line == d.line
-    })
+    and sizes.are_corrected(readings, hole.diameters)
     and (if are_sizes_known {
       sizes.are_faults(findings.faults, hole.limits, readings)
     } else {
       findings.faults.is_empty()
     })
     and findings.gaps.is_empty() == coverage.is_fully_measured(hole)
-    and (findings.verdict() is :passed)
+    and findings.is_otherwise_good()
       == (coverage.is_fully_measured(hole)
         and findings.standing is :in_line
         and are_sizes_known
         and sizes.meets_all(hole.limits, readings))
+    and (findings.verdict() is :passed)
+      == (findings.is_otherwise_good() and findings.mistyped.is_empty())
     and (findings.verdict() is :failed)
       == (findings.standing is :out_of_line(_)
         or (are_sizes_known and sizes.fails_for_sure(hole.limits, readings)))
@@ -194,7 +195,8 @@ fn examine(
   trials: [Trial],
   refits: [Refit],
 ) -> Findings {
-  claim is_examined(result, hole) and result.standing == standing
+  claim is_examined(result) and result.hole == hole and result.mistyped == mistyped
+  claim result.standing == standing
   claim result.trials == trials and result.refits == refits
 
   readings = hole.diameters.map(diameter => sizes.corrected(diameter))

@@ -21,6 +21,16 @@ pub fn propose(inspected: Inspection, bar: Bar) -> Proposal {
     row.best_plan() == plan and row.is_plan(plan)
   }
 
+  // If there's no plan, there's a reading to take or a mistyped diameter to put right.
+  claim if result is :measure_first([]) {
+    any findings in inspected.holes { not findings.mistyped.is_empty() }
+  }
+
+  // A mistyped diameter is never the reason for a cut.
+  claim if result is :cut(_) {
+    any findings in inspected.holes { not findings.is_otherwise_good() }
+  }
+
   // Nothing is cut while a reading is missing, or is in doubt in a hole that may be sound.
   claim if result is :cut(_) {
     every findings in inspected.holes { is_settled(findings) }

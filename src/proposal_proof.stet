@@ -18,7 +18,7 @@ pub proof fn only_a_failed_row_is_cut(job: Sheet, bar: Bar) {
       prove every findings in inspected.holes { findings.standing is :in_line | :unsettled }
       prove inspected.alignment.diagnosis is :aligned
       prove every findings in inspected.holes { findings.standing is :in_line }
-      prove every findings in inspected.holes { findings.verdict() is :passed }
+      prove every findings in inspected.holes { findings.is_otherwise_good() }
     }
   }
 }
@@ -64,9 +64,13 @@ spec fn is_between(size: Rounded, min_size: Rounded, max_size: Rounded) -> Bool 
   min_size > max_size or min_size <= size <= max_size
 }
 
-proof fn holes_are_kept(job: Sheet) {
+proof fn centers_are_kept(job: Sheet) {
   claim if inspection.inspect(job) returns inspected {
-    inspected.holes.map(findings => findings.hole) == job.holes
+    inspected.points() == alignment.every_center(job.holes)
+  }
+
+  if inspection.inspect(job) returns inspected {
+    alignment.points_ignore_diameters(inspected.holes.map(findings => findings.hole), job.holes)
   }
 }
 
@@ -83,8 +87,8 @@ pub proof fn shift_changes_no_plan(a: Sheet, b: Sheet, dx: Int, dy: Int, skim: L
     }
   }
 
-  holes_are_kept(a)
-  holes_are_kept(b)
+  centers_are_kept(a)
+  centers_are_kept(b)
   alignment.points_shift_too(a.holes, b.holes, dx, dy)
   if inspection.inspect(a) returns first and inspection.inspect(b) returns second {
     if planning.row_of(first, skim) returns before and planning.row_of(second, skim) returns after {

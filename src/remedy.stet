@@ -202,7 +202,7 @@ fn lacks_metal(readings: [Reading], strays: [Offset], max_size: Rounded) -> Bool
 
 // What the advice means for a hole that has been examined, in terms of its readings alone.
 pub proof fn advice_follows_the_readings(findings: Findings, row: [Findings]) {
-  require inspection.is_examined(findings, findings.hole)
+  require inspection.is_examined(findings)
 
   spec limits = findings.hole.limits
   spec readings = findings.readings

@@ -12,6 +12,15 @@ pub fn corrected(diameter: Diameter) -> Reading {
   Reading { line: diameter.line, depth: diameter.depth, angle: diameter.angle, size }
 }
 
+pub spec fn are_corrected(readings: [Reading], diameters: [Diameter]) -> Bool {
+  readings.size == diameters.size and every at, d in diameters {
+    readings[at].size == heat.corrected(d.measured, d.part, d.gauge)
+      and readings[at].depth == d.depth
+      and readings[at].angle == d.angle
+      and readings[at].line == d.line
+  }
+}
+
 pub type Check = oversize | undersize | taper | ovality
 
 // A check that failed. `larger` and `smaller` are its worst pair of readings, and are one and the
@@ -156,7 +165,8 @@ pub proof fn oversize_takes_two(limits: Limits, readings: [Reading]) {
   }
 }
 
-// If a hole's diameters are all good, changing any one of them in any way doesn't fail it.
+// If a hole's diameters are all good, changing any one of them in any way doesn't fail it, even
+// if that one is then left out as mistyped.
 pub proof fn one_wrong_diameter_fails_nothing(
   limits: Limits,
   good: [Reading],
@@ -165,6 +175,7 @@ pub proof fn one_wrong_diameter_fails_nothing(
 ) {
   require 0 <= at < good.size, meets_all(limits, good)
   claim not fails_for_sure(limits, good.with_item_at(at, wrong))
+  claim not fails_for_sure(limits, good.without(at))
 
   prove good.with_item_at(at, wrong).without(at) == good.without(at)
 }
