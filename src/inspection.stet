@@ -1,11 +1,14 @@
 // Puts the checks together, and gives each hole and the whole row a verdict.
+part mistyping_proof
+
 import ./alignment { Alignment, Refit, Standing, Trial }
 import ./axis { Line, Point, Span }
 import ./coverage { Gap }
 import ./heat { Temperatures }
 import ./mistyping
-import ./sheet { Hole, Sheet }
+import ./sheet { Diameter, Hole, Sheet }
 import ./sizes { Check, Fault, Reading }
+import ./units { Length }
 
 pub table Verdict | label: Str {
   passed          | "PASS"
