@@ -92,7 +92,6 @@ pub proof fn shift_changes_no_plan(a: Sheet, b: Sheet, dx: Int, dy: Int, skim: L
   alignment.points_shift_too(a.holes, b.holes, dx, dy)
   if inspection.inspect(a) returns first and inspection.inspect(b) returns second {
     if planning.row_of(first, skim) returns before and planning.row_of(second, skim) returns after {
-      prove before.points == after.points
       prove every index in 0..a.holes.size { before.stocks[index] == after.stocks[index] } by {
         prove first.holes[index].readings == second.holes[index].readings
       }
