@@ -25,3 +25,11 @@ code=0
 grep -qx 'FAIL: 98 passed, 1 failed, 1 to recheck' report
 grep -q '^H50  *FAIL' report
 grep -q '^  H70: 100.295 at depth 45, 90°' report
+
+# With every size in inches, all 36,000 diameters are listed, and no hole fails on them.
+awk '$1 == "diameter" { $4 = "3.938" } { print }' sheet > inches
+code=0
+"$PROGRAM" inches > report || code=$?
+[ "$code" = 1 ] || { echo "expected exit code 1, but got $code"; exit 1; }
+grep -qx 'FAIL: 0 passed, 1 failed, 99 to recheck' report
+[ "$(sed '1,/^Left out as mistyped$/d' report | grep -c ': 3.938 at depth')" = 36000 ]
