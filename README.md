@@ -23,7 +23,7 @@ begins:
 |-|-|-|
 | PASS | 0 | Fully measured, and every reading is within its limits. |
 | FAIL | 1 | A fault that doesn't rest on any one diameter or center, within the limits below. |
-| RECHECK | 3 | A fault rests on one reading, a temperature is doubtful, a reading is missing, or another hole pulls the axis away. |
+| RECHECK | 3 | A fault rests on one reading, a temperature is doubtful, a reading is missing or mistyped, or another hole pulls the axis away. |
 
 The exit code is that of the worst hole, or 2 if the sheet can't be read or the report written.
 
@@ -31,6 +31,20 @@ To settle a doubt, add the new reading as another line under its own hole, with 
 line if that has changed. If it agrees with the old one, the fault is confirmed, or you're asked for
 the reading that it's compared with. If it shows that the old one was a slip, the hole stays at
 RECHECK until you take the wrong line out yourself.
+
+A diameter is *mistyped* if its corrected size is less than a fifth of its hole's min, or more than
+five times its max, as when a decimal point is misplaced or the size is in inches. A size exactly on
+either bound isn't, bushes don't move the bounds, and a doubtful temperature makes no difference. The
+hole's figures, faults, missing readings and advice come from its other diameters, and the report ends
+with a list:
+
+    Left out as mistyped
+      A: 13.034 at depth 10, 90° (line 6)
+
+**A hole in that list never passes,** since no reading is dropped to make one pass. Even once the place
+has been measured again, correct the line or take it out yourself.
+
+**A smaller typing slip is still taken for a reading,** such as 103.034 for 130.034.
 
 Before a hole is called out of line, each center of every suspected hole is left out in turn. If
 that leaves none of the hole's centers suspected, the center *clears* it: the hole is RECHECK unless
@@ -113,7 +127,11 @@ A plan looks like this:
 |-|-|-|
 | `PLAN: nothing to cut` | 0 | The row passes. |
 | `PLAN: 1 to leave, …` | 1 | Set the bar as it says, and give each hole its step. |
-| `NO PLAN: measure first` | 3 | Take the readings that it lists, and run it again. |
+| `NO PLAN: measure first` | 3 | Take the readings that it lists, put right any that are mistyped, and run it again. |
+
+A plan works from the diameters that aren't mistyped, and ends with the same list as the report, with
+or without a plan. If only mistyped diameters keep the row from passing, there's no plan, and that list
+is all there is to put right.
 
 A hole's *clean-up size* is its largest diameter, plus twice the skim, plus twice its furthest center's
 distance from the axis. A hole that's within all its limits is left, so long as the row will then be in
@@ -143,6 +161,12 @@ when there's a bar line, with that line's values. Each diameter has the latest t
 hole, and no line but a blank one or a comment is passed over. Only tested: that a proper sheet is
 accepted, which mistakes refuse one, such as an odd line break in a comment or a bush that's too small,
 and the messages.
+
+**Mistyped diameters.** The diameters that are left out are exactly those beyond the bounds, and each is
+recorded with its line, place and corrected size, in the sheet's order. The hole that's judged is the
+sheet's in every other way, and is the same whatever the mistyped sizes are. A hole that has one never
+passes. Only tested: that the list is printed, and that a mistyped size changes no other line of a report
+or a plan. From here on, a hole's diameters are those that aren't mistyped.
 
 **Sizes.** A corrected size is the whole micrometer nearest to the formula's exact value. A hole fails
 on size, taper or ovality exactly when none of its temperatures is doubtful and that fault is still
@@ -174,10 +198,10 @@ never passes, fails only for being out of line, and gets no advice on its metal.
   whose best value misses the limit by more than 0.001. A hole is spared only in these two ways.
 - Trying centers never makes a hole pass, and never stops one from passing.
 
-**Verdicts.** A hole passes only if it's fully measured, and all its diameters and centers, with none
-left out, are within their limits. The row passes exactly when every hole does, and fails exactly
-when one does. The exit code is that of the row's verdict, or with `--plan` that of its answer, unless
-it's 2, and it's always 2 for a sheet that wasn't checked.
+**Verdicts.** A hole passes only if it's fully measured, has no mistyped diameter, and all its diameters
+and centers, with none left out, are within their limits. The row passes exactly when every hole does,
+and fails exactly when one does. The exit code is that of the row's verdict, or with `--plan` that of
+its answer, unless it's 2, and it's always 2 for a sheet that wasn't checked.
 
 **Remedies,** for a hole with no doubtful temperature.
 - A hole is called oversize exactly when two of its diameters are over the max.
@@ -212,6 +236,7 @@ its table, wording and order, and the axis that it gives for a recut. So is the 
   and the same steps. Only tested: that the offset doesn't change what's to be measured first.
 - There's no plan until every hole is fully measured, or while a hole that doesn't fail on size, taper or
   ovality has a doubtful temperature, diameter or center.
+- If there's no plan, there's a reading to take or a mistyped diameter to put right.
 
 Only tested, against a model on drawn rows: the rest of what's to be measured first, including the lines
 without which there'd be less work, and all that's printed, including the bar's settings. The refusals
