@@ -64,6 +64,9 @@ Other holes' centers set the axis that a hole is cut on. So the report doesn't s
 that it's too far off to recut, while another hole has a center to measure again. And if one center
 of another hole decides between those two, it asks for that center instead.
 
+**Check the centers' depths yourself.** In a row that's only just in line, one mistyped depth, such as
+4.5 for 45, can fail a sound hole and get it welded. That's a [known bug](REVIEWS.md).
+
 **Measure three centers in each hole.** Where a hole has only two and something else is wrong in the
 row, the sheet often can't tell a slip from a hole that's askew, and a sound hole can fail.
 
@@ -144,6 +147,8 @@ welds another. Some other axis may take less work.
 
 **A slip in a rough hole can still cost a weld.** A hole that fails on size, taper or ovality isn't
 measured again for every doubt, and readings are only left out on the set of holes that was chosen.
+Such a slip can also move the bar or thicken a weld with no warning, so read the report's "Measure
+again" before you cut.
 
 **A weld is only worked out between the hole's centers.** If the hole is askew, it takes more near its faces.
 
@@ -154,6 +159,10 @@ measured again for every doubt, and readings are only left out on the set of hol
 
 The proofs cover every run that ends without a crash. That none crashes is only tested, though an
 overflow is checked for at run time and would stop the program.
+
+**One wrong reading** should never fail a good row, or get it cut. That's proved for a diameter, and for
+the x and y of a center that isn't borne out. It isn't proved for a center's depth, and a wrong depth
+[can do both](REVIEWS.md).
 
 **Reading.** A sheet that's accepted has a hole for each hole line, with exactly the bushes,
 temperatures, diameters and centers written below it, and with the values written. It has a bar exactly
@@ -166,7 +175,10 @@ and the messages.
 recorded with its line, place and corrected size, in the sheet's order. The hole that's judged is the
 sheet's in every other way, and is the same whatever the mistyped sizes are. A hole that has one never
 passes. Only tested: that the list is printed, and that a mistyped size changes no other line of a report
-or a plan. From here on, a hole's diameters are those that aren't mistyped.
+or a plan.
+
+The rules below speak only of the diameters that aren't mistyped. So they say nothing of a place whose
+only diameter is mistyped, even if the advice is to recut that hole or to leave it.
 
 **Sizes.** A corrected size is the whole micrometer nearest to the formula's exact value. A hole fails
 on size, taper or ovality exactly when none of its temperatures is doubtful and that fault is still
@@ -183,47 +195,47 @@ never passes, fails only for being out of line, and gets no advice on its metal.
 - If a row that's out lines up without one center, no hole is out of line. The centers to measure
   again are exactly those that it lines up without, or, if some of those are off the
   others' axis, just those.
-- Otherwise, holes are set aside by the rule in NOTES.md, and the centers named are exactly those
-  beyond the limit of the axis that it gives. Another group takes the place of the holes that were
-  left only if it lines up and has at least as many. Only tested: that such a group is found, and
-  which of two tied holes goes first.
+- Otherwise, holes are set aside by the rule in NOTES.md until the rest line up or two are left. The
+  suspected centers are exactly those beyond the limit of the rest's axis, or of the common axis if
+  that shows none. Another group of holes replaces the rest only if it lines up and is at least as
+  large. Only tested: that such a group is found, and which of two tied holes is set aside first.
 - A row that's out always has a hole that's out of line or a center to measure again.
 - In a row of three or more holes, if there's just one that the others line up without, and it's off
   their axis, no other hole is called out of line. That's the hole that the readings point to, and no
   proof can say that it's the one that was really bored wrong.
-- A hole is never called out of line while one of the centers to try clears it, and then the centers
-  found for it are exactly those that do.
-- No hole is called out of line while some other x and y for one center that isn't borne out would put
-  the row in line. If nothing else clears a hole, the centers found for it are all of those, and none
-  whose best value misses the limit by more than 0.001. A hole is spared only in these two ways.
-- Trying centers never makes a hole pass, and never stops one from passing.
+- A hole with two or more suspected centers is out of line, unless one center that isn't borne out
+  clears it. That happens in just two ways:
+  - The center is in a suspected hole, and without it none of this hole's centers would be suspected.
+    Exactly those centers are to be measured again.
+  - Failing that, some other x and y for the center would put the whole row in line. Every such center
+    is to be measured again. One that would leave the row 0.001 over the limit may count too.
+- Clearing never makes a hole pass, and never stops one from passing.
 
 **Verdicts.** A hole passes only if it's fully measured, has no mistyped diameter, and all its diameters
 and centers, with none left out, are within their limits. The row passes exactly when every hole does,
 and fails exactly when one does. The exit code is that of the row's verdict, or with `--plan` that of
 its answer, unless it's 2, and it's always 2 for a sheet that wasn't checked.
 
-**Remedies,** for a hole with no doubtful temperature.
+**Remedies,** for a hole that fails and has no doubtful temperature.
 - A hole is called oversize exactly when two of its diameters are over the max.
-- Otherwise, its own readings make it too far off exactly when it's out of line, and its largest
-  diameter plus twice its furthest center's distance is over the max, whichever one of its lines is
-  left out. If that rests on one line, the lines to measure again are exactly those that it rests on.
-  The axis is fitted again without each center that's left out, unless that one is borne out.
-- They call for a recut exactly when the hole has no reading missing or in doubt, isn't pulled off
-  the axis by another, and is sure to have enough metal left. It starts at the least size within the
+- Otherwise, a hole that's out of line is short of metal if its largest diameter plus twice its
+  furthest center's distance is over the max. It's too far off to recut exactly when it's still short
+  whichever one of its readings is left out. If not, the readings that the shortage rests on are to be
+  measured again. The axis is fitted again without each center that's left out, unless it's borne out.
+- A hole can be recut exactly when it has no reading missing or in doubt, isn't pulled off the axis
+  by another, and is sure to have enough metal left. The recut starts at the least size within the
   hole's limits that's sure to cover the move to the axis at every measured diameter. Beyond the
   outermost centers, that allows for a hole that's askew. Only tested: that the allowance is enough
   for a straight bore, and which centers are asked for when there isn't the metal for it.
-- Either of those is advised unless another hole has a center in doubt, or else leaving one center out
-  of the axis would reverse whether too much metal is gone. Exactly those holes or centers are named
-  instead. The centers tried are all those of the other holes in that axis that aren't borne out.
+- Other holes hold back "too far off" or "can be recut" in just two cases. If any have a center in doubt,
+  exactly those holes are named instead. Otherwise, each of their centers that sets the axis and isn't
+  borne out is left out in turn. Any that reverse whether too much metal is gone are named instead.
 
 **The report** is only tested: that it prints these findings and remedies, under the right hole, and
 its table, wording and order, and the axis that it gives for a recut. So is the speed.
 
 **Plans,** for the exact axis, with each size and distance rounded once.
-- There's nothing to cut exactly when the row passes. A row is only cut if it fails, which one wrong
-  diameter, or one wrong center that isn't borne out, can't make a good row do.
+- There's nothing to cut exactly when the row passes, and a row is only cut if it fails.
 - Each hole takes the first step that applies, with the least starting size or weld that will do.
 - A hole that's left is within all its limits. Any other cleans up within its planned limits, with the
   skim, at its largest diameter and its furthest center. One that's cut or bushed has no diameter beyond
