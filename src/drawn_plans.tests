@@ -2,10 +2,11 @@
 import random { Rng }
 import ./alignment
 import ./inspection
-import ./plan_model { expected_plan, split_mistyped }
+import ./plan_model { expected_plan, open_centers, split_mistyped }
 import ./proposal
 import ./reader
 import ./report
+import ./samples { bore, job_of }
 import ./sheet { Bar, Center, Diameter, Limits, Sheet }
 import ./units { Millimeters, Rounded }
 import ./wording { millimeters, plain }
@@ -154,6 +155,60 @@ test "another mistyped size changes only its own line in the list" (seed: u64) {
     (answer, some(list)) = before[at].cut_text("Left out as mistyped\n") else panic("it's listed")
     expect list.contains(from)
     expect after == "{answer}Left out as mistyped\n{list.replace(from, to)}"
+  }
+}
+
+// Two to five holes, mostly rough. One is displaced, with about the metal that it takes to move it,
+// and one center has a slip. That center may have a repeat, which may agree with it.
+fn slipped_row(seed: u64) -> Sheet {
+  var rng = random.new(seed), holes = List<Text>()
+  (count, apart) = (2 + rng.below(4), pick(edit rng, [120, 400]))
+  (displaced, move) = (rng.below(count), rng.below(200))
+  for index, name in ["A", "B", "C", "D", "E"][..count] {
+    (size, x) = if index == displaced {
+      (130_063 - 2 * move + around(edit rng, pick(edit rng, [10, 200])), move)
+    } else {
+      (pick(edit rng, [130_030, 129_500, 129_950, 130_500]), 0)
+    }
+
+    holes.push(bore(name, apart * index, millimeters(size), "{millimeters(x)} 0"))
+  }
+
+  var job = reader.read(job_of(holes)) catch e { panic("it's a proper sheet: {e.message}") }
+  edit centers = job.holes[rng.below(job.holes.size)].centers
+  at = rng.below(centers.size)
+  sound = copy centers[at]
+  centers[at].x += Millimeters.units(1000 * around(edit rng, pick(edit rng, [60, 300, 1500])))
+  match rng.below(6) {
+    0 => centers.push(Center { ..sound, line: 1000 })
+    1 => centers.push(Center { ..centers[at], line: 1000 })
+    else => {}
+  }
+
+  job
+}
+
+test "there's no plan while a center is open, and the answer asks for each one" (seed: u64) {
+  job = slipped_row(seed)
+  answer = plan_for(job)
+  for line in open_centers(job, report_on(job)) {
+    expect answer.starts_with("NO PLAN") and answer.contains(line)
+  }
+}
+
+test "the rows with a slip have open centers in every wording" {
+  lines = List
+    .filled_by(400, seed => slipped_row(u64(seed)))
+    .flat_map(job => open_centers(job, report_on(job)))
+    .join("")
+  for words in [
+    "from the axis of",
+    "wouldn't be out of line",
+    "was misread",
+    "enough metal",
+    "too little metal",
+  ] {
+    expect lines.contains(words)
   }
 }
 

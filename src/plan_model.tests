@@ -3,7 +3,7 @@
 // micrometers, and whose positions are multiples of 5 mm, which is its unit along the row.
 import ./inspection
 import ./report
-import ./sheet { Bar, Hole, Sheet }
+import ./sheet { Bar, Center, Hole, Sheet }
 import ./units { Millimeters }
 import ./wording { millimeters, plain }
 
@@ -141,17 +141,21 @@ fn best_set(job: Sheet, bar: Bar) -> Int {
   -costs.sorted()[0].4
 }
 
+// The centers that no repeat bears out.
+fn lone_centers(bore: Hole, job: Sheet) -> List<Center> {
+  bore.centers.filter(a => not bore.centers.any(b => {
+    (dx, dy) = ((a.x - b.x).units, (a.y - b.y).units)
+    a.line != b.line
+      and a.depth == b.depth
+      and (dx * dx + dy * dy).isqrt() < 1000 * job.alignment.units + 500
+  }))
+}
+
 fn own_lines(job: Sheet, bar: Bar, set: Int, line: Fit) -> Text {
   before = work_on(job, bar, line, true)
   var text = ""
   for hole, bore in job.holes {
-    alone = bore.centers.filter(a => not bore.centers.any(b => {
-      (dx, dy) = ((a.x - b.x).units, (a.y - b.y).units)
-      a.line != b.line
-        and a.depth == b.depth
-        and (dx * dx + dy * dy).isqrt() < 1000 * job.alignment.units + 500
-    }))
-
+    alone = lone_centers(bore, job)
     for number in (bore.diameters.map(one => one.line) + alone.map(one => one.line)).sorted() {
       var trial = copy job
       trial.holes[hole].diameters.retain(one => one.line != number)
@@ -183,6 +187,14 @@ fn own_lines(job: Sheet, bar: Bar, set: Int, line: Fit) -> Text {
 fn lines_under(title: Str, printed: Str) -> List<Text> {
   body = printed.cut_text("\n{title}\n").1 else return []
   body.cut_text("\n\n").0.lines().filter(line => line[3] == ':').map(line => "{line}\n")
+}
+
+// The lines under "Measure again" that name a center which isn't borne out, in whatever words.
+pub fn open_centers(job: Sheet, printed: Str) -> List<Text> {
+  lone = job.holes.flat_map(bore => lone_centers(bore, job))
+  lines_under("Measure again", printed).filter(line => {
+    lone.any(center => line.contains("line {center.line})") or line.contains("line {center.line}:"))
+  })
 }
 
 // Returns the sheet without its mistyped diameters, and the list of them that ends an answer.
