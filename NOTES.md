@@ -29,6 +29,8 @@
 13. Every diameter that's left out as mistyped is listed, with its line.
 14. Changing one mistyped size to another changes nothing but its own line in that list.
 15. The rules on mistyped diameters change no answer for a sheet that has none.
+16. While any center is open or missing, there's no plan. A center is *open* if it's listed under
+    "Measure again", in any wording, and isn't borne out.
 
 ## Other rules
 - A value exactly on its limit passes. Taper and ovality are differences of rounded sizes, and a
@@ -106,8 +108,8 @@
   plan has the fewest welds, then bushes, then cuts, then the least sum of all centers' squared rounded
   distances, and then the set with the first hole on the sheet that the other lacks.
 - There's no plan if any of these has lines, and only the first that does is printed:
-  - The report's lines under "Measure again", except those under a hole that fails on size, taper or
-    ovality, followed by its lines under "Not measured yet".
+  - The report's lines under "Measure again", followed by its lines under "Not measured yet". Under a
+    hole that fails on size, taper or ovality, the doubts that aren't about an open center are excepted.
   - All those excepted lines, if the plan welds a hole that isn't oversize.
   - The plan's own, hole by hole. Each diameter, and each center that isn't borne out, is left out in
     turn. The same set's axis is fitted again if two depths remain, and otherwise stays. A line is

@@ -145,10 +145,12 @@ has the exact rules.
 **Only some axes are tried:** the least-squares axis of each set of holes, except a lone hole's if it
 welds another. Some other axis may take less work.
 
-**A slip in a rough hole can still cost a weld.** A hole that fails on size, taper or ovality isn't
-measured again for every doubt, and readings are only left out on the set of holes that was chosen.
-Such a slip can also move the bar or thicken a weld with no warning, so read the report's "Measure
-again" before you cut.
+There's no plan while a center is missing or *open*, which means that the report lists it under "Measure
+again" and it isn't borne out. A repeat that agrees settles it.
+
+**A slip in a rough hole can still cost a weld.** A hole that fails on size, taper or ovality doesn't have
+every doubtful diameter measured again, and readings are only left out on the set of holes that was chosen.
+A wild diameter can also thicken a weld with no warning, so read the report's "Measure again" before you cut.
 
 **A weld is only worked out between the hole's centers.** If the hole is askew, it takes more near its faces.
 
@@ -248,6 +250,7 @@ its table, wording and order, and the axis that it gives for a recut. So is the 
   and the same steps. Only tested: that the offset doesn't change what's to be measured first.
 - There's no plan until every hole is fully measured, or while a hole that doesn't fail on size, taper or
   ovality has a doubtful temperature, diameter or center.
+- There's no plan while any of the report's doubts is about a center that isn't borne out, under any hole.
 - If there's no plan, there's a reading to take or a mistyped diameter to put right.
 
 Only tested, against a model on drawn rows: the rest of what's to be measured first, including the lines

@@ -58,6 +58,15 @@ fn Diagnosis.names(self, hole: Int) -> Bool {
   }
 }
 
+// It's the line of a center that no repeat bears out. Once it's listed under "Measure again", such
+// a center is open.
+pub fn is_lone_center(line: Int, points: [Point], limit: Limit) -> Bool {
+  claim result
+    == any at, point in points { point.line == line and not is_borne_out(points, limit, at) }
+
+  points.any(point => point.line == line and not has_agreeing_repeat(point, points, limit))
+}
+
 pub fn has_agreeing_repeat(point: Point, points: [Point], limit: Limit) -> Bool {
   points.any(other => bears_out(other, point, limit))
 }

@@ -196,6 +196,11 @@ test "there's no plan while a center is open, and the answer asks for each one" 
   }
 }
 
+test "a plan for a row with a slip is what the model says" (seed: u64) {
+  job = slipped_row(seed)
+  expect plan_for(job) == expected_plan(job, bar_of(job))
+}
+
 test "the rows with a slip have open centers in every wording" {
   lines = List
     .filled_by(400, seed => slipped_row(u64(seed)))

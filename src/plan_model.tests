@@ -231,7 +231,8 @@ fn plan_from(job: Sheet, bar: Bar) -> Text {
   no_plan = "NO PLAN: measure first\n\n"
   faults = lines_under("Out of tolerance", printed).filter(line => not line.contains("out of line"))
   doubts = lines_under("Measure again", printed)
-  excepted = doubts.filter(line => faults.any(fault => fault[2] == line[2]))
+  open = open_centers(job, printed)
+  excepted = doubts.filter(line => faults.any(fault => fault[2] == line[2]) and not open.has(line))
   first = doubts.filter(line => not excepted.has(line)) + lines_under("Not measured yet", printed)
   if not first.is_empty() { return no_plan + first.join("") }
 

@@ -2,7 +2,7 @@
 part proposal_proof
 
 import ./alignment
-import ./axis
+import ./axis { Point }
 import ./inspection { Findings, Inspection }
 import ./planning { Plan, Row }
 import ./report
@@ -36,6 +36,15 @@ pub fn propose(inspected: Inspection, bar: Bar) -> Proposal {
     every findings in inspected.holes { is_settled(findings) }
   }
 
+  // Nor while any center is open, whichever hole it's listed under.
+  claim if result is :cut(_) and inspected.points() returns points {
+    every findings in inspected.holes {
+      every doubt in report.doubts(findings, inspected) {
+        not alignment.is_lone_center(doubt.line, points, inspected.alignment.limit)
+      }
+    }
+  }
+
   // Nor is a hole cut where there's no center on each side to show that it will clean up.
   claim if result is :cut(plan) {
     every hole, findings in inspected.holes {
@@ -50,14 +59,13 @@ pub fn propose(inspected: Inspection, bar: Bar) -> Proposal {
   // Only mistyped diameters keep the row from passing, and every answer ends by listing those.
   if inspected.holes.all(findings => findings.is_otherwise_good()) { return :measure_first([]) }
 
-  // A hole that fails on its sizes is to be cut anyway, so its doubts seldom matter.
-  before_planning = doubts(inspected, of_rough_holes: false) + missing(inspected)
+  before_planning = pressing_doubts(inspected) + missing(inspected)
   if not before_planning.is_empty() { return :measure_first(before_planning) }
 
   row = planning.row_of(inspected, bar.skim)
   plan = row.best_plan()
   if welds_a_hole_with_metal(plan, inspected) {
-    before_welding = doubts(inspected, of_rough_holes: true)
+    before_welding = all_doubts(inspected)
     if not before_welding.is_empty() { return :measure_first(before_welding) }
   }
 
@@ -65,17 +73,32 @@ pub fn propose(inspected: Inspection, bar: Bar) -> Proposal {
   if before_cutting.is_empty() { :cut(plan) } else { :measure_first(before_cutting) }
 }
 
-// The report's lines under "Measure again", either for the rough holes or for all the others.
-fn doubts(inspected: Inspection, of_rough_holes: Bool) -> List<Text> {
+// The report's lines under "Measure again" that stop any plan.
+fn pressing_doubts(inspected: Inspection) -> List<Text> {
   claim if result.is_empty() {
-    every findings in inspected.holes {
-      if is_rough(findings) == of_rough_holes { report.has_no_doubts(findings) }
-    }
+    every findings in inspected.holes { is_rough(findings) or report.has_no_doubts(findings) }
   }
 
-  report.by_hole(inspected, findings => {
-    if is_rough(findings) == of_rough_holes { report.doubts(findings, inspected) } else { [] }
-  })
+  points = inspected.points()
+  report.by_hole(inspected, findings => pressing_doubts_about(findings, inspected, points))
+}
+
+// A hole that fails on its sizes is to be cut anyway, so its doubts seldom matter. Its open centers
+// do, since the bar is set by them.
+fn pressing_doubts_about(findings: Findings, inspected: Inspection, points: [Point]) -> List<Text> {
+  claim if result.is_empty() { is_rough(findings) or report.has_no_doubts(findings) }
+
+  var doubts = report.doubts(findings, inspected)
+  if is_rough(findings) {
+    doubts.retain(doubt => alignment.is_lone_center(doubt.line, points, inspected.alignment.limit))
+  }
+
+  doubts.map(doubt => doubt.text)
+}
+
+// The report's lines under "Measure again".
+fn all_doubts(inspected: Inspection) -> List<Text> {
+  report.by_hole(inspected, findings => report.doubts(findings, inspected).map(doubt => doubt.text))
 }
 
 // The report's lines under "Not measured yet".

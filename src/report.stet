@@ -23,7 +23,7 @@ pub fn write(inspected: Inspection) -> Text {
     + section(
       "Measure again",
       inspected,
-      findings => doubts(findings, inspected),
+      findings => doubts(findings, inspected).map(doubt => doubt.text),
       footer: how_to_repeat,
     )
     + section("Not measured yet", inspected, findings => missing(findings, inspected))
@@ -147,41 +147,50 @@ fn reference_at_faces(hole: Hole, inspected: Inspection) -> Text {
   course(fitted, hole.position, hole.position + hole.length)
 }
 
-pub fn doubts(findings: Findings, inspected: Inspection) -> List<Text> {
+// An item under "Measure again", and the line of the sheet that it asks about.
+pub data Doubt { line: Int, text: Text }
+
+pub fn doubts(findings: Findings, inspected: Inspection) -> List<Doubt> {
   claim if result.is_empty() { has_no_doubts(findings) }
 
-  var items = findings.doubtful_temperatures.map(taken => describe_temperatures(taken))
+  var items = findings.doubtful_temperatures.map(taken => {
+    Doubt { line: taken.line, text: describe_temperatures(taken) }
+  })
+
   for reading in sizes.doubtful_readings(findings.faults) {
-    items.push(describe_doubt(reading, findings.faults))
+    items.push(Doubt { line: reading.line, text: describe_doubt(reading, findings.faults) })
   }
 
-  if findings.standing is :doubtful(suspects) {
-    for suspect in suspects {
-      items.push(
-        "{describe_center(suspect, findings.hole)} from the axis of {reference(inspected)}"
-      )
-    }
-  }
+  items + standing_doubts(findings, inspected) + metal_doubts(remedy_for(findings, inspected))
+}
 
-  if findings.standing is :cleared_by(centers) {
-    for center in centers {
-      items.push(
-        "{name_center(center, inspected)}: without it, {findings.hole.name} wouldn't be out of line"
-      )
-    }
+fn standing_doubts(findings: Findings, inspected: Inspection) -> List<Doubt> {
+  hole = findings.hole
+  match findings.standing {
+    :doubtful(suspects) => suspects.map(suspect => Doubt {
+      line: suspect.line,
+      text: "{describe_center(suspect, hole)} from the axis of {reference(inspected)}",
+    })
+    :cleared_by(centers) => centers.map(center => Doubt {
+      line: center.line,
+      text: "{name_center(center, inspected)}: without it, {hole.name} wouldn't be out of line",
+    })
+    :cleared_if_misread(centers) => centers.map(center => Doubt {
+      line: center.line,
+      text: "{name_center(center, inspected)}: if it was misread, the row may be in line",
+    })
+    :in_line | :out_of_line(_) | :unsettled => []
   }
+}
 
-  if findings.standing is :cleared_if_misread(centers) {
-    for center in centers {
-      items.push("{name_center(center, inspected)}: if it was misread, the row may be in line")
-    }
-  }
-
-  items + match remedy_for(findings, inspected) {
-    some(:check_stock(lines)) =>
-      lines.map(line => "line {line}: without it, there'd be enough metal to recut")
-    some(:check_spare(lines)) =>
-      lines.map(line => "line {line}: without it, there'd be too little metal to recut")
+fn metal_doubts(advice: Remedy?) -> List<Doubt> {
+  match advice {
+    some(:check_stock(lines)) => lines.map(line => {
+      Doubt { line, text: "line {line}: without it, there'd be enough metal to recut" }
+    })
+    some(:check_spare(lines)) => lines.map(line => {
+      Doubt { line, text: "line {line}: without it, there'd be too little metal to recut" }
+    })
     else => []
   }
 }
