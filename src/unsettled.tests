@@ -2,7 +2,12 @@
 import ./inspection
 import ./proposal
 import ./reader
+import ./report
 import ./samples { bore, job_of }
+
+fn report_on(holes: [Text]) -> Text {
+  report.write(inspection.inspect(reader.read(job_of(holes)))).trim_suffix("\n")
+}
 
 fn plan_for(holes: [Text]) -> Text {
   job = reader.read(job_of(holes, "front=-150 back=1400 skim=0.005"))
@@ -48,4 +53,106 @@ test "a rough hole's open centers join the first list in the report's order, but
       C: the part and gauge temperatures (line 23) are 52 °C apart
       C: a center in the back third
     """
+}
+
+fn without_centers(hole: Str) -> Text { hole.cut_text("center").0 }
+
+test "a hole isn't recut before the other holes have their centers" {
+  a = bore("A", 0, "129.950", "0.100 0")
+  holes = [a, without_centers(bore("B", 420)), bore("C", 900), bore("D", 1320)]
+  expect report_on(holes) == """
+    FAIL: 2 passed, 1 failed, 1 to recheck
+
+    Hole  Verdict  Smallest  Largest  Taper  Ovality  Off axis
+    A     FAIL      129.950  129.950  0.000    0.000     0.009
+    B     RECHECK   130.030  130.030  0.000    0.000         -
+    C     PASS      130.030  130.030  0.000    0.000     0.023
+    D     PASS      130.030  130.030  0.000    0.000     0.017
+
+    Sizes are in mm at 20 °C. The common axis runs from x=0.096 y=0.000 at 10 to x=-0.017 y=0.000 at 1400.
+
+    Out of tolerance
+      A: undersize, min 130.000: 129.950 at depth 10, 0° (line 6)
+
+    Not measured yet
+      B: a center in the front third
+      B: a center in the back third
+
+    Waiting on other holes
+      A: no advice on cutting it while there's a doubt about B
+    """
+}
+
+// Its middle center, on line 11, has -0.800 for 0.400.
+fn rough_with_slip() -> Text {
+  bore("A", 0, "129.500", "0.400 0").replace("center 45 0.400", "center 45 -0.800")
+}
+
+test "a hole isn't recut while another's metal rests on one center" {
+  expect report_on([rough_with_slip(), bore("B", 120, "129.950")]) == """
+    FAIL: 0 passed, 2 failed, 0 to recheck
+
+    Hole  Verdict  Smallest  Largest  Taper  Ovality  Off axis
+    A     FAIL      129.500  129.500  0.000    0.000     0.800
+    B     FAIL      129.950  129.950  0.000    0.000     0.000
+
+    Sizes are in mm at 20 °C. The common axis runs from x=0.000 y=0.000 at 10 to x=0.000 y=0.000 at 200.
+
+    Out of tolerance
+      A: undersize, min 130.000: 129.500 at depth 10, 0° (line 6)
+      A: out of line, limit 0.030: the center at depth 10 (line 10) is 0.400 (x=0.400 y=0.000) from the axis of A and B
+      A: out of line, limit 0.030: the center at depth 45 (line 11) is 0.800 (x=-0.800 y=0.000) from the axis of A and B
+      A: out of line, limit 0.030: the center at depth 80 (line 12) is 0.400 (x=0.400 y=0.000) from the axis of A and B
+      B: undersize, min 130.000: 129.950 at depth 10, 0° (line 15)
+
+    Measure again
+      A: line 11: without it, there'd be enough metal to recut
+      Add each new reading as another line. If it bears out a fault, the hole fails. If it shows
+      that the old reading was a slip, take that line out yourself, as the checker never will.
+
+    Waiting on other holes
+      B: no advice on cutting it while there's a doubt about A
+    """
+}
+
+test "a hole isn't called too far off before the other holes have their centers" {
+  b = bore("B", 420, center: "0.150 0")
+  printed = report_on([bore("A", 0), b, bore("C", 900), without_centers(bore("D", 1320))])
+  expect printed.contains("  B: no advice on cutting it while there's a doubt about D\n")
+  expect not printed.contains("Too much metal gone")
+}
+
+test "a hole isn't recut while another needs a center at its outermost diameter" {
+  b = bore("B", 420, "129.820", "0.120 0").replace("center 80", "center 60")
+  printed = report_on([bore("A", 0), b, bore("C", 900), bore("D", 1320, "129.9"), bore("E", 1700)])
+  expect printed.contains("  B: a center at depth 80, to see if a recut would clean up there\n")
+  expect printed.contains("  D: no advice on cutting it while there's a doubt about B\n")
+}
+
+test "a hole that already waits names them all, in the sheet's order" {
+  holes = [
+    bore("A", 0).replace("center 80 0 0\n", ""),
+    bore("B", 300, "129.900"),
+    bore("C", 600).replace("center 45 0 0", "center 45 0.06 0"),
+    without_centers(bore("D", 900)),
+  ]
+
+  expect report_on(holes)
+    .ends_with("  B: no advice on cutting it while there's a doubt about A, C and D")
+}
+
+test "a missing center doesn't hold back the advice on its own hole, or on one that's oversize" {
+  b = bore("B", 420, center: "0.150 0").replace("center 80", "center 50")
+  printed = report_on([bore("A", 0, "130.1"), b, bore("C", 900), bore("D", 1320)])
+  expect printed.contains("  B: a center in the back third\n")
+  expect printed.contains("  B: boring it on the axis takes it to 130.330")
+  expect printed.contains("  A: 130.100 at depth 10, 0° (line 6) is 0.037 over the max\n")
+}
+
+test "another hole's doubtful or missing diameter doesn't hold back a recut" {
+  b = bore("B", 420, "129.820", "0.100 0").replace("80 0 129.820", "80 0 129.900")
+  c = bore("C", 900).replace("diameter 80 90 130.030\n", "")
+  printed = report_on([bore("A", 0), b, c, bore("D", 1320, "129.9"), bore("E", 1700)])
+  expect printed.contains("  B: line 17: without it, there'd be enough metal to recut\n")
+  expect printed.contains("  D: to between 130.000 and 130.063, on its present center\n")
 }
