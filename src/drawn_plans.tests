@@ -2,14 +2,14 @@
 import random { Rng }
 import ./alignment
 import ./inspection
-import ./plan_model { expected_plan, open_centers, split_mistyped }
+import ./plan_model { expected_plan, lines_under, open_centers, split_mistyped }
 import ./proposal
 import ./reader
 import ./report
 import ./samples { bore, job_of }
 import ./sheet { Bar, Center, Diameter, Limits, Sheet }
 import ./units { Millimeters, Rounded }
-import ./wording { millimeters, plain }
+import ./wording { listed, millimeters, plain }
 
 fn pick(edit rng: Rng, choices: [Int]) -> Int { choices[rng.below(choices.size)] }
 
@@ -214,6 +214,48 @@ test "the rows with a slip have open centers in every wording" {
     "too little metal",
   ] {
     expect lines.contains(words)
+  }
+}
+
+// A row with a slip, in which one hole may lack some centers, or have them short of its diameters.
+fn unfinished_row(seed: u64) -> Sheet {
+  var job = slipped_row(seed), rng = random.new(seed ^ 1)
+  edit centers = job.holes[rng.below(job.holes.size)].centers
+  match rng.below(4) {
+    0 => centers.truncate(rng.below(3))
+    1 => centers[2].depth = 60
+    else => {}
+  }
+
+  job
+}
+
+test "no cut is advised while another hole lists an open or a missing center" (seed: u64) {
+  job = unfinished_row(seed)
+  printed = report_on(job)
+  pending = open_centers(job, printed)
+    + lines_under("Not measured yet", printed).filter(line => line.contains("a center"))
+  if not pending.is_empty() {
+    expect not printed.contains("Can be recut") and plan_for(job).starts_with("NO PLAN")
+  }
+
+  // A doubted center holds a cut back even if it's borne out, and nothing else does.
+  asked = pending + lines_under("Measure again", printed).filter(line => line.contains("center at"))
+  for hole in job.holes {
+    others = job.holes
+      .map(other => other.name)
+      .filter(name => name != hole.name and asked.any(line => line.starts_with("  {name}:")))
+    if printed.contains("  {hole.name}: boring it") { expect others.is_empty() }
+
+    wait = "  {hole.name}: no advice on cutting it while there's a doubt about "
+    if printed.contains(wait) { expect printed.contains("{wait}{listed(others, "and")}\n") }
+  }
+}
+
+test "the unfinished rows get every kind of advice, and lack centers in both ways" {
+  reports = List.filled_by(400, seed => report_on(unfinished_row(u64(seed)))).join("")
+  for words in ["Can be recut", "boring it", "no advice", "a center in the", "clean up there"] {
+    expect reports.contains(words)
   }
 }
 

@@ -184,7 +184,7 @@ fn own_lines(job: Sheet, bar: Bar, set: Int, line: Fit) -> Text {
 }
 
 // The lines under one of a report's headings that are about a hole. Holes have one-letter names.
-fn lines_under(title: Str, printed: Str) -> List<Text> {
+pub fn lines_under(title: Str, printed: Str) -> List<Text> {
   body = printed.cut_text("\n{title}\n").1 else return []
   body.cut_text("\n\n").0.lines().filter(line => line[3] == ':').map(line => "{line}\n")
 }
