@@ -29,8 +29,8 @@
 13. Every diameter that's left out as mistyped is listed, with its line.
 14. Changing one mistyped size to another changes nothing but its own line in that list.
 15. The rules on mistyped diameters change no answer for a sheet that has none.
-16. While any center is open or missing, there's no plan. A center is *open* if it's listed under
-    "Measure again", in any wording, and isn't borne out.
+16. While any center is open or missing, there's no plan and no recut. A center is *open* if it's listed
+    under "Measure again", in any wording, and isn't borne out.
 
 ## Other rules
 - A value exactly on its limit passes. Taper and ovality are differences of rounded sizes, and a
@@ -74,14 +74,18 @@
   of its own readings, the reading is to be measured again. Without a center that isn't borne out, the
   others are measured anew: from the holes that the row then points to, or else from the same ones.
 - No recut is advised while a hole has a doubtful or missing reading, or is waiting on another hole.
-- While other holes have a center listed under "Measure again", a hole that would be recut, or called
-  too far off to bore on the axis, waits on all of them instead. An oversize hole doesn't wait.
+- While other holes have a line under "Measure again" that begins "the center at depth", a hole that
+  would be recut, or called too far off to bore on the axis, waits on all of them instead. An oversize
+  hole doesn't wait.
 - Otherwise, if it's out of line, each center of the other holes that it's measured from is left out
   in turn, unless it's borne out. The same holes' axis is fitted again, and the sum above is worked
   out anew. Each center that reverses the answer is to be measured again, in place of the advice.
 - If a hole that's out of line has diameters nearer a face than its centers, a recut allows for the
   worst: that its outermost centers are each as far off as its furthest, on opposite sides. If that's
   over the max, centers at its outermost diameters are listed under "Not measured yet" instead.
+- Last of all, a hole that would still be recut, called too far off or told to wait also waits on every
+  other hole that lists an open center, or any center under "Not measured yet". They're all named
+  together, in the sheet's order.
 - A recut on other holes' axis gives that axis at the hole's two faces, in the sheet's coordinates.
 - One line that can't be understood refuses the whole sheet, as do overlapping holes, a repeated
   name and a depth outside its hole. Each hole needs its own temperature line. Lines end in LF or

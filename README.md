@@ -61,8 +61,9 @@ temperature line of that hole has both figures within 3 °C of it. The hole is t
 it's out of line, and its sizes aren't judged. If the part really was that hot, add a second line.
 
 Other holes' centers set the axis that a hole is cut on. So the report doesn't say to recut a hole, or
-that it's too far off to recut, while another hole has a center to measure again. And if one center
-of another hole decides between those two, it asks for that center instead.
+that it's too far off to recut, while another hole lists a center that's missing or *open*, which means
+that it's under "Measure again" and isn't borne out. And if one center of another hole decides between
+those two, it asks for that center instead.
 
 **Check the centers' depths yourself.** In a row that's only just in line, one mistyped depth, such as
 4.5 for 45, can fail a sound hole and get it welded. That's a [known bug](REVIEWS.md).
@@ -145,8 +146,8 @@ has the exact rules.
 **Only some axes are tried:** the least-squares axis of each set of holes, except a lone hole's if it
 welds another. Some other axis may take less work.
 
-There's no plan while a center is missing or *open*, which means that the report lists it under "Measure
-again" and it isn't borne out. A repeat that agrees settles it.
+There's no plan while any center is missing or open, even in a hole that has to be cut anyway. A repeat
+that agrees settles it.
 
 **A slip in a rough hole can still cost a weld.** A hole that fails on size, taper or ovality doesn't have
 every doubtful diameter measured again, and readings are only left out on the set of holes that was chosen.
@@ -229,9 +230,12 @@ its answer, unless it's 2, and it's always 2 for a sheet that wasn't checked.
   hole's limits that's sure to cover the move to the axis at every measured diameter. Beyond the
   outermost centers, that allows for a hole that's askew. Only tested: that the allowance is enough
   for a straight bore, and which centers are asked for when there isn't the metal for it.
-- Other holes hold back "too far off" or "can be recut" in just two cases. If any have a center in doubt,
-  exactly those holes are named instead. Otherwise, each of their centers that sets the axis and isn't
-  borne out is left out in turn. Any that reverse whether too much metal is gone are named instead.
+- Other holes hold back "too far off" or "can be recut" in just two ways.
+  - Unless one of them has a center that puts its alignment in doubt, each of their centers that sets the
+    axis and isn't borne out is left out in turn. Any that reverse whether too much metal is gone are
+    named instead.
+  - Failing that, it waits on exactly the other holes that have such a doubt, lack a center, or whose
+    metal rests on a center that isn't borne out. No hole is recut while there's any such hole.
 
 **The report** is only tested: that it prints these findings and remedies, under the right hole, and
 its table, wording and order, and the axis that it gives for a recut. So is the speed.

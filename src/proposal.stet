@@ -5,6 +5,7 @@ import ./alignment
 import ./axis { Point }
 import ./inspection { Findings, Inspection }
 import ./planning { Plan, Row }
+import ./remedy { Remedy }
 import ./report
 import ./second_look
 import ./sheet { Bar, Hole, Sheet }
@@ -37,9 +38,11 @@ pub fn propose(inspected: Inspection, bar: Bar) -> Proposal {
   }
 
   // Nor while any center is open, whichever hole it's listed under.
-  claim if result is :cut(_) and inspected.points() returns points {
-    every findings in inspected.holes {
-      every doubt in report.doubts(findings, inspected) {
+  claim if result is :cut(_)
+      and inspected.points() returns points
+      and remedy.advise_row(inspected) returns remedies {
+    every hole, findings in inspected.holes {
+      every doubt in report.doubts(findings, remedies[hole], inspected) {
         not alignment.is_lone_center(doubt.line, points, inspected.alignment.limit)
       }
     }
@@ -59,13 +62,14 @@ pub fn propose(inspected: Inspection, bar: Bar) -> Proposal {
   // Only mistyped diameters keep the row from passing, and every answer ends by listing those.
   if inspected.holes.all(findings => findings.is_otherwise_good()) { return :measure_first([]) }
 
-  before_planning = pressing_doubts(inspected) + missing(inspected)
+  advice = remedy.advise_row(inspected)
+  before_planning = pressing_doubts(inspected, advice) + missing(inspected, advice)
   if not before_planning.is_empty() { return :measure_first(before_planning) }
 
   row = planning.row_of(inspected, bar.skim)
   plan = row.best_plan()
   if welds_a_hole_with_metal(plan, inspected) {
-    before_welding = all_doubts(inspected)
+    before_welding = all_doubts(inspected, advice)
     if not before_welding.is_empty() { return :measure_first(before_welding) }
   }
 
@@ -74,21 +78,37 @@ pub fn propose(inspected: Inspection, bar: Bar) -> Proposal {
 }
 
 // The report's lines under "Measure again" that stop any plan.
-fn pressing_doubts(inspected: Inspection) -> List<Text> {
+fn pressing_doubts(inspected: Inspection, advice: [Remedy?]) -> List<Text> {
+  require advice.size == inspected.holes.size
   claim if result.is_empty() {
     every findings in inspected.holes { is_rough(findings) or report.has_no_doubts(findings) }
   }
 
+  claim if result.is_empty() and inspected.points() returns centers {
+    every hole, findings in inspected.holes {
+      every doubt in report.doubts(findings, advice[hole], inspected) {
+        not alignment.is_lone_center(doubt.line, centers, inspected.alignment.limit)
+      }
+    }
+  }
+
   points = inspected.points()
-  report.by_hole(inspected, findings => pressing_doubts_about(findings, inspected, points))
+  report.by_hole(inspected, (at, findings) => {
+    pressing_doubts_about(findings, advice[at], inspected, points)
+  })
 }
 
 // A hole that fails on its sizes is to be cut anyway, so its doubts seldom matter. Its open centers
 // do, since the bar is set by them.
-fn pressing_doubts_about(findings: Findings, inspected: Inspection, points: [Point]) -> List<Text> {
+fn pressing_doubts_about(
+  findings: Findings,
+  advice: Remedy?,
+  inspected: Inspection,
+  points: [Point],
+) -> List<Text> {
   claim if result.is_empty() { is_rough(findings) or report.has_no_doubts(findings) }
 
-  var doubts = report.doubts(findings, inspected)
+  var doubts = report.doubts(findings, advice, inspected)
   if is_rough(findings) {
     doubts.retain(doubt => alignment.is_lone_center(doubt.line, points, inspected.alignment.limit))
   }
@@ -97,17 +117,19 @@ fn pressing_doubts_about(findings: Findings, inspected: Inspection, points: [Poi
 }
 
 // The report's lines under "Measure again".
-fn all_doubts(inspected: Inspection) -> List<Text> {
-  report.by_hole(inspected, findings => report.doubts(findings, inspected).map(doubt => doubt.text))
+fn all_doubts(inspected: Inspection, advice: [Remedy?]) -> List<Text> {
+  report.by_hole(inspected, (at, findings) => {
+    report.doubts(findings, advice[at], inspected).map(doubt => doubt.text)
+  })
 }
 
 // The report's lines under "Not measured yet".
-fn missing(inspected: Inspection) -> List<Text> {
+fn missing(inspected: Inspection, advice: [Remedy?]) -> List<Text> {
   claim if result.is_empty() {
     every findings in inspected.holes { findings.gaps.is_empty() }
   }
 
-  report.by_hole(inspected, findings => report.missing(findings, inspected))
+  report.by_hole(inspected, (at, findings) => report.missing(findings, advice[at]))
 }
 
 // It fails on size, taper or ovality.

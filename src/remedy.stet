@@ -1,10 +1,13 @@
 // Decides whether a failed hole has enough metal left to be cut again.
-import ./axis { Offset }
+part waiting
+
+import ./alignment
+import ./axis { Offset, Point }
 import ./coverage
-import ./inspection { Findings }
+import ./inspection { Findings, Inspection }
 import ./overhang
 import ./sizes { Check, Reading }
-import ./units { Coordinate, Rounded }
+import ./units { Coordinate, Limit, Rounded }
 
 pub type Remedy =
   | recut(size: Rounded)  // It cleans up at this size, which is within its limits.
@@ -17,12 +20,12 @@ pub type Remedy =
   | check_spare(lines: List<Int>)
   // There's enough metal at its centers, but it takes one at each of these depths to be sure of it.
   | needs_centers(depths: List<Coordinate>)
-  // These other holes have a center in doubt, which may have moved the axis.
+  // These other holes have a center in doubt or missing, which may move the axis.
   | wait_for(holes: List<Text>)
   | measure_first
 
-// `row` is the findings on every hole.
-pub fn advise(findings: Findings, row: [Findings]) -> Remedy {
+// `row` is the findings on every hole. What their own advice asks for isn't weighed yet.
+fn advise(findings: Findings, row: [Findings]) -> Remedy {
   // Nothing is said of a hole's metal while one of its temperatures is in doubt.
   claim are_sizes_known(findings) or result is :measure_first
 

@@ -16,18 +16,23 @@ const how_to_repeat = """
   """
 
 pub fn write(inspected: Inspection) -> Text {
+  advice = remedy.advise_row(inspected)
   overview.write(inspected)
-    + section("Out of tolerance", inspected, findings => out_of_tolerance(findings, inspected))
-    + section("Too much metal gone", inspected, findings => metal_gone(findings, inspected))
-    + section("Can be recut", inspected, findings => recut(findings, inspected))
+    + section("Out of tolerance", inspected, (_, findings) => out_of_tolerance(findings, inspected))
+    + section("Too much metal gone", inspected, (at, findings) => metal_gone(findings, advice[at]))
+    + section("Can be recut", inspected, (at, findings) => recut(findings, advice[at], inspected))
     + section(
       "Measure again",
       inspected,
-      findings => doubts(findings, inspected).map(doubt => doubt.text),
+      (at, findings) => doubts(findings, advice[at], inspected).map(doubt => doubt.text),
       footer: how_to_repeat,
     )
-    + section("Not measured yet", inspected, findings => missing(findings, inspected))
-    + section("Waiting on other holes", inspected, findings => waiting(findings, inspected))
+    + section("Not measured yet", inspected, (at, findings) => missing(findings, advice[at]))
+    + section(
+      "Waiting on other holes",
+      inspected,
+      (at, findings) => waiting(findings, advice[at], inspected),
+    )
     + left_out(inspected)
 }
 
@@ -36,7 +41,7 @@ pub fn left_out(inspected: Inspection) -> Text {
   section(
     "Left out as mistyped",
     inspected,
-    findings => findings.mistyped.map(reading => located(reading)),
+    (_, findings) => findings.mistyped.map(reading => located(reading)),
   )
 }
 
@@ -44,7 +49,7 @@ pub fn left_out(inspected: Inspection) -> Text {
 fn section(
   title: Str,
   inspected: Inspection,
-  items: fn(Findings) -> List<Text>,
+  items: fn(Int, Findings) -> List<Text>,
   footer: Str = "",
 ) -> Text {
   var body = by_hole(inspected, items).join("")
@@ -54,14 +59,14 @@ fn section(
 }
 
 // Returns a line for each item of each hole.
-pub fn by_hole(inspected: Inspection, items: fn(Findings) -> List<Text>) -> List<Text> {
+pub fn by_hole(inspected: Inspection, items: fn(Int, Findings) -> List<Text>) -> List<Text> {
   claim if result.is_empty() {
-    every findings in inspected.holes { items(findings).is_empty() }
+    every at, findings in inspected.holes { items(at, findings).is_empty() }
   }
 
   var lines = List<Text>()
-  for findings in inspected.holes {
-    for item in items(findings) { lines.push(entry(findings, item)) }
+  for at, findings in inspected.holes {
+    for item in items(at, findings) { lines.push(entry(findings, item)) }
   }
 
   lines
@@ -111,13 +116,9 @@ fn reference(inspected: Inspection) -> Text {
   listed(blamed.reference.map(hole => inspected.holes[hole].hole.name), "and")
 }
 
-fn remedy_for(findings: Findings, inspected: Inspection) -> Remedy? {
-  if findings.verdict() is :failed { remedy.advise(findings, inspected.holes) } else { none }
-}
-
-fn metal_gone(findings: Findings, inspected: Inspection) -> List<Text> {
+fn metal_gone(findings: Findings, advice: Remedy?) -> List<Text> {
   max_size = findings.hole.limits.max
-  match remedy_for(findings, inspected) {
+  match advice {
     some(:oversize) => findings.readings.filter(reading => reading.size > max_size).map(reading => {
       "{located(reading)} is {reading.size - max_size} over the max"
     })
@@ -128,8 +129,8 @@ fn metal_gone(findings: Findings, inspected: Inspection) -> List<Text> {
   }
 }
 
-fn recut(findings: Findings, inspected: Inspection) -> List<Text> {
-  some(:recut(size)) = remedy_for(findings, inspected) else return []
+fn recut(findings: Findings, advice: Remedy?, inspected: Inspection) -> List<Text> {
+  some(:recut(size)) = advice else return []
   center = if findings.standing is :in_line {
     "its present center"
   } else {
@@ -150,7 +151,7 @@ fn reference_at_faces(hole: Hole, inspected: Inspection) -> Text {
 // An item under "Measure again", and the line of the sheet that it asks about.
 pub data Doubt { line: Int, text: Text }
 
-pub fn doubts(findings: Findings, inspected: Inspection) -> List<Doubt> {
+pub fn doubts(findings: Findings, advice: Remedy?, inspected: Inspection) -> List<Doubt> {
   claim if result.is_empty() { has_no_doubts(findings) }
 
   var items = findings.doubtful_temperatures.map(taken => {
@@ -161,7 +162,7 @@ pub fn doubts(findings: Findings, inspected: Inspection) -> List<Doubt> {
     items.push(Doubt { line: reading.line, text: describe_doubt(reading, findings.faults) })
   }
 
-  items + standing_doubts(findings, inspected) + metal_doubts(remedy_for(findings, inspected))
+  items + standing_doubts(findings, inspected) + metal_doubts(advice)
 }
 
 fn standing_doubts(findings: Findings, inspected: Inspection) -> List<Doubt> {
@@ -220,11 +221,11 @@ fn name_center(center: Point, inspected: Inspection) -> Text {
   "the center at depth {depth_of(owner, center.line)} of {owner.name} (line {center.line})"
 }
 
-pub fn missing(findings: Findings, inspected: Inspection) -> List<Text> {
+pub fn missing(findings: Findings, advice: Remedy?) -> List<Text> {
   claim if result.is_empty() { findings.gaps.is_empty() }
 
   var items = findings.gaps.map(gap => describe_gap(gap))
-  if remedy_for(findings, inspected) is some(:needs_centers(depths)) {
+  if advice is some(:needs_centers(depths)) {
     for depth in depths { items.push(ask_for_center(depth)) }
   }
 
@@ -244,8 +245,8 @@ fn describe_gap(gap: Gap) -> Text {
   }
 }
 
-fn waiting(findings: Findings, inspected: Inspection) -> List<Text> {
-  if remedy_for(findings, inspected) is some(:wait_for(doubted)) {
+fn waiting(findings: Findings, advice: Remedy?, inspected: Inspection) -> List<Text> {
+  if advice is some(:wait_for(doubted)) {
     return ["no advice on cutting it while there's a doubt about {listed(doubted, "and")}"]
   }
 

@@ -220,8 +220,8 @@ test "the axis that's given for a recut is the one that the sound holes are on" 
 
 test "a recut on an axis that the hole itself is part of gives that axis too" {
   askew: List<(Int, Text)> = [(18, "center 10 -0.06 0"), (20, "center 90 0.06 0")]
-  no_other_centers = [27, 28, 29, 36, 37, 38].map(line => (line, Text("")))
-  expect lines_under("Can be recut", sized(14, "99.9") + askew + no_other_centers) == [
+  no_other_holes = List.filled_by(18, at => (21 + at, Text("")))
+  expect lines_under("Can be recut", sized(14, "99.9") + askew + no_other_holes) == [
     "B: to between 100.026 and 100.054, on the axis of A and B, from x=0.003 y=0.000 at 500 to x=0.004 y=0.000 at 600",
   ]
 }

@@ -126,7 +126,7 @@ test "a hole isn't recut while another needs a center at its outermost diameter"
   b = bore("B", 420, "129.820", "0.120 0").replace("center 80", "center 60")
   printed = report_on([bore("A", 0), b, bore("C", 900), bore("D", 1320, "129.9"), bore("E", 1700)])
   expect printed.contains("  B: a center at depth 80, to see if a recut would clean up there\n")
-  expect printed.contains("  D: no advice on cutting it while there's a doubt about B\n")
+  expect printed.ends_with("  D: no advice on cutting it while there's a doubt about B")
 }
 
 test "a hole that already waits names them all, in the sheet's order" {
