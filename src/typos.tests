@@ -97,6 +97,10 @@ test "a hole in inches isn't recut, and a doubtful temperature hides no mistyped
       A: diameters in the front third
       A: diameters in the back third
       A: diameters in two directions at least 45° apart
+      A: the diameter at depth 10, 0°
+      A: the diameter at depth 10, 90°
+      A: the diameter at depth 80, 0°
+      A: the diameter at depth 80, 90°
       B: the diameter at depth 80, 0°
 
     Left out as mistyped
@@ -210,9 +214,15 @@ test "leaving a diameter out doesn't make a hole pass" {
     """
 }
 
-test "a depth that has only mistyped diameters isn't asked for, but the hole doesn't pass" {
+test "a depth that has only mistyped diameters is asked for, and the hole doesn't pass" {
   printed = report_on([hole("A", 0, sound, ["45 0 5.1193", "45 90 5.1194"])])
-  expect printed.starts_with("RECHECK") and not printed.contains("Not measured yet")
+  expect printed.starts_with("RECHECK")
+  expect printed.contains("""
+    Not measured yet
+      A: the diameter at depth 45, 0°
+      A: the diameter at depth 45, 90°
+
+    """)
 }
 
 test "a row that only a mistyped diameter keeps from passing is neither passed nor cut" {
