@@ -4,11 +4,12 @@ part proposal_proof
 import ./alignment
 import ./axis { Point }
 import ./inspection { Findings, Inspection }
+import ./mistyping
 import ./planning { Plan, Row }
 import ./remedy { Remedy }
 import ./report
 import ./second_look
-import ./sheet { Bar, Hole, Sheet }
+import ./sheet { Bar, Diameter, Hole, Sheet }
 import ./sizes
 import ./units { Limit, Rounded }
 import ./wording { coordinates, millimeters }

@@ -23,6 +23,24 @@ pub proof fn only_a_failed_row_is_cut(job: Sheet, bar: Bar) {
   }
 }
 
+// No hole is left or cut, by a plan or by the report, until it has a real reading wherever the
+// sheet gives it a diameter.
+pub proof fn no_place_is_forgotten(job: Sheet, bar: Bar, index: Int, d: Diameter) {
+  require 0 <= index < job.holes.size, job.holes[index].diameters.has(d)
+  claim if inspection.inspect(job) returns inspected
+      and propose(inspected, bar) returns proposed
+      and remedy.advise_row(inspected) returns advice {
+    if proposed is :cut(_) or advice[index] is some(:recut(_)) {
+      hole = job.holes[index]
+      any other in hole.diameters {
+        other.depth == d.depth
+          and other.angle == d.angle
+          and not mistyping.is_beyond_bounds(other, hole.limits)
+      }
+    }
+  }
+}
+
 // Each hole is left within its limits, or else is cut clean within the limits that it's given.
 pub proof fn every_hole_cleans_up(job: Sheet, bar: Bar, index: Int) {
   require 0 <= index < job.holes.size
