@@ -1,12 +1,7 @@
 # Notes
 
 ## Open questions about the spec
-- **May a hole pass once its mistyped diameter is left out?** Here it doesn't, since SPEC.md and rule 2
-  forbid it. If its other diameters would pass it, as when the place has been measured again, it's
-  RECHECK until the crew corrects that line or takes it out. Only the list of mistyped diameters says why.
-- **May a plan leave such a hole?** Here it may, since a plan works from the other diameters and passes
-  no hole. But if they'd pass the whole row, the answer is "NO PLAN: measure first" and the list, since
-  "nothing to cut" says that the row passes.
+None.
 
 ## Rules that must always hold
 1. A size is corrected for heat exactly, and rounded once to whole micrometers, before it's
@@ -31,14 +26,17 @@
 15. The rules on mistyped diameters change no answer for a sheet that has none.
 16. While any center is open or missing, there's no plan and no recut. A center is *open* if it's listed
     under "Measure again", in any wording, and isn't borne out.
+17. No hole is left or recut while one of its places has only mistyped diameters.
 
 ## Other rules
 - A value exactly on its limit passes. Taper and ovality are differences of rounded sizes, and a
   center's distance from the axis is rounded once too.
 - A diameter is mistyped if its corrected size is under a fifth of its hole's min, or over five times
   its max, whatever its bushes and even if a temperature is doubtful. In the rules below, and in rules
-  6 and 10, a hole's diameters are the others. So a depth or an angle that has only mistyped diameters
-  is asked for only if the others leave the hole short of a third or a direction.
+  6 and 10, a hole's diameters are the others.
+- A mistyped diameter's depth and angle still count among those at which its hole needs diameters, in
+  the sheet's order. Each such place without a real reading is listed under "Not measured yet". Thirds
+  and directions need real readings.
 - The report and every answer to `--plan` end with the mistyped diameters, if there are any, in the
   sheet's order and with corrected sizes.
 - A hole with a doubtful temperature (see README.md) gets no line about size, taper, ovality, metal or
@@ -139,6 +137,7 @@
   centers beyond the limit count as a distance to move, as when one of its own is left out.
 - Every recut "on the axis of" some holes gives the figures, even if that axis is partly the hole's own.
 - A plan tries only the axes of sets of holes, and a slip in a rough hole can still cost a weld.
+- A hole with a mistyped diameter never passes, but a plan may leave it once that place has a real reading.
 - When a plan welds a hole, it takes two diameters over the max to make it "oversize", as in the report.
 - A hole that's to be welded needs no centers at its outermost diameters.
 - `--plan` doesn't refuse bearings that don't have the row between them.

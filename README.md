@@ -35,8 +35,8 @@ RECHECK until you take the wrong line out yourself.
 A diameter is *mistyped* if its corrected size is less than a fifth of its hole's min, or more than
 five times its max, as when a decimal point is misplaced or the size is in inches. A size exactly on
 either bound isn't, bushes don't move the bounds, and a doubtful temperature makes no difference. The
-hole's figures, faults, missing readings and advice come from its other diameters, and the report ends
-with a list:
+hole's figures, faults and advice come from its other diameters. It still needs a real reading at the
+mistyped one's depth and angle, and isn't recut or left until it has one. The report ends with a list:
 
     Left out as mistyped
       A: 13.034 at depth 10, 90° (line 6)
@@ -177,11 +177,11 @@ and the messages.
 **Mistyped diameters.** The diameters that are left out are exactly those beyond the bounds, and each is
 recorded with its line, place and corrected size, in the sheet's order. The hole that's judged is the
 sheet's in every other way, and is the same whatever the mistyped sizes are. A hole that has one never
-passes. Only tested: that the list is printed, and that a mistyped size changes no other line of a report
-or a plan.
+passes. No hole is recut, and there's no plan, until it has a real reading wherever the sheet gives it a
+diameter. Only tested: that the list is printed, and that a mistyped size changes no other line of a
+report or a plan.
 
-The rules below speak only of the diameters that aren't mistyped. So they say nothing of a place whose
-only diameter is mistyped, even if the advice is to recut that hole or to leave it.
+The rules below speak only of the diameters that aren't mistyped.
 
 **Sizes.** A corrected size is the whole micrometer nearest to the formula's exact value. A hole fails
 on size, taper or ovality exactly when none of its temperatures is doubtful and that fault is still

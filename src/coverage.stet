@@ -1,6 +1,7 @@
 // Finds what's still to be measured before a hole can be judged. Without these readings, a check
 // could pass just because it had nothing to compare.
 import ./sheet { Diameter, Hole }
+import ./sizes { Reading }
 import ./units { Angle, Coordinate, Degrees, Length }
 
 // The third of a hole that's nearest to one of its faces.
@@ -12,14 +13,18 @@ pub type Gap =
   | diameter_at(Coordinate, Angle)
   | center_near(End)
 
-pub spec fn is_fully_measured(hole: Hole) -> Bool {
+// Where a line of the sheet gives a diameter, even a mistyped one.
+data Place { line: Int, depth: Coordinate, angle: Angle }
+
+// The hole has only its real diameters, and `mistyped` are the others.
+pub spec fn is_fully_measured(hole: Hole, mistyped: [Reading]) -> Bool {
   length = hole.length.units
   (any d in hole.diameters { 3 * d.depth.units <= length })
     and (any d in hole.diameters { 3 * d.depth.units >= 2 * length })
     and (any c in hole.centers { 3 * c.depth.units <= length })
     and (any c in hole.centers { 3 * c.depth.units >= 2 * length })
     and has_two_directions(hole.diameters)
-    and is_full_grid(hole.diameters)
+    and is_full_grid(hole.diameters, every_place(hole, mistyped))
 }
 
 spec fn has_two_directions(diameters: [Diameter]) -> Bool {
@@ -28,21 +33,26 @@ spec fn has_two_directions(diameters: [Diameter]) -> Bool {
   }
 }
 
-// Every depth that's used has a reading at every angle that's used.
-spec fn is_full_grid(diameters: [Diameter]) -> Bool {
-  every a in diameters {
-    every b in diameters {
+// Every depth that's used has a real reading at every angle that's used.
+spec fn is_full_grid(diameters: [Diameter], places: [Place]) -> Bool {
+  every a in places {
+    every b in places {
       any d in diameters { d.depth == a.depth and d.angle == b.angle }
     }
   }
 }
 
-pub fn find_gaps(hole: Hole) -> List<Gap> {
-  claim result.is_empty() == is_fully_measured(hole)
+spec fn every_place(hole: Hole, mistyped: [Reading]) -> [Place] {
+  hole.diameters.map(d => Place { line: d.line, depth: d.depth, angle: d.angle })
+    + mistyped.map(typo => Place { line: typo.line, depth: typo.depth, angle: typo.angle })
+}
+
+pub fn find_gaps(hole: Hole, mistyped: [Reading]) -> List<Gap> {
+  claim result.is_empty() == is_fully_measured(hole, mistyped)
 
   var gaps = gaps_near(:front, hole) + gaps_near(:back, hole)
   if not spreads_around(hole.diameters) { gaps.push(:second_direction) }
-  gaps + spaces_in_grid(hole.diameters)
+  gaps + spaces_in_grid(hole.diameters, places_of(hole, mistyped))
 }
 
 fn gaps_near(end: End, hole: Hole) -> List<Gap> {
@@ -69,11 +79,20 @@ fn spreads_around(diameters: [Diameter]) -> Bool {
   diameters.any(a => diameters.any(b => Degrees(45) <= a.angle - b.angle <= Degrees(135)))
 }
 
-fn spaces_in_grid(diameters: [Diameter]) -> List<Gap> {
-  claim result.is_empty() == is_full_grid(diameters)
+// Returns them in the sheet's order.
+fn places_of(hole: Hole, mistyped: [Reading]) -> List<Place> {
+  claim is_permutation(result, every_place(hole, mistyped))
 
-  depths = Set.of(diameters.map(d => d.depth)).keys()
-  angles = Set.of(diameters.map(d => d.angle)).keys()
+  real = hole.diameters.map(d => Place { line: d.line, depth: d.depth, angle: d.angle })
+  typos = mistyped.map(typo => Place { line: typo.line, depth: typo.depth, angle: typo.angle })
+  (real + typos).sorted_by(place => place.line)
+}
+
+fn spaces_in_grid(diameters: [Diameter], places: [Place]) -> List<Gap> {
+  claim result.is_empty() == is_full_grid(diameters, places)
+
+  depths = Set.of(places.map(place => place.depth)).keys()
+  angles = Set.of(places.map(place => place.angle)).keys()
   var spaces = List<Gap>()
   for at, depth in depths {
     invariant spaces.is_empty() == every done in depths[..at] {

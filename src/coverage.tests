@@ -4,7 +4,7 @@ import ./sheet { Center, Diameter, Limits }
 // The hole is 90 mm long. Each diameter is a depth and an angle, and each center is a depth.
 fn gaps_of(diameters: [(Coordinate, Angle)], centers: [Coordinate]) -> List<Gap> {
   steel = Body { expansion: 11.5, temperature: 20 }
-  find_gaps(Hole {
+  hole = Hole {
     name: "A",
     position: 0,
     length: 90,
@@ -13,7 +13,9 @@ fn gaps_of(diameters: [(Coordinate, Angle)], centers: [Coordinate]) -> List<Gap>
       Diameter { line: 1, depth, angle, measured: 100, part: steel, gauge: steel }
     }),
     centers: centers.map(depth => Center { line: 1, depth, x: 0, y: 0 }),
-  })
+  }
+
+  find_gaps(hole, [])
 }
 
 test "two directions and a center near each end are enough" {

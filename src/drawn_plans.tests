@@ -2,7 +2,7 @@
 import random { Rng }
 import ./alignment
 import ./inspection
-import ./plan_model { expected_plan, lines_under, open_centers, split_mistyped }
+import ./plan_model { expected_plan, lines_under, missing_places, open_centers, split_mistyped }
 import ./proposal
 import ./reader
 import ./report
@@ -120,6 +120,15 @@ test "the rows with mistyped diameters get every kind of answer but a pass" {
   }
 }
 
+// A report's table and its lines about holes, except those that a missing diameter can change.
+fn apart_from_cuts(printed: Str) -> List<Text> {
+  words = ["the diameter at", ": to between", "boring it", "no advice", "recut"]
+  (overview, rest) = printed.cut_text("°C. ")
+  items = (rest else "").lines().filter(line => line.size > 3 and line[3] == ':')
+  [Text(overview)]
+    + items.filter(line => not words.any(one => line.contains(one))).map(line => Text(line))
+}
+
 test "a report is that of the other diameters and a list, but passes no hole in it" (seed: u64) {
   job = mistyped_row(seed)
   (others, list) = split_mistyped(job)
@@ -134,7 +143,27 @@ test "a report is that of the other diameters and a list, but passes no hole in 
   (passed, failed) = (verdicts.count(one => one == "PASS"), verdicts.count(one => one == "FAIL"))
   headline = "{if failed > 0 { "FAIL" } else { "RECHECK" }}: {passed} passed, {failed} failed,"
     + " {verdicts.size - passed - failed} to recheck"
-  expect report_on(job) == headline + expected[expected.lines()[0].size..]
+  expected = headline + expected[expected.lines()[0].size..]
+  printed = report_on(job)
+  if missing_places(job) == missing_places(others) {
+    expect printed == expected
+  } else {
+    expect apart_from_cuts(printed) == apart_from_cuts(expected)
+  }
+}
+
+test "each place that lacks a real diameter is asked for, and its hole isn't cut or left" (
+  seed: u64,
+) {
+  job = mistyped_row(seed)
+  printed = report_on(job)
+  missing = missing_places(job)
+  expect lines_under("Not measured yet", printed).filter(line => line.contains("the diameter at"))
+    == missing
+  for line in missing {
+    expect not lines_under("Can be recut", printed).any(recut => recut[2] == line[2])
+    expect plan_for(job).starts_with("NO PLAN") and plan_for(job).contains(line)
+  }
 }
 
 test "another mistyped size changes only its own line in the list" (seed: u64) {

@@ -178,9 +178,9 @@ pub spec fn is_examined(findings: Findings) -> Bool {
     } else {
       findings.faults.is_empty()
     })
-    and findings.gaps.is_empty() == coverage.is_fully_measured(hole)
+    and findings.gaps.is_empty() == coverage.is_fully_measured(hole, findings.mistyped)
     and findings.is_otherwise_good()
-      == (coverage.is_fully_measured(hole)
+      == (coverage.is_fully_measured(hole, findings.mistyped)
         and findings.standing is :in_line
         and are_sizes_known
         and sizes.meets_all(hole.limits, readings))
@@ -216,7 +216,7 @@ fn examine(
     doubtful_temperatures,
     readings,
     faults,
-    gaps: coverage.find_gaps(hole),
+    gaps: coverage.find_gaps(hole, mistyped),
     standing,
     trials,
     refits,

@@ -42,3 +42,20 @@ pub proof fn a_mistyped_size_is_ignored(hole: Hole, at: Int, measured: Length) {
     mistyping.without_mistyped(changed) == mistyping.without_mistyped(hole)
   }
 }
+
+// Unless a reading is listed as missing, the hole has a real one at each diameter's place.
+pub proof fn no_gap_hides_a_place(job: Sheet, index: Int, d: Diameter) {
+  require 0 <= index < job.holes.size, job.holes[index].diameters.has(d)
+  claim if inspect(job) returns inspected and inspected.holes[index].gaps.is_empty() {
+    any other in inspected.holes[index].hole.diameters {
+      other.depth == d.depth and other.angle == d.angle
+    }
+  }
+
+  if inspect(job) returns inspected and inspected.holes[index].gaps.is_empty() {
+    findings = inspected.holes[index]
+    prove coverage.is_fully_measured(findings.hole, findings.mistyped)
+    prove findings.hole.diameters.has(d)
+      or any typo in findings.mistyped { typo.depth == d.depth and typo.angle == d.angle }
+  }
+}

@@ -217,15 +217,33 @@ pub fn split_mistyped(job: Sheet) -> (Sheet, Text) {
   (others, if list.is_empty() { "" } else { "\nLeft out as mistyped\n{list}" })
 }
 
-pub fn expected_plan(job: Sheet, bar: Bar) -> Text {
-  (others, list) = split_mistyped(job)
-  answer = plan_from(others, bar)
-  would_pass_by_dropping = answer == "PLAN: nothing to cut\n" and not list.is_empty()
-  if would_pass_by_dropping { "NO PLAN: measure first\n{list}" } else { answer + list }
+// The report's lines that ask for a diameter at one place.
+pub fn missing_places(job: Sheet) -> List<Text> {
+  (others, _) = split_mistyped(job)
+  var lines = List<Text>()
+  for hole, bore in job.holes {
+    for a in bore.diameters {
+      for b in bore.diameters {
+        if not others.holes[hole].diameters.any(
+          one => one.depth == a.depth and one.angle == b.angle
+        ) {
+          place = "depth {plain(a.depth)}, {b.angle.units / 100}°"
+          lines.push_unique("  {bore.name}: the diameter at {place}\n")
+        }
+      }
+    }
+  }
+
+  lines
 }
 
-fn plan_from(job: Sheet, bar: Bar) -> Text {
-  printed = report.write(inspection.inspect(job))
+pub fn expected_plan(job: Sheet, bar: Bar) -> Text {
+  (others, list) = split_mistyped(job)
+  plan_from(others, bar, report.write(inspection.inspect(job))) + list
+}
+
+// `printed` is the report on the whole sheet, and `job` has none of its mistyped diameters.
+fn plan_from(job: Sheet, bar: Bar, printed: Str) -> Text {
   if printed.starts_with("PASS") { return "PLAN: nothing to cut\n" }
 
   no_plan = "NO PLAN: measure first\n\n"
@@ -235,6 +253,9 @@ fn plan_from(job: Sheet, bar: Bar) -> Text {
   excepted = doubts.filter(line => faults.any(fault => fault[2] == line[2]) and not open.has(line))
   first = doubts.filter(line => not excepted.has(line)) + lines_under("Not measured yet", printed)
   if not first.is_empty() { return no_plan + first.join("") }
+
+  would_pass_by_dropping = report.write(inspection.inspect(job)).starts_with("PASS")
+  if would_pass_by_dropping { return "NO PLAN: measure first\n" }
 
   set = best_set(job, bar)
   line = fit_of(set, job) else panic("the row is fully measured")

@@ -39,6 +39,8 @@ pub proof fn no_place_is_forgotten(job: Sheet, bar: Bar, index: Int, d: Diameter
       }
     }
   }
+
+  inspection.no_gap_hides_a_place(job, index, d)
 }
 
 // Each hole is left within its limits, or else is cut clean within the limits that it's given.

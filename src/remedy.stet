@@ -222,7 +222,7 @@ pub proof fn advice_follows_the_readings(findings: Findings, row: [Findings]) {
   // It isn't recut until it's fully measured, and no fault rests on one diameter.
   claim if advise(findings, row) returns remedy {
     if remedy is :recut(_) {
-      coverage.is_fully_measured(findings.hole) and every check: Check {
+      coverage.is_fully_measured(findings.hole, findings.mistyped) and every check: Check {
         sizes.meets(check, limits, readings) or sizes.is_borne_out(check, limits, readings)
       }
     }

@@ -7,6 +7,11 @@ pub fn advise_row(inspected: Inspection) -> List<Remedy?> {
   spec limit = inspected.alignment.limit
   claim result.size == row.size
 
+  // A hole isn't recut while it lacks a reading.
+  claim every hole, advice in result {
+    if advice is some(:recut(_)) { row[hole].gaps.is_empty() }
+  }
+
   // No metal is cut while any hole asks for a center, or welded for being off the axis while
   // another does.
   claim if inspected.points() returns points {
