@@ -213,3 +213,52 @@ test "a mistyped diameter's depth and angle are each needed throughout, in the s
       A: 13.030 at depth 45, 30° (line 6)
     """
 }
+
+// A hole with its diameters at depths 10 and 80, and a center for each depth and x.
+fn centered(name: Str, at: Int, centers: [Str]) -> Text {
+  without_centers(bore(name, at)) + centers.map(center => "center {center} 0\n").join("")
+}
+
+test "a center's mistyped depth is measured again" {
+  // The row only just passes with B's middle center at depth 45.
+  holes = [
+    centered("A", 0, ["10 0.010", "45 0.013", "80 0.052"]),
+    centered("B", 120, ["10 0.153", "4.5 0.188", "80 0.167"]),
+  ]
+
+  expect report_on(holes) == """
+    RECHECK: 1 passed, 0 failed, 1 to recheck
+
+    Hole  Verdict  Smallest  Largest  Taper  Ovality  Off axis
+    A     PASS      130.030  130.030  0.000    0.000     0.028
+    B     RECHECK   130.030  130.030  0.000    0.000     0.063
+
+    Sizes are in mm at 20 °C. The common axis runs from x=0.004 y=0.000 at 10 to x=0.204 y=0.000 at 200.
+
+    Measure again
+      B: the center at depth 4.5 of B (line 20): if it was misread, the row may be in line
+      Add each new reading as another line. If it bears out a fault, the hole fails. If it shows
+      that the old reading was a slip, take that line out yourself, as the checker never will.
+    """
+
+  expect plan_for(holes).starts_with("NO PLAN")
+}
+
+test "a center that's typed at the wrong end of its hole is measured again" {
+  a = centered("A", 0, ["10 -0.018", "45 0.074", "80 0.107"])
+  b = centered("B", 120, ["10 0.127", "45 0.149", "8 0.228"])
+  expect report_on([a, b]).contains("the center at depth 8 of B (line 21): if it was misread")
+}
+
+test "a center is tried at the depth of any diameter, and at no depth that the sheet lacks" {
+  // The row passes with B's middle center at depth 46 or 48.
+  a = centered("A", 0, ["10 0.010", "44 0.013", "80 0.052"])
+  b = centered("B", 120, ["10 0.153", "2 0.188", "80 0.167"])
+  expect report_on([a, b]).starts_with("FAIL")
+
+  size = each("130.030", "13.003")
+  c = without_centers(bore("C", 600)) + "diameter 46 0 {size}\ndiameter 48 0 {size}\n"
+  printed = report_on([a, b, c])
+  expect printed.starts_with("RECHECK")
+  expect printed.lines().count(line => line.contains("of B (line 20): if it was misread")) == 1
+}
