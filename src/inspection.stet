@@ -8,7 +8,7 @@ import ./heat { Temperatures }
 import ./mistyping
 import ./sheet { Diameter, Hole, Sheet }
 import ./sizes { Check, Fault, Reading }
-import ./units { Length }
+import ./units { Coordinate, Length }
 
 pub table Verdict | label: Str {
   passed          | "PASS"
@@ -148,6 +148,26 @@ pub proof fn one_misread_center_fails_nothing(job: Sheet, at: Int, true_x: Span,
         and alignment.is_straight(axis.with_value(points, at, true_x, true_y), job.alignment)
         and not alignment.is_borne_out(points, job.alignment, at) {
       every findings in inspected.holes { findings.standing is not :out_of_line(_) }
+    }
+  }
+}
+
+// Nor can mistyping its depth, so long as some line of the sheet gives the true one.
+pub proof fn one_mistyped_depth_fails_nothing(job: Sheet, at: Int, true_depth: Coordinate) {
+  require any hole in job.holes {
+    (any d in hole.diameters { d.depth == true_depth })
+      or any center in hole.centers { center.depth == true_depth }
+  }
+
+  claim if inspect(job) returns inspected
+      and alignment.from_first(alignment.points_of(job.holes)) returns points {
+    if points.get(at) is some(typed) and job.holes.get(typed.hole) is some(hole) {
+      meant = Point { ..typed, position: hole.position + true_depth }
+      if true_depth <= hole.length
+          and alignment.is_straight(points.with_item_at(at, meant), job.alignment)
+          and not alignment.is_borne_out(points, job.alignment, at) {
+        every findings in inspected.holes { findings.standing is not :out_of_line(_) }
+      }
     }
   }
 }
