@@ -29,7 +29,7 @@ check() {
 }
 
 check 0.005 99 3 '8 to leave, 4 to cut, 0 to bush, 0 to weld'
-check 3 90 1 '0 to leave, 12 to cut, 0 to bush, 0 to weld'
+check 3 70 1 '0 to leave, 12 to cut, 0 to bush, 0 to weld'
 check 999999 101 1 '0 to leave, 0 to cut, 0 to bush, 12 to weld'
 
 # A plan that couldn't be written mustn't look like one that was.
