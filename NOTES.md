@@ -10,7 +10,8 @@ None.
    never passes.
 3. Adding the same offset to every center never changes the verdict on their alignment.
 4. One wrong diameter never fails a row that would otherwise pass, and nor does one wrong center that
-   isn't borne out.
+   isn't borne out. Here and in rule 11, a wrong depth counts only if the sheet gives the true one on
+   some diameter or center line.
 5. A hole that hasn't been measured all over never passes.
 6. The crew is never told to recut a hole that has too little metal left. (The limits that the
    owner has settled, below, are the known cases in which they are.)
@@ -61,6 +62,9 @@ None.
 - A hole that's still out of line is cleared if some other x and y for any one center of the row that
   isn't borne out would put the whole row in line. If the best value misses the limit by 0.002 or
   less, the owner accepts either answer. Here it may clear at 0.001 over, and never does at 0.002.
+- Each such center is also tried with its own x and y at each depth that any diameter or center line
+  gives, even a mistyped diameter's or another hole's, if that's within its hole. It's listed once,
+  however many values would do.
 - A cleared hole gets nothing about being out of line, bored on the axis or recut. It gets a line
   under "Measure again" for each center that clears it, after its diameters and in the sheet's order.
   Holes that wait on it name it, and other holes' verdicts and figures don't change.

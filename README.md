@@ -53,8 +53,8 @@ center isn't tried once it's *borne out* by a repeat at the same depth, no furth
 alignment limit.
 
 A row that's only just in line can need every one of its centers. So a hole is also cleared if some
-other x and y for any one center that isn't borne out would put the whole row in line. Each such
-center is to be measured again.
+other x and y for any one center that isn't borne out would put the whole row in line, or if its own x
+and y would at another depth. Each such center is to be measured again.
 
 A temperature line is *doubtful* if the part and the gauge are more than 20 °C apart, unless another
 temperature line of that hole has both figures within 3 °C of it. The hole is then RECHECK, or FAIL if
@@ -65,8 +65,9 @@ that it's too far off to recut, while another hole lists a center that's missing
 that it's under "Measure again" and isn't borne out. And if one center of another hole decides between
 those two, it asks for that center instead.
 
-**Check the centers' depths yourself.** In a row that's only just in line, one mistyped depth, such as
-4.5 for 45, can fail a sound hole and get it welded. That's a [known bug](REVIEWS.md).
+**Take centers at depths that you use elsewhere on the sheet.** A center is tried at each depth that any
+diameter or center line gives, if that's within its hole. No other depth is tried. So in a row that's only
+just in line, 4.7 for 47 can fail a sound hole and get it welded, unless another line has 47.
 
 **Measure three centers in each hole.** Where a hole has only two and something else is wrong in the
 row, the sheet often can't tell a slip from a hole that's askew, and a sound hole can fail.
@@ -164,8 +165,8 @@ The proofs cover every run that ends without a crash. That none crashes is only 
 overflow is checked for at run time and would stop the program.
 
 **One wrong reading** should never fail a good row, or get it cut. That's proved for a diameter, and for
-the x and y of a center that isn't borne out. It isn't proved for a center's depth, and a wrong depth
-[can do both](REVIEWS.md).
+the x and y of a center that isn't borne out. It's proved for such a center's depth too, if another line of
+the sheet gives the true one.
 
 **Reading.** A sheet that's accepted has a hole for each hole line, with exactly the bushes,
 temperatures, diameters and centers written below it, and with the values written. It has a bar exactly
@@ -210,8 +211,9 @@ never passes, fails only for being out of line, and gets no advice on its metal.
   clears it. That happens in just two ways:
   - The center is in a suspected hole, and without it none of this hole's centers would be suspected.
     Exactly those centers are to be measured again.
-  - Failing that, some other x and y for the center would put the whole row in line. Every such center
-    is to be measured again. One that would leave the row 0.001 over the limit may count too.
+  - Failing that, some other x and y for the center, or another of the sheet's depths, would put the whole
+    row in line. Every such center is to be measured again. An x and y that would leave the row 0.001 over
+    the limit may count too.
 - Clearing never makes a hole pass, and never stops one from passing.
 
 **Verdicts.** A hole passes only if it's fully measured, has no mistyped diameter, and all its diameters

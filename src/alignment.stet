@@ -1,7 +1,8 @@
 // Decides whether the centers share one axis, and if they don't, what's to blame.
 part blame, clearing, misreading, refit, regroup, shift_proof, standing_proof
 
-import ./axis { Axis, Line, Offset, Point }
+import ./axis { Axis, Line, Offset, Point, Span }
+import ./placing { Layout }
 import ./sheet { Center, Hole }
 import ./units { Limit }
 
@@ -9,10 +10,11 @@ import ./units { Limit }
 // The other fits, which leave something out, serve to explain why one didn't.
 pub data Alignment {
   limit: Limit,
+  layout: Layout,
   offsets: List<Offset>,
   diagnosis: Diagnosis,
   trials: List<Trial>,
-  misread: List<Point>,  // With another x and y, any one of these would put the row in line.
+  misread: List<Point>,  // With other values, any one of these would put the row in line.
 }
 
 pub type Diagnosis =
@@ -74,12 +76,12 @@ pub fn from_first(points: [Point]) -> List<Point> {
   points.map(point => Point { ..point, x: point.x - first.x, y: point.y - first.y })
 }
 
-pub fn judge(points: [Point], limit: Limit) -> Alignment {
-  claim result.limit == limit and is_judged(result, from_first(points))
+pub fn judge(points: [Point], limit: Limit, layout: Layout) -> Alignment {
+  claim result.limit == limit and result.layout == layout and is_judged(result, from_first(points))
   claim any line: Line { is_common_axis(line, points, result) }
 
   relative = from_first(points)
-  judged = judge_relative(relative, limit)
+  judged = judge_relative(relative, limit, layout)
   spec dx = points.first()?.x.units else 0
   spec dy = points.first()?.y.units else 0
   proof axis_shifts_too(axis.best_line(relative), relative, points, dx, dy, judged)
@@ -104,7 +106,8 @@ pub spec fn is_judged(alignment: Alignment, points: [Point]) -> Bool {
     and alignment.diagnosis == diagnose(points, alignment.limit)
     and are_trials(alignment.trials, points, alignment.limit, alignment.diagnosis)
     and are_sought(
-      alignment.misread, points, alignment.limit, alignment.diagnosis, alignment.trials,
+      alignment.misread, points, alignment.limit, alignment.layout, alignment.diagnosis,
+      alignment.trials,
     )
 }
 
@@ -162,18 +165,19 @@ pub spec fn is_straight(points: [Point], limit: Limit) -> Bool {
   every point in points { axis.best_line(points).distance(point) <= limit.units }
 }
 
-fn judge_relative(points: [Point], limit: Limit) -> Alignment {
-  claim result.limit == limit and is_judged(result, points)
+fn judge_relative(points: [Point], limit: Limit, layout: Layout) -> Alignment {
+  claim result.limit == limit and result.layout == layout and is_judged(result, points)
 
   common = axis.fit(points)
   diagnosis = diagnose(points, limit)
   trials = try_centers(points, limit, diagnosis)
   Alignment {
     limit,
+    layout,
     offsets: points.map(point => common.offset(point)),
     diagnosis,
     trials,
-    misread: find_misread(points, limit, diagnosis, trials),
+    misread: find_misread(points, limit, layout, diagnosis, trials),
   }
 }
 
@@ -206,11 +210,18 @@ fn lines_up(points: [Point], limit: Limit) -> Bool {
   points.all(point => not is_beyond(fitted.offset(point), limit))
 }
 
+// Returns the place of the center that's furthest from the common axis.
+fn find_furthest(points: [Point]) -> Int? {
+  claim if result is some(at) { 0 <= at < points.size } else { points.is_empty() }
+
+  common = axis.fit(points)
+  points.find_max_by(point => common.offset(point).distance)
+}
+
 fn find_suspects(points: [Point], limit: Limit) -> List<Offset> {
   claim are_found(result, points, limit, points.size)
 
-  common = axis.fit(points)
-  furthest = points.find_max_by(point => common.offset(point).distance) else return []
+  furthest = find_furthest(points) else return []
 
   var suspects = List<Offset>()
   for at, point in points {

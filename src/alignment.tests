@@ -1,5 +1,5 @@
-import ./axis { Span }
-import ./units { Millimeters }
+import ./placing { Extent }
+import ./units { Coordinate, Millimeters }
 
 const limit: Limit = 0.025
 
@@ -18,9 +18,16 @@ fn row(holes: [List<Int>]) -> List<Point> {
   points
 }
 
+fn judged(points: [Point]) -> Alignment {
+  count = 1 + (points.map(point => point.hole).max() else 0)
+  extents = List.filled_by(count, hole => Extent { position: Millimeters(500 * hole), length: 80 })
+  depths = points.map(point => Coordinate(point.position - Millimeters(500 * point.hole)))
+  judge(points, limit, Layout { extents, depths: Set.of(depths).keys() })
+}
+
 // Has a word for each hole. A doubtful hole gives the lines to measure again.
 fn summary(points: [Point]) -> Text {
-  alignment = judge(points, limit)
+  alignment = judged(points)
   words = holes_of(points).map(hole => match alignment.standing(hole) {
     :in_line => "ok"
     :unsettled => "unsettled"
@@ -68,7 +75,7 @@ test "a hole that's askew is out of line" {
 test "a displaced end hole is blamed, though its neighbor is further from the common axis" {
   points = row([[0, 0, 0], [0, 0, 0], [0, 0, 0], [200, 200, 200]])
   expect summary(points) == "unsettled ok unsettled out"
-  expect judge(points, limit).diagnosis is :misaligned(blamed)
+  expect judged(points).diagnosis is :misaligned(blamed)
     and blamed.reference == [0, 1, 2]
     and blamed.strays.map(stray => stray.x) == [200, 200, 200]
 }
@@ -87,7 +94,7 @@ test "two neighbors that are displaced together are blamed, and not the four tha
   sound: List<Int> = [0, 0, 0]
   moved = List.filled(3, each(200, 400))
   points = row([sound, sound, sound, sound, moved, moved])
-  expect judge(points, limit).diagnosis is :misaligned(blamed) and blamed.reference == [0, 1, 2, 3]
+  expect judged(points).diagnosis is :misaligned(blamed) and blamed.reference == [0, 1, 2, 3]
   expect summary(points).ends_with("out out")
 }
 
@@ -129,12 +136,12 @@ test "adding the same offset to every center changes nothing" (
   set_time_limit(120s)
   points = row(holes.map(((front, back)) => [front, back]))
   moved = points.map(point => Point { ..point, x: point.x + dx, y: point.y + dy })
-  expect judge(moved, limit) == judge(points, limit)
+  expect judged(moved) == judged(points)
 }
 
 test "repeats that agree settle a doubt within a few rounds" (holes: List<(Scatter, Scatter)>) {
   var points = row(holes.first_items(6).map(((front, back)) => [front, back])), rounds = 0
-  while judge(points, limit).diagnosis is :doubtful(suspects) {
+  while judged(points).diagnosis is :doubtful(suspects) {
     rounds += 1
     expect rounds <= 10
     for suspect in suspects {
@@ -168,12 +175,12 @@ test "a hole that's out of line is still suspected without any one suspected cen
 ) {
   set_time_limit(120s)
   points = troubled_row(first, second, rest)
-  whole = judge(points, limit)
+  whole = judged(points)
   failed = holes_of(points).filter(hole => whole.standing(hole) is :out_of_line(_))
   if failed.is_empty() { return }
 
   for left_out in points.filter(point => is_suspected(whole.standing(point.hole))) {
-    without = judge(points.filter(point => point != left_out), limit)
+    without = judged(points.filter(point => point != left_out))
     for hole in failed { expect is_suspected(without.standing(hole)) }
   }
 }
@@ -181,13 +188,13 @@ test "a hole that's out of line is still suspected without any one suspected cen
 // Leaves each center out and judges the row anew. The rows' centers differ only in x, by whole
 // micrometers.
 fn model_clearing(points: [Point], hole: Int) -> List<Point> {
-  whole = judge(points, limit)
+  whole = judged(points)
   points.filter(point => {
     others = points.filter(other => other != point)
     repeats = others.filter(other => other.hole == point.hole and other.position == point.position)
     is_suspected(whole.standing(point.hole))
       and repeats.all(repeat => (repeat.x.units - point.x.units).abs() > 25_000)
-      and not is_suspected(judge(others, limit).standing(hole))
+      and not is_suspected(judged(others).standing(hole))
   })
 }
 
@@ -201,7 +208,7 @@ test "the centers that clear a hole are those of a plain model, in the sheet's o
   once = troubled_row(first, second, [third])
   original = once[3 * repeat.0 + repeat.1]
   points = repeated(once, original.line, original.x + Millimeters.units(repeat.2 * 1000))
-  whole = judge(points, limit)
+  whole = judged(points)
   for hole in 0..3 {
     match whole.standing(hole) {
       :out_of_line(_) | :cleared_if_misread(_) => expect model_clearing(points, hole).is_empty()
@@ -234,7 +241,7 @@ test "if most holes are sound, they're blamed only where that leaves fewer holes
   if 2 * displaced >= size { return }
 
   points = row(offsets.map(offset => List.filled(3, offset)))
-  whole = judge(points, limit)
+  whole = judged(points)
   blamed = holes_of(points).filter(
     hole => whole.standing(hole) is :out_of_line(_) | :cleared_by(_) | :cleared_if_misread(_)
   )
@@ -256,7 +263,7 @@ test "repeats that agree leave no hole cleared" (first: Trouble, second: Trouble
   set_time_limit(120s)
   once = troubled_row(first, second, [third])
   twice = once + once.map(point => Point { ..point, line: point.line + once.size })
-  whole = judge(twice, limit)
+  whole = judged(twice)
   for hole in 0..3 {
     expect whole.standing(hole) is not :cleared_by(_) | :cleared_if_misread(_)
   }
@@ -280,5 +287,5 @@ test "centers that each explain the row are named in the sheet's order" {
 
 test "of two holes that are equally to blame, the first is set aside" {
   points = row([[100, 0], [0, 0], [0, 100]])  // The same from either end.
-  expect judge(points, limit).diagnosis is :misaligned(blamed) and blamed.reference == [1, 2]
+  expect judged(points).diagnosis is :misaligned(blamed) and blamed.reference == [1, 2]
 }

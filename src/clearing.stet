@@ -86,13 +86,19 @@ fn bears_out(other: Point, point: Point, limit: Limit) -> Bool {
 
 // No center clears a hole that's out of line, and a cleared hole is given exactly those that do.
 // Other values for a center count only if leaving one out doesn't clear the hole.
-pub spec fn is_checked(standing: Standing, points: [Point], limit: Limit, hole: Int) -> Bool {
+pub spec fn is_checked(
+  standing: Standing,
+  points: [Point],
+  limit: Limit,
+  layout: Layout,
+  hole: Int,
+) -> Bool {
   match standing {
     :out_of_line(_) => every at in 0..points.size {
-      not clears(points, limit, at, hole) and not may_be_misread(points, limit, at)
+      not clears(points, limit, at, hole) and not may_be_misread(points, limit, layout, at)
     }
     :cleared_if_misread(centers) => centers.size > 0
-      and are_misread(centers, points, limit, points.size)
+      and are_misread(centers, points, limit, layout, points.size)
       and every at in 0..points.size { not clears(points, limit, at, hole) }
     :cleared_by(centers) => centers.size > 0
       and (every at, point in points {

@@ -6,6 +6,7 @@ import ./axis { Line, Point, Span }
 import ./coverage { Gap }
 import ./heat { Temperatures }
 import ./mistyping
+import ./placing
 import ./sheet { Diameter, Hole, Sheet }
 import ./sizes { Check, Fault, Reading }
 import ./units { Coordinate, Length }
@@ -33,6 +34,7 @@ pub data Findings {
 
 pub fn inspect(job: Sheet) -> Inspection {
   claim result.alignment.limit == job.alignment
+  claim placing.is_layout(result.alignment.layout, job.holes)
   claim alignment.is_judged(result.alignment, alignment.from_first(alignment.points_of(job.holes)))
   claim result.holes.size == job.holes.size
   claim every index, findings in result.holes {
@@ -56,7 +58,7 @@ pub fn inspect(job: Sheet) -> Inspection {
   // A hole is never called out of line while a center clears it, by being left out or by having
   // another value, and is spared only by the centers that do.
   claim every index, findings in result.holes {
-    alignment.is_checked(findings.standing, points, job.alignment, index)
+    alignment.is_checked(findings.standing, points, job.alignment, result.alignment.layout, index)
   } by {
     alignment.standing_is_checked(result.alignment, points, findings.standing, index)
   }
@@ -76,7 +78,8 @@ pub fn inspect(job: Sheet) -> Inspection {
     alignment.in_line_is_on_axis(line, job.holes, index, result.alignment)
   }
 
-  aligned = alignment.judge(alignment.points_of(job.holes), job.alignment)
+  aligned =
+    alignment.judge(alignment.points_of(job.holes), job.alignment, placing.layout_of(job.holes))
   relative = alignment.from_first(alignment.points_of(job.holes))
   var holes = List<Findings>()
   for index, hole in job.holes {
@@ -154,11 +157,7 @@ pub proof fn one_misread_center_fails_nothing(job: Sheet, at: Int, true_x: Span,
 
 // Nor can mistyping its depth, so long as some line of the sheet gives the true one.
 pub proof fn one_mistyped_depth_fails_nothing(job: Sheet, at: Int, true_depth: Coordinate) {
-  require any hole in job.holes {
-    (any d in hole.diameters { d.depth == true_depth })
-      or any center in hole.centers { center.depth == true_depth }
-  }
-
+  require placing.gives_depth(job.holes, true_depth)
   claim if inspect(job) returns inspected
       and alignment.from_first(alignment.points_of(job.holes)) returns points {
     if points.get(at) is some(typed) and job.holes.get(typed.hole) is some(hole) {
@@ -167,6 +166,19 @@ pub proof fn one_mistyped_depth_fails_nothing(job: Sheet, at: Int, true_depth: C
           and alignment.is_straight(points.with_item_at(at, meant), job.alignment)
           and not alignment.is_borne_out(points, job.alignment, at) {
         every findings in inspected.holes { findings.standing is not :out_of_line(_) }
+      }
+    }
+  }
+
+  if inspect(job) returns inspected
+      and alignment.from_first(alignment.points_of(job.holes)) returns points {
+    if points.get(at) is some(typed) and job.holes.get(typed.hole) is some(hole) {
+      layout = inspected.alignment.layout
+      meant = Point { ..typed, position: hole.position + true_depth }
+      if true_depth <= hole.length
+          and alignment.is_straight(points.with_item_at(at, meant), job.alignment) {
+        prove layout.allows(typed.hole, meant.position)
+        prove alignment.may_be_misplaced(points, job.alignment, layout, at)
       }
     }
   }

@@ -2,32 +2,61 @@
 // leaving it out clears nothing, so this tries other values for it.
 part of alignment
 
-// Returns the centers that would put the whole row in line if they had some other x and y, in the
-// sheet's order. They're only looked for if the trials leave a hole out of line.
+// Returns the centers that would put the whole row in line if they had some other x and y, or
+// another of the sheet's depths, in the sheet's order. They're only looked for if the trials leave
+// a hole out of line.
 fn find_misread(
   points: [Point],
   limit: Limit,
+  layout: Layout,
   diagnosis: Diagnosis,
   trials: [Trial],
 ) -> List<Point> {
-  claim are_sought(result, points, limit, diagnosis, trials)
+  claim are_sought(result, points, limit, layout, diagnosis, trials)
 
   :misaligned(blamed) = diagnosis else return []
   if not blamed.strays.any(stray => is_left_out_of_line(stray.hole, diagnosis, trials)) {
     return []
   }
 
+  furthest = find_furthest(points) else return []
   var misread = List<Point>()
   for at, point in points {
-    invariant are_misread(misread, points, limit, at)
+    invariant are_misread(misread, points, limit, layout, at)
 
     if not has_agreeing_repeat(point, points, limit)
-        and axis.could_line_up(points, at, limit.units) {
+        and (axis.could_line_up(points, at, limit.units)
+          or lines_up_at_another_depth(points, limit, layout, at, furthest)) {
       misread.push(point)
     }
   }
 
   misread
+}
+
+fn lines_up_at_another_depth(
+  points: [Point],
+  limit: Limit,
+  layout: Layout,
+  at: Int,
+  furthest: Int,
+) -> Bool {
+  require 0 <= at < points.size, 0 <= furthest < points.size
+  claim result == may_be_misplaced(points, limit, layout, at)
+
+  layout.positions_in(points[at].hole)
+    .any(position => lines_up_with(points, limit, at, position, furthest))
+}
+
+fn lines_up_with(points: [Point], limit: Limit, at: Int, position: Span, furthest: Int) -> Bool {
+  require 0 <= at < points.size, 0 <= furthest < points.size
+  claim result == is_straight(with_position(points, at, position), limit)
+
+  var moved = copy points
+  moved[at] = Point { ..points[at], position }
+
+  // The furthest center is nearly always still out, which saves measuring the others.
+  not is_beyond(axis.fit(moved).offset(moved[furthest]), limit) and lines_up(moved, limit)
 }
 
 fn is_left_out_of_line(hole: Int, diagnosis: Diagnosis, trials: [Trial]) -> Bool {
@@ -38,33 +67,60 @@ spec fn are_sought(
   misread: [Point],
   points: [Point],
   limit: Limit,
+  layout: Layout,
   diagnosis: Diagnosis,
   trials: [Trial],
 ) -> Bool {
   if any hole: Int { is_left_out_of_line(hole, diagnosis, trials) } {
-    are_misread(misread, points, limit, points.size)
+    are_misread(misread, points, limit, layout, points.size)
   }
 }
 
 // Of the centers before `end` that aren't borne out, they're all that can put the row in line, and
 // none whose best value misses the limit by more than a micrometer.
-spec fn are_misread(misread: [Point], points: [Point], limit: Limit, end: Int) -> Bool {
+spec fn are_misread(
+  misread: [Point],
+  points: [Point],
+  limit: Limit,
+  layout: Layout,
+  end: Int,
+) -> Bool {
   require end <= points.size
 
   (every at in 0..end {
-    if may_be_misread(points, limit, at) { misread.has(points[at]) }
+    if may_be_misread(points, limit, layout, at) { misread.has(points[at]) }
   })
     and every center in misread {
       any at in 0..end {
         points[at] == center
           and not is_borne_out(points, limit, at)
-          and axis.can_line_up(points, at, limit.units + 1)
+          and (axis.can_line_up(points, at, limit.units + 1)
+            or may_be_misplaced(points, limit, layout, at))
       }
     }
 }
 
-spec fn may_be_misread(points: [Point], limit: Limit, at: Int) -> Bool {
+spec fn may_be_misread(points: [Point], limit: Limit, layout: Layout, at: Int) -> Bool {
   require 0 <= at < points.size
 
-  not is_borne_out(points, limit, at) and axis.can_line_up(points, at, limit.units)
+  not is_borne_out(points, limit, at)
+    and (axis.can_line_up(points, at, limit.units) or may_be_misplaced(points, limit, layout, at))
+}
+
+// With its own x and y at one of the sheet's depths, the center would put the row in line.
+pub spec fn may_be_misplaced(points: [Point], limit: Limit, layout: Layout, at: Int) -> Bool {
+  opaque
+
+  require 0 <= at < points.size
+
+  any position: Span {
+    layout.allows(points[at].hole, position)
+      and is_straight(with_position(points, at, position), limit)
+  }
+}
+
+spec fn with_position(points: [Point], at: Int, position: Span) -> [Point] {
+  require 0 <= at < points.size
+
+  points.with_item_at(at, Point { ..points[at], position })
 }

@@ -4,10 +4,15 @@ part of alignment
 // Adding the same offset to every center changes nothing about their alignment.
 pub proof fn shift_changes_nothing(a: [Hole], b: [Hole], dx: Int, dy: Int, limit: Limit) {
   require is_shifted_row(a, b, dx, dy)
+  require every at, hole in a { b[at] == Hole { ..hole, centers: b[at].centers } }
   claim if points_of(a) returns before and points_of(b) returns after {
-    if judge(before, limit) returns first and judge(after, limit) returns second { first == second }
+    if judge(before, limit, placing.layout_of(a)) returns first
+        and judge(after, limit, placing.layout_of(b)) returns second {
+      first == second
+    }
   }
 
+  placing.only_depths_matter(a, b)
   points_shift_too(a, b, dx, dy)
 }
 

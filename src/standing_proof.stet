@@ -20,7 +20,7 @@ pub proof fn standing_is_checked(
   hole: Int,
 ) {
   require is_judged(judged, points), judged.supports(standing, hole)
-  claim is_checked(standing, points, judged.limit, hole)
+  claim is_checked(standing, points, judged.limit, judged.layout, hole)
 
   if standing is :cleared_by(centers) {
     prove judged.diagnosis.accuses(hole)
@@ -35,7 +35,7 @@ pub proof fn standing_is_checked(
 
   if standing is :out_of_line(_) | :cleared_if_misread(_) {
     prove is_left_out_of_line(hole, judged.diagnosis, judged.trials)
-    prove are_misread(judged.misread, points, judged.limit, points.size)
+    prove are_misread(judged.misread, points, judged.limit, judged.layout, points.size)
     prove every at in 0..points.size { not clears(points, judged.limit, at, hole) }
   }
 }
