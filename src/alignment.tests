@@ -248,6 +248,21 @@ test "if most holes are sound, they're blamed only where that leaves fewer holes
   expect blamed.all(hole => offsets[hole] != 0) or blamed.size < displaced
 }
 
+// These slips are too small to be suspected themselves, but can tip the blame onto a neighbor.
+test "with one hole displaced, a slip in another doesn't fail a sound hole in its place" {
+  displaced = each(0..4)
+  slipped = each(0..4)
+  if slipped == displaced { return }
+
+  var holes = List.filled(4, List.filled(3, 0))
+  holes[displaced] = List.filled(3, each(50, 60, 80))
+  holes[slipped][each(0..3)] = each(-45, -35, 35, 45)
+  whole = judged(row(holes))
+  for hole in 0..4 {
+    expect hole == displaced or whole.standing(hole) is not :out_of_line(_)
+  }
+}
+
 type Slip = Int where 200 <= it.abs() <= 5000
 
 test "slips in two holes of a sound row fail no hole" (a: Place, b: Place, by: (Slip, Slip)) {

@@ -119,6 +119,17 @@ spec fn clears(points: [Point], limit: Limit, at: Int, hole: Int) -> Bool {
     and not is_named(diagnose(points.without(at), limit), hole)
 }
 
+// The center at `at` isn't borne out, and without it another hole is out of line and none of this
+// hole's centers is named.
+pub spec fn shifts_blame(points: [Point], limit: Limit, at: Int, hole: Int) -> Bool {
+  require 0 <= at < points.size
+
+  again = diagnose(points.without(at), limit)
+  not is_borne_out(points, limit, at)
+    and not is_named(again, hole)
+    and any other: Int { again.accuses(other) }
+}
+
 spec fn is_to_try(points: [Point], limit: Limit, whole: Diagnosis, at: Int) -> Bool {
   require 0 <= at < points.size
 
