@@ -55,7 +55,7 @@ None.
   rest if it lines up and is larger, or is as large with a smaller sum of squared distances.
 - A hole with two or more centers off the rest's axis is out of line unless a center clears it, and a
   hole with one is to be measured again. If no center is off that axis, the common axis is used.
-- The centers to try are all those of every hole that has a center named, as out of line or to be
+- The first centers to try are all those of every hole that has a center named, as out of line or to be
   measured again, except any that's borne out (see README.md). Each is left out alone, and the row
   is judged again with no further trials. It clears a hole if none of that hole's centers is
   then named.
@@ -65,6 +65,9 @@ None.
 - Each such center is also tried with its own x and y at each depth that any diameter or center line
   gives, even a mistyped diameter's or another hole's, if that's within its hole. It's listed once,
   however many values would do.
+- If a hole is out of line even then, each remaining center of the row that isn't borne out is left out
+  alone, and the row is judged again with no further trials. It clears the hole if none of that hole's
+  centers is then named and another hole is out of line.
 - A cleared hole gets nothing about being out of line, bored on the axis or recut. It gets a line
   under "Measure again" for each center that clears it, after its diameters and in the sheet's order.
   Holes that wait on it name it, and other holes' verdicts and figures don't change.

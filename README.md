@@ -56,6 +56,10 @@ A row that's only just in line can need every one of its centers. So a hole is a
 other x and y for any one center that isn't borne out would put the whole row in line, or if its own x
 and y would at another depth. Each such center is to be measured again.
 
+A slip that's too small to be suspected can still tip the blame onto the wrong hole. So last of all, each
+remaining center that isn't borne out is left out in turn. It clears a hole if another is then out of line,
+and none of this one's centers is suspected.
+
 A temperature line is *doubtful* if the part and the gauge are more than 20 °C apart, unless another
 temperature line of that hole has both figures within 3 °C of it. The hole is then RECHECK, or FAIL if
 it's out of line, and its sizes aren't judged. If the part really was that hot, add a second line.
@@ -208,12 +212,14 @@ never passes, fails only for being out of line, and gets no advice on its metal.
   their axis, no other hole is called out of line. That's the hole that the readings point to, and no
   proof can say that it's the one that was really bored wrong.
 - A hole with two or more suspected centers is out of line, unless one center that isn't borne out
-  clears it. That happens in just two ways:
+  clears it. That happens in just three ways:
   - The center is in a suspected hole, and without it none of this hole's centers would be suspected.
     Exactly those centers are to be measured again.
   - Failing that, some other x and y for the center, or another of the sheet's depths, would put the whole
     row in line. Every such center is to be measured again. An x and y that would leave the row 0.001 over
     the limit may count too.
+  - Failing both, the center is in any other hole, and without it another hole would have two or more
+    suspected centers and this one none. Exactly those centers are to be measured again.
 - Clearing never makes a hole pass, and never stops one from passing.
 
 **Verdicts.** A hole passes only if it's fully measured, has no mistyped diameter, and all its diameters

@@ -1,5 +1,5 @@
 // Decides whether the centers share one axis, and if they don't, what's to blame.
-part blame, clearing, misreading, refit, regroup, shift_proof, standing_proof
+part blame, clearing, misreading, refit, regroup, shift_proof, shifting, standing_proof
 
 import ./axis { Axis, Line, Offset, Point, Span }
 import ./placing { Layout }
@@ -15,6 +15,7 @@ pub data Alignment {
   diagnosis: Diagnosis,
   trials: List<Trial>,
   misread: List<Point>,  // With other values, any one of these would put the row in line.
+  retrials: List<Retrial>,
 }
 
 pub type Diagnosis =
@@ -109,6 +110,10 @@ pub spec fn is_judged(alignment: Alignment, points: [Point]) -> Bool {
       alignment.misread, points, alignment.limit, alignment.layout, alignment.diagnosis,
       alignment.trials,
     )
+    and are_retrials(
+      alignment.retrials, points, alignment.limit, alignment.diagnosis, alignment.trials,
+      alignment.misread,
+    )
 }
 
 // A row is called misaligned only if it's still out whichever one center is left out.
@@ -171,13 +176,15 @@ fn judge_relative(points: [Point], limit: Limit, layout: Layout) -> Alignment {
   common = axis.fit(points)
   diagnosis = diagnose(points, limit)
   trials = try_centers(points, limit, diagnosis)
+  misread = find_misread(points, limit, layout, diagnosis, trials)
   Alignment {
     limit,
     layout,
     offsets: points.map(point => common.offset(point)),
     diagnosis,
     trials,
-    misread: find_misread(points, limit, layout, diagnosis, trials),
+    misread,
+    retrials: try_remaining(points, limit, diagnosis, trials, misread),
   }
 }
 
@@ -288,7 +295,10 @@ pub fn Alignment.standing(self, hole: Int) -> Standing {
       if own.size > 1 {
         clearing = @trials.filter(trial => not trial.diagnosis.names(hole))
         if not clearing.is_empty() { return :cleared_by(clearing.map(trial => trial.left_out)) }
-        return if @misread.is_empty() { :out_of_line(own) } else { :cleared_if_misread(@misread) }
+        if not @misread.is_empty() { return :cleared_if_misread(@misread) }
+        shifting = @retrials.filter(retrial => retrial.diagnosis.blames_another(hole))
+        if shifting.is_empty() { return :out_of_line(own) }
+        return :cleared_by(shifting.map(retrial => retrial.left_out))
       }
     }
   }
@@ -299,7 +309,8 @@ pub fn Alignment.standing(self, hole: Int) -> Standing {
 
 // A hole is in line exactly when all its centers are near the common axis and none is named, so no
 // trial can make or stop a pass. It's out of line only in a misaligned row, on the word of at least
-// two centers, if every trial still names it, and if no center may have been misread.
+// two centers, if every trial still names it, if no center may have been misread, and if no retrial
+// blames another hole in its place.
 pub spec fn Alignment.supports(self, standing: Standing, hole: Int) -> Bool {
   is_near = every offset in @offsets {
     if offset.hole == hole { offset.distance <= @limit.units }
@@ -314,22 +325,42 @@ pub spec fn Alignment.supports(self, standing: Standing, hole: Int) -> Bool {
         and strays == named_centers(@diagnosis, hole)
         and strays.size >= 2
         and @misread.is_empty()
-        and every trial in @trials { is_named(trial.diagnosis, hole) }
+        and (every trial in @trials { is_named(trial.diagnosis, hole) })
+        and every retrial in @retrials { not retrial.diagnosis.blames_another(hole) }
       :cleared_if_misread(centers) => centers.size > 0
         and centers == @misread
         and every trial in @trials { is_named(trial.diagnosis, hole) }
       :cleared_by(centers) => centers.size > 0
-        and (every trial in @trials {
-          is_named(trial.diagnosis, hole) or centers.has(trial.left_out)
-        })
-        and every center in centers {
-          any trial in @trials {
-            trial.left_out == center and not is_named(trial.diagnosis, hole)
-          }
+        and if any trial in @trials { not is_named(trial.diagnosis, hole) } {
+          @are_clearing(centers, hole)
+        } else {
+          @misread.is_empty() and @are_shifting(centers, hole)
         }
       :doubtful(suspects) =>
         is_named(@diagnosis, hole) and suspects == named_centers(@diagnosis, hole)
       :unsettled => not is_near and not is_named(@diagnosis, hole)
+    }
+}
+
+spec fn Alignment.are_clearing(self, centers: [Point], hole: Int) -> Bool {
+  (every trial in @trials {
+    is_named(trial.diagnosis, hole) or centers.has(trial.left_out)
+  })
+    and every center in centers {
+      any trial in @trials {
+        trial.left_out == center and not is_named(trial.diagnosis, hole)
+      }
+    }
+}
+
+spec fn Alignment.are_shifting(self, centers: [Point], hole: Int) -> Bool {
+  (every retrial in @retrials {
+    if retrial.diagnosis.blames_another(hole) { centers.has(retrial.left_out) }
+  })
+    and every center in centers {
+      any retrial in @retrials {
+        retrial.left_out == center and retrial.diagnosis.blames_another(hole)
+      }
     }
 }
 

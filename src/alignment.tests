@@ -186,16 +186,38 @@ test "a hole that's out of line is still suspected without any one suspected cen
 }
 
 // Leaves each center out and judges the row anew. The rows' centers differ only in x, by whole
-// micrometers.
-fn model_clearing(points: [Point], hole: Int) -> List<Point> {
+// micrometers. These are the suspected holes' centers, or else the others, which clear a hole only
+// if another is then out of line.
+fn model_clearing(points: [Point], hole: Int, of_suspected_holes: Bool) -> List<Point> {
   whole = judged(points)
   points.filter(point => {
     others = points.filter(other => other != point)
     repeats = others.filter(other => other.hole == point.hole and other.position == point.position)
-    is_suspected(whole.standing(point.hole))
-      and repeats.all(repeat => (repeat.x.units - point.x.units).abs() > 25_000)
-      and not is_suspected(judged(others).standing(hole))
+    if is_suspected(whole.standing(point.hole)) != of_suspected_holes { return false }
+    if repeats.any(repeat => (repeat.x.units - point.x.units).abs() <= 25_000) { return false }
+
+    again = judged(others)
+    is_another_out = holes_of(points).any(
+      other => again.standing(other) is :out_of_line(_) | :cleared_by(_) | :cleared_if_misread(_)
+    )
+    not is_suspected(again.standing(hole)) and (of_suspected_holes or is_another_out)
   })
+}
+
+fn expect_model_clearing(points: [Point]) {
+  whole = judged(points)
+  for hole in holes_of(points) {
+    standing = whole.standing(hole)
+    if standing is :in_line | :doubtful(_) | :unsettled { continue }
+
+    var expected = model_clearing(points, hole, of_suspected_holes: true)
+    if expected.is_empty() and standing is not :cleared_if_misread(_) {
+      expected = model_clearing(points, hole, of_suspected_holes: false)
+    }
+
+    centers: List<Point> = if standing is :cleared_by(clearing) { clearing } else { [] }
+    expect centers.map(center => center.line) == expected.map(center => center.line)
+  }
 }
 
 test "the centers that clear a hole are those of a plain model, in the sheet's order" (
@@ -208,17 +230,23 @@ test "the centers that clear a hole are those of a plain model, in the sheet's o
   once = troubled_row(first, second, [third])
   original = once[3 * repeat.0 + repeat.1]
   points = repeated(once, original.line, original.x + Millimeters.units(repeat.2 * 1000))
-  whole = judged(points)
-  for hole in 0..3 {
-    match whole.standing(hole) {
-      :out_of_line(_) | :cleared_if_misread(_) => expect model_clearing(points, hole).is_empty()
-      :cleared_by(centers) => {
-        expect centers.map(center => center.line)
-          == model_clearing(points, hole).map(center => center.line)
-      }
-      :in_line | :doubtful(_) | :unsettled => {}
-    }
-  }
+  expect_model_clearing(points)
+}
+
+test "so are those of a longer row with one hole displaced and a small slip" (
+  displacement: Scatter,
+  slip: (Spot, Place, Scatter),
+) {
+  set_time_limit(120s)
+  size = each(4, 5)
+  var holes = List.filled(size, List.filled(3, 0))
+  holes[each(0..size)] = List.filled(3, 80 + displacement)
+  holes[slip.0 % size][slip.1] += slip.2
+  points = row(holes)
+  expect_model_clearing(points)
+
+  original = points[3 * (slip.0 % size) + slip.1]
+  expect_model_clearing(repeated(points, original.line, original.x))
 }
 
 type Displacement = Int where 60 <= it.abs() <= 2000

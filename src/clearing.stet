@@ -85,7 +85,8 @@ fn bears_out(other: Point, point: Point, limit: Limit) -> Bool {
 }
 
 // No center clears a hole that's out of line, and a cleared hole is given exactly those that do.
-// Other values for a center count only if leaving one out doesn't clear the hole.
+// Other values for a center count only if leaving out a suspected one doesn't clear the hole, and
+// the remaining centers only if neither does.
 pub spec fn is_checked(
   standing: Standing,
   points: [Point],
@@ -95,17 +96,29 @@ pub spec fn is_checked(
 ) -> Bool {
   match standing {
     :out_of_line(_) => every at in 0..points.size {
-      not clears(points, limit, at, hole) and not may_be_misread(points, limit, layout, at)
+      not clears(points, limit, at, hole)
+        and not may_be_misread(points, limit, layout, at)
+        and not shifts_blame(points, limit, at, hole)
     }
     :cleared_if_misread(centers) => centers.size > 0
       and are_misread(centers, points, limit, layout, points.size)
       and every at in 0..points.size { not clears(points, limit, at, hole) }
     :cleared_by(centers) => centers.size > 0
-      and (every at, point in points {
-        if clears(points, limit, at, hole) { centers.has(point) }
-      })
-      and every center in centers {
-        any at, point in points { point == center and clears(points, limit, at, hole) }
+      and if any at in 0..points.size { clears(points, limit, at, hole) } {
+        (every at, point in points {
+          if clears(points, limit, at, hole) { centers.has(point) }
+        })
+          and every center in centers {
+            any at, point in points { point == center and clears(points, limit, at, hole) }
+          }
+      } else {
+        (every at, point in points {
+          not may_be_misread(points, limit, layout, at)
+            and if shifts_blame(points, limit, at, hole) { centers.has(point) }
+        })
+          and every center in centers {
+            any at, point in points { point == center and shifts_blame(points, limit, at, hole) }
+          }
       }
     :in_line | :doubtful(_) | :unsettled => true
   }

@@ -22,21 +22,48 @@ pub proof fn standing_is_checked(
   require is_judged(judged, points), judged.supports(standing, hole)
   claim is_checked(standing, points, judged.limit, judged.layout, hole)
 
-  if standing is :cleared_by(centers) {
-    prove judged.diagnosis.accuses(hole)
-    prove every at, point in points {
-      if clears(points, judged.limit, at, hole) { centers.has(point) }
-    } by {
-      prove any trial in judged.trials {
-        is_trial(trial, points, judged.limit, judged.diagnosis, at)
+  spec limit = judged.limit
+  if standing is not :out_of_line(_) | :cleared_by(_) | :cleared_if_misread(_) { return }
+
+  prove judged.diagnosis.accuses(hole)
+  if any trial in judged.trials { not is_named(trial.diagnosis, hole) } {
+    if standing is :cleared_by(centers) {
+      prove any at in 0..points.size { clears(points, limit, at, hole) }
+      prove every at, point in points {
+        if clears(points, limit, at, hole) { centers.has(point) }
+      } by {
+        prove any trial in judged.trials { is_trial(trial, points, limit, judged.diagnosis, at) }
       }
     }
+  } else {
+    prove is_left_out_of_line(hole, judged.diagnosis, judged.trials)
+    prove are_misread(judged.misread, points, limit, judged.layout, points.size)
+    prove every at in 0..points.size { not clears(points, limit, at, hole) }
+    if judged.misread.is_empty() { retrials_find_the_shifts(judged, points, hole) }
+  }
+}
+
+// If no suspected center clears the hole, the retrials have just the centers that shift its blame.
+proof fn retrials_find_the_shifts(judged: Alignment, points: [Point], hole: Int) {
+  require is_judged(judged, points), judged.misread.is_empty()
+  require is_left_out_of_line(hole, judged.diagnosis, judged.trials)
+  require every at in 0..points.size { not clears(points, judged.limit, at, hole) }
+  claim every at, point in points {
+    if shifts_blame(points, judged.limit, at, hole) {
+      any retrial in judged.retrials {
+        retrial.left_out == point and retrial.diagnosis.blames_another(hole)
+      }
+    }
+  } by {
+    prove is_remaining(points, judged.limit, judged.diagnosis, at)
   }
 
-  if standing is :out_of_line(_) | :cleared_if_misread(_) {
-    prove is_left_out_of_line(hole, judged.diagnosis, judged.trials)
-    prove are_misread(judged.misread, points, judged.limit, judged.layout, points.size)
-    prove every at in 0..points.size { not clears(points, judged.limit, at, hole) }
+  claim every retrial in judged.retrials {
+    if retrial.diagnosis.blames_another(hole) {
+      any at, point in points {
+        point == retrial.left_out and shifts_blame(points, judged.limit, at, hole)
+      }
+    }
   }
 }
 
