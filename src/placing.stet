@@ -66,15 +66,6 @@ spec fn every_depth(holes: [Hole]) -> [Coordinate] {
 pub proof fn only_depths_matter(a: [Hole], b: [Hole]) {
   require a.size == b.size, every at, hole in a { has_same_depths(hole, b[at]) }
   claim if layout_of(a) returns first and layout_of(b) returns second { first == second }
-
-  depths_agree(a, b)
-}
-
-proof fn depths_agree(a: [Hole], b: [Hole]) {
-  require a.size == b.size, every at, hole in a { has_same_depths(hole, b[at]) }
-  claim every_depth(a) == every_depth(b)
-
-  if a.size > 0 { depths_agree(a[..a.size - 1], b[..b.size - 1]) }
 }
 
 pub spec fn has_same_depths(a: Hole, b: Hole) -> Bool {

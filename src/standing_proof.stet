@@ -103,10 +103,7 @@ proof fn culprit_keeps_the_blame(hole: Int, diagnosis: Diagnosis, points: [Point
   require is_diagnosed(diagnosis, points, limit), is_lone_culprit(hole, points, limit)
   claim not diagnosis.blames_another(hole)
 
-  if diagnosis is :misaligned(blamed) {
-    someone_is_blamed(blamed, points, limit)
-    culprit_is_blamed_alone(hole, blamed, points, limit)
-  }
+  if diagnosis is :misaligned(blamed) { culprit_is_blamed_alone(hole, blamed, points, limit) }
 }
 
 proof fn culprit_is_blamed_alone(hole: Int, blamed: Blame, points: [Point], limit: Limit) {
