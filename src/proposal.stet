@@ -119,6 +119,10 @@ fn pressing_doubts_about(
 
 // The report's lines under "Measure again".
 fn all_doubts(inspected: Inspection, advice: [Remedy?]) -> List<Text> {
+  claim if result.is_empty() {
+    every findings in inspected.holes { report.has_no_doubts(findings) }
+  }
+
   report.by_hole(inspected, (at, findings) => {
     report.doubts(findings, advice[at], inspected).map(doubt => doubt.text)
   })
