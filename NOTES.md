@@ -62,9 +62,9 @@ None.
 - A hole that's still out of line is cleared if some other x and y for any one center of the row that
   isn't borne out would put the whole row in line. If the best value misses the limit by 0.002 or
   less, the owner accepts either answer. Here it may clear at 0.001 over, and never does at 0.002.
-- Each such center is also tried with its own x and y at each depth that any diameter or center line
-  gives, even a mistyped diameter's or another hole's, if that's within its hole. It's listed once,
-  however many values would do.
+- Wherever other x and y values are tried for a center, so are its own at each depth that any diameter or
+  center line gives, even a mistyped diameter's or another hole's, if that's within its hole. It's listed
+  once, however many of them would put the row in line.
 - If a hole is out of line even then, each remaining center of the row that isn't borne out is left out
   alone, and the row is judged again with no further trials. It clears the hole if none of that hole's
   centers is then named and another hole is out of line.

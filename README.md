@@ -182,8 +182,8 @@ and the messages.
 **Mistyped diameters.** The diameters that are left out are exactly those beyond the bounds, and each is
 recorded with its line, place and corrected size, in the sheet's order. The hole that's judged is the
 sheet's in every other way, and is the same whatever the mistyped sizes are. A hole that has one never
-passes. No hole is recut, and there's no plan, until it has a real reading wherever the sheet gives it a
-diameter. Only tested: that the list is printed, and that a mistyped size changes no other line of a
+passes. A hole isn't recut, and its row isn't planned, until it has a real reading wherever the sheet gives
+it a diameter. Only tested: that the list is printed, and that a mistyped size changes no other line of a
 report or a plan.
 
 The rules below speak only of the diameters that aren't mistyped.
@@ -239,11 +239,10 @@ its answer, unless it's 2, and it's always 2 for a sheet that wasn't checked.
   outermost centers, that allows for a hole that's askew. Only tested: that the allowance is enough
   for a straight bore, and which centers are asked for when there isn't the metal for it.
 - Other holes hold back "too far off" or "can be recut" in just two ways.
-  - Unless one of them has a center that puts its alignment in doubt, each of their centers that sets the
-    axis and isn't borne out is left out in turn. Any that reverse whether too much metal is gone are
-    named instead.
-  - Failing that, it waits on exactly the other holes that have such a doubt, lack a center, or whose
-    metal rests on a center that isn't borne out. No hole is recut while there's any such hole.
+  - If no hole's alignment is in doubt, each of their centers that sets the axis and isn't borne out is
+    left out in turn. Any that reverse whether too much metal is gone are named instead.
+  - Otherwise, or if none does, the hole waits on exactly those others whose alignment is in doubt, that
+    lack a center, or whose metal rests on one that isn't borne out. While there's such a hole, none is recut.
 
 **The report** is only tested: that it prints these findings and remedies, under the right hole, and
 its table, wording and order, and the axis that it gives for a recut. So is the speed.
@@ -263,6 +262,7 @@ its table, wording and order, and the axis that it gives for a recut. So is the 
 - There's no plan until every hole is fully measured, or while a hole that doesn't fail on size, taper or
   ovality has a doubtful temperature, diameter or center.
 - There's no plan while any of the report's doubts is about a center that isn't borne out, under any hole.
+  Only tested: that the report has a doubt for each center that it should, in every wording.
 - If there's no plan, there's a reading to take or a mistyped diameter to put right.
 
 Only tested, against a model on drawn rows: the rest of what's to be measured first, including the lines
