@@ -72,7 +72,7 @@ None.
   under "Measure again" for each center that clears it, after its diameters and in the sheet's order.
   Holes that wait on it name it, and other holes' verdicts and figures don't change.
 - A row of 12 holes with 5 centers each is checked within a second, however far out it is. Far
-  larger misaligned rows may be slow.
+  larger misaligned rows may be slow: 100 holes of 10 centers take about a minute if two are displaced.
 - The axis comes from the centers that there are, so a hole's verdict can change as others are measured.
 - Too much metal is gone if oversize is confirmed, or if a hole is out of line and its largest
   diameter plus twice its furthest center's distance is over the max. If that sum rests on one

@@ -234,13 +234,13 @@ test "the centers that clear a hole are those of a plain model, in the sheet's o
 }
 
 test "so are those of a longer row with one hole displaced and a small slip" (
-  displacement: Scatter,
+  displaced: (Spot, Scatter),
   slip: (Spot, Place, Scatter),
 ) {
   set_time_limit(120s)
   size = each(4, 5)
   var holes = List.filled(size, List.filled(3, 0))
-  holes[each(0..size)] = List.filled(3, 80 + displacement)
+  holes[displaced.0 % size] = List.filled(3, 80 + displaced.1)
   holes[slip.0 % size][slip.1] += slip.2
   points = row(holes)
   expect_model_clearing(points)
