@@ -38,22 +38,33 @@ pub fn b_moved_to(x: Str) -> List<(Int, Text)> {
   [(18, "center 10 {x} 0"), (19, "center 50 {x} 0"), (20, "center 90 {x} 0")]
 }
 
-// A hole like those in the ticket on planning. Its four diameters are `size`, and its three centers
-// are at `center`. It takes 9 lines, and one more for each bush.
+// Takes a size for each of a hole's four diameters, or one for them all.
+fn four_sizes(sizes: Str) -> List<Text> {
+  words = sizes.words().map(word => Text(word))
+  if words is [size] { List.filled(4, size) } else { words }
+}
+
+// A hole that's to be 130.000 to 130.063. Its diameters are at depths 10 and 80, each at 0° and
+// 90°, and its three centers are at `center`. It takes 9 lines, and one more for each bush.
 pub fn bore(
   name: Str,
   at: Int,
-  size: Str = "130.030",
+  sizes: Str = "130.030",
   center: Str = "0 0",
   bushes: Int = 0,
 ) -> Text {
   var text = "hole {name} at={at} length=90 min=130.000 max=130.063 taper=0.025 ovality=0.020\n"
   for bush in 1..=bushes { text.add("bush min={130 + bush} max={130 + bush}.063\n") }
   text.add("temperature part=20 gauge=20\n")
-  for place in ["10 0", "10 90", "80 0", "80 90"] { text.add("diameter {place} {size}\n") }
+  for index, size in four_sizes(sizes) {
+    text.add("diameter {10 + index / 2 * 70} {index % 2 * 90} {size}\n")
+  }
+
   for depth in [10, 45, 80] { text.add("center {depth} {center}\n") }
   text
 }
+
+pub const fine_bar = "front=-150 back=1400 skim=0.005"
 
 // The first hole is on line 4.
 pub fn job_of(holes: [Text], bar: Str = "front=-150 back=1400 skim=0.020") -> Text {
