@@ -15,7 +15,7 @@ pub data Alignment {
   diagnosis: Diagnosis,
   trials: List<Trial>,
   misread: List<Point>,  // With other values, any one of these would put the row in line.
-  retrials: List<Retrial>,
+  retrials: List<Trial>,
 }
 
 pub type Diagnosis =

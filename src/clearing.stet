@@ -1,9 +1,8 @@
 // Checks that a hole isn't called out of line on the word of one center, its own or another's.
 part of alignment
 
-// What the row looks like without one of its centers. `strays` are the rest of that hole's centers
-// that are then too far from the reference holes, whose axis the center may have been dragging.
-pub data Trial { left_out: Point, diagnosis: Diagnosis, strays: List<Offset> }
+// What the row looks like without one of its centers.
+pub data Trial { left_out: Point, diagnosis: Diagnosis }
 
 // Returns the trials in the sheet's order. Each costs as much as judging the row, so there are none
 // unless a hole looks out of line.
@@ -17,31 +16,18 @@ fn try_centers(points: [Point], limit: Limit, diagnosis: Diagnosis) -> List<Tria
   for at, point in points {
     invariant every done in 0..at {
       if is_to_try(points, limit, diagnosis, done) {
-        any trial in trials { is_trial(trial, points, limit, diagnosis, done) }
+        any trial in trials { is_trial(trial, points, limit, done) }
       }
     }
 
     if diagnosis.names(point.hole) and not has_agreeing_repeat(point, points, limit) {
-      trials.push(try_center(points, limit, blamed, at))
+      var others = copy points
+      _ = others.remove(at)
+      trials.push(Trial { left_out: point, diagnosis: diagnose(others, limit) })
     }
   }
 
   trials
-}
-
-fn try_center(points: [Point], limit: Limit, blamed: Blame, at: Int) -> Trial {
-  require 0 <= at < points.size
-  claim is_trial(result, points, limit, :misaligned(blamed), at)
-
-  var others = copy points
-  left_out = others.remove(at)
-  diagnosis = diagnose(others, limit)
-
-  // A row that's no longer misaligned has no reference holes of its own.
-  reference = if diagnosis is :misaligned(again) { again.reference } else { blamed.reference }
-  fitted = axis.fit(others.filter(point => reference.has(point.hole)))
-  strays = strays_from(fitted, others.filter(point => point.hole == left_out.hole), limit)
-  Trial { left_out, diagnosis, strays }
 }
 
 // The hole is out of line, unless a center clears it.
@@ -177,30 +163,20 @@ pub spec fn is_borne_out(points: [Point], limit: Limit, at: Int) -> Bool {
 spec fn are_trials(trials: [Trial], points: [Point], limit: Limit, whole: Diagnosis) -> Bool {
   (every trial in trials {
     any at in 0..points.size {
-      is_to_try(points, limit, whole, at) and is_trial(trial, points, limit, whole, at)
+      is_to_try(points, limit, whole, at) and is_trial(trial, points, limit, at)
     }
   })
     and if any hole: Int { whole.accuses(hole) } {
       every at in 0..points.size {
         if is_to_try(points, limit, whole, at) {
-          any trial in trials { is_trial(trial, points, limit, whole, at) }
+          any trial in trials { is_trial(trial, points, limit, at) }
         }
       }
     }
 }
 
-spec fn is_trial(trial: Trial, points: [Point], limit: Limit, whole: Diagnosis, at: Int) -> Bool {
+spec fn is_trial(trial: Trial, points: [Point], limit: Limit, at: Int) -> Bool {
   require 0 <= at < points.size
 
-  trial.left_out == points[at]
-    and trial.diagnosis == diagnose(points.without(at), limit)
-    and is_measured_anew(trial, points.without(at), limit, whole)
-}
-
-spec fn is_measured_anew(trial: Trial, others: [Point], limit: Limit, whole: Diagnosis) -> Bool {
-  opaque
-  :misaligned(blamed) = whole else return false
-  reference = if trial.diagnosis is :misaligned(again) { again.reference } else { blamed.reference }
-  line = axis.best_line(others.filter(point => reference.has(point.hole)))
-  are_strays(trial.strays, line, others.filter(point => point.hole == trial.left_out.hole), limit)
+  trial.left_out == points[at] and trial.diagnosis == diagnose(points.without(at), limit)
 }

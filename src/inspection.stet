@@ -1,7 +1,7 @@
 // Puts the checks together, and gives each hole and the whole row a verdict.
 part mistyping_proof
 
-import ./alignment { Alignment, Refit, Standing, Trial }
+import ./alignment { Alignment, Refit, Standing }
 import ./axis { Line, Point, Span }
 import ./coverage { Gap }
 import ./heat { Temperatures }
@@ -28,8 +28,8 @@ pub data Findings {
   faults: List<Fault>,  // There are none while a temperature is in doubt, since every size is too.
   gaps: List<Gap>,
   standing: Standing,
-  trials: List<Trial>,  // Those that leave out one of its own centers.
-  refits: List<Refit>,  // These leave out a center of another hole.
+  own_refits: List<Refit>,    // These leave out one of its own centers.
+  other_refits: List<Refit>,  // These leave out a center of another hole.
 }
 
 pub fn inspect(job: Sheet) -> Inspection {
@@ -46,13 +46,10 @@ pub fn inspect(job: Sheet) -> Inspection {
       and mistyping.are_mistyped(findings.mistyped, job.holes[index])
   }
 
-  claim every index, findings in result.holes {
-    findings.trials == result.alignment.trials.filter(trial => trial.left_out.hole == index)
-  }
-
   spec points = alignment.from_first(alignment.points_of(job.holes))
   claim every index, findings in result.holes {
-    result.alignment.are_refits(findings.refits, points, index, findings.standing)
+    result.alignment.are_own_refits(findings.own_refits, points, index, findings.standing)
+      and result.alignment.are_other_refits(findings.other_refits, points, index, findings.standing)
   }
 
   // A hole is never called out of line while a center clears it, by being left out or by having
@@ -85,11 +82,11 @@ pub fn inspect(job: Sheet) -> Inspection {
   for index, hole in job.holes {
     invariant holes.size == index
 
-    trials = aligned.trials.filter(trial => trial.left_out.hole == index)
     standing = aligned.standing(index)
-    refits = aligned.refits(relative, index, standing)
+    own = aligned.own_refits(relative, index, standing)
+    others = aligned.other_refits(relative, index, standing)
     mistyped = mistyping.find_mistyped(hole)
-    holes.push(examine(mistyping.without_mistyped(hole), mistyped, standing, trials, refits))
+    holes.push(examine(mistyping.without_mistyped(hole), mistyped, standing, own, others))
   }
 
   Inspection { alignment: aligned, holes }
@@ -239,12 +236,12 @@ fn examine(
   hole: Hole,
   mistyped: [Reading],
   standing: Standing,
-  trials: [Trial],
-  refits: [Refit],
+  own_refits: [Refit],
+  other_refits: [Refit],
 ) -> Findings {
   claim is_examined(result) and result.hole == hole and result.mistyped == mistyped
   claim result.standing == standing
-  claim result.trials == trials and result.refits == refits
+  claim result.own_refits == own_refits and result.other_refits == other_refits
 
   readings = hole.diameters.map(diameter => sizes.corrected(diameter))
   doubtful_temperatures = heat.find_doubtful(hole.temperatures)
@@ -262,8 +259,8 @@ fn examine(
     faults,
     gaps: coverage.find_gaps(hole, mistyped),
     standing,
-    trials,
-    refits,
+    own_refits,
+    other_refits,
   }
 }
 

@@ -35,7 +35,7 @@ fn advise(findings: Findings, row: [Findings]) -> Remedy {
   }
 
   // Nor does that rest on any one center of another hole.
-  claim every refit in findings.refits {
+  claim every refit in findings.other_refits {
     is_short_without = is_short(findings.readings, refit.strays, findings.hole.limits.max)
     (if result is :recut(_) { not is_short_without })
       and if result is :too_far_off(_) { is_short_without }
@@ -64,7 +64,7 @@ fn advise(findings: Findings, row: [Findings]) -> Remedy {
   if not doubted.is_empty() { return :wait_for(doubted.map(other => other.hole.name)) }
 
   is_too_far_off = remedy is :too_far_off(_)
-  lines = findings.refits
+  lines = findings.other_refits
     .filter(
       refit => lacks_metal(findings.readings, refit.strays, findings.hole.limits.max)
         != is_too_far_off
@@ -174,7 +174,7 @@ fn lines_behind_shortage(findings: Findings, strays: [Offset]) -> List<Int> {
   proved require is_short(findings.readings, strays, findings.hole.limits.max)
   claim every line: Int { result.has(line) == causes_shortage(line, findings, strays) }
 
-  tried = findings.trials.map(trial => trial.left_out.line)
+  tried = findings.own_refits.map(refit => refit.line)
   centers = tried + strays.map(stray => stray.line).filter(line => not tried.has(line))
   lines = findings.readings.map(reading => reading.line) + centers.sorted()
   prove every line: Int {
@@ -187,9 +187,9 @@ fn lines_behind_shortage(findings: Findings, strays: [Offset]) -> List<Int> {
 fn is_enough_without(line: Int, findings: Findings, strays: [Offset]) -> Bool {
   claim result == causes_shortage(line, findings, strays)
 
-  // A center that has no trial is borne out by a repeat, so the axis doesn't rest on it.
-  moves: List<Offset> = match findings.trials.first_where(trial => trial.left_out.line == line) {
-    some(trial) => trial.strays
+  // A center that has no refit is borne out by a repeat, so the axis doesn't rest on it.
+  moves: List<Offset> = match findings.own_refits.first_where(refit => refit.line == line) {
+    some(refit) => refit.strays
     none => strays.filter(stray => stray.line != line)
   }
 
@@ -276,13 +276,13 @@ spec fn is_short(readings: [Reading], moves: [Offset], max_size: Rounded) -> Boo
   misses_wall(max_size.units, readings, moves)
 }
 
-// There'd be enough metal without the reading on this line. If it's a center that was tried, the
+// There'd be enough metal without the reading on this line. If it's a center that has a refit, the
 // others are measured from an axis that's fitted without it.
 spec fn causes_shortage(line: Int, findings: Findings, moves: [Offset]) -> Bool {
   readings = findings.readings.filter(reading => reading.line != line)
   max_size = findings.hole.limits.max
-  match findings.trials.first_where(trial => trial.left_out.line == line) {
-    some(trial) => not is_short(readings, trial.strays, max_size)
+  match findings.own_refits.first_where(refit => refit.line == line) {
+    some(refit) => not is_short(readings, refit.strays, max_size)
     none => not is_short(readings, moves.filter(move => move.line != line), max_size)
   }
 }
@@ -290,7 +290,7 @@ spec fn causes_shortage(line: Int, findings: Findings, moves: [Offset]) -> Bool 
 // There are some, and they're exactly the other holes' lines without which the answer is reversed.
 spec fn are_reversals(lines: [Int], findings: Findings, was_short: Bool) -> Bool {
   lines.size > 0 and every line: Int {
-    lines.has(line) == any refit in findings.refits {
+    lines.has(line) == any refit in findings.other_refits {
       refit.line == line
         and is_short(findings.readings, refit.strays, findings.hole.limits.max) != was_short
     }

@@ -2,9 +2,6 @@
 // this tries the centers of the holes that aren't suspected.
 part of alignment
 
-// What the row looks like without one of those centers.
-pub data Retrial { left_out: Point, diagnosis: Diagnosis }
-
 // Returns the retrials in the sheet's order. There are none unless the other clearing leaves a hole
 // out of line.
 fn try_remaining(
@@ -13,7 +10,7 @@ fn try_remaining(
   diagnosis: Diagnosis,
   trials: [Trial],
   misread: [Point],
-) -> List<Retrial> {
+) -> List<Trial> {
   claim are_retrials(result, points, limit, diagnosis, trials, misread)
 
   :misaligned(blamed) = diagnosis else return []
@@ -22,7 +19,7 @@ fn try_remaining(
   first = out.first() else return []
   is_alone = out.all(stray => stray.hole == first.hole)
 
-  var retrials = List<Retrial>()
+  var retrials = List<Trial>()
   for at, point in points {
     invariant every hole: Int {
       if is_left_out_of_line(hole, diagnosis, trials) {
@@ -40,7 +37,7 @@ fn try_remaining(
       continue
     }
 
-    retrials.push(Retrial { left_out: point, diagnosis: diagnose(others, limit) })
+    retrials.push(Trial { left_out: point, diagnosis: diagnose(others, limit) })
   }
 
   retrials
@@ -86,7 +83,7 @@ fn Diagnosis.blames_another(self, hole: Int) -> Bool {
 
 // Every retrial is of a remaining center, and none is missed that clears a hole that's still out.
 spec fn are_retrials(
-  retrials: [Retrial],
+  retrials: [Trial],
   points: [Point],
   limit: Limit,
   whole: Diagnosis,
@@ -95,7 +92,7 @@ spec fn are_retrials(
 ) -> Bool {
   (every retrial in retrials {
     any at in 0..points.size {
-      is_remaining(points, limit, whole, at) and is_retrial(retrial, points, limit, at)
+      is_remaining(points, limit, whole, at) and is_trial(retrial, points, limit, at)
     }
   })
     and every hole: Int {
@@ -108,7 +105,7 @@ spec fn are_retrials(
 // There's a retrial for each remaining center before `end` that shifts the blame from this hole.
 spec fn are_retried_before(
   end: Int,
-  retrials: [Retrial],
+  retrials: [Trial],
   points: [Point],
   limit: Limit,
   whole: Diagnosis,
@@ -118,7 +115,7 @@ spec fn are_retried_before(
 
   every at in 0..end {
     if is_remaining(points, limit, whole, at) and shifts_blame(points, limit, at, hole) {
-      any retrial in retrials { is_retrial(retrial, points, limit, at) }
+      any retrial in retrials { is_trial(retrial, points, limit, at) }
     }
   }
 }
@@ -127,10 +124,4 @@ spec fn is_remaining(points: [Point], limit: Limit, whole: Diagnosis, at: Int) -
   require 0 <= at < points.size
 
   not is_named(whole, points[at].hole) and not is_borne_out(points, limit, at)
-}
-
-spec fn is_retrial(retrial: Retrial, points: [Point], limit: Limit, at: Int) -> Bool {
-  require 0 <= at < points.size
-
-  retrial.left_out == points[at] and retrial.diagnosis == diagnose(points.without(at), limit)
 }

@@ -32,7 +32,7 @@ pub proof fn standing_is_checked(
       prove every at, point in points {
         if clears(points, limit, at, hole) { centers.has(point) }
       } by {
-        prove any trial in judged.trials { is_trial(trial, points, limit, judged.diagnosis, at) }
+        prove any trial in judged.trials { is_trial(trial, points, limit, at) }
       }
     }
   } else {
