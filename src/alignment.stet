@@ -1,5 +1,7 @@
 // Decides whether the centers share one axis, and if they don't, what's to blame.
-part blame, clearing, misreading, refit, regroup, shift_proof, shifting, standing_proof
+part blame, regroup, repeats, refit
+part clearing, clearing_by_suspected, clearing_by_misread, clearing_by_remaining
+part shift_proof, standing_proof
 
 import ./axis { Axis, Line, Offset, Point, Span }
 import ./placing { Layout }
@@ -175,7 +177,7 @@ fn judge_relative(points: [Point], limit: Limit, layout: Layout) -> Alignment {
 
   common = axis.fit(points)
   diagnosis = diagnose(points, limit)
-  trials = try_centers(points, limit, diagnosis)
+  trials = try_suspected(points, limit, diagnosis)
   misread = find_misread(points, limit, layout, diagnosis, trials)
   Alignment {
     limit,

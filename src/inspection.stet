@@ -131,11 +131,11 @@ pub proof fn no_other_hole_is_blamed(job: Sheet, culprit: Int, index: Int) {
 
 // A hole isn't called out of line if, without any one center that isn't borne out, the readings
 // would point to another hole and not to it.
-pub proof fn no_one_center_shifts_the_blame(job: Sheet, index: Int, at: Int) {
+pub proof fn no_one_center_tips_the_blame(job: Sheet, index: Int, at: Int) {
   require 0 <= index < job.holes.size
   claim if inspect(job) returns inspected
       and alignment.from_first(alignment.points_of(job.holes)) returns points {
-    if 0 <= at < points.size and alignment.shifts_blame(points, job.alignment, at, index) {
+    if 0 <= at < points.size and alignment.tips_blame(points, job.alignment, at, index) {
       inspected.holes[index].standing is not :out_of_line(_)
     }
   }

@@ -49,7 +49,7 @@ proof fn retrials_find_the_shifts(judged: Alignment, points: [Point], hole: Int)
   require is_left_out_of_line(hole, judged.diagnosis, judged.trials)
   require every at in 0..points.size { not clears(points, judged.limit, at, hole) }
   claim every at, point in points {
-    if shifts_blame(points, judged.limit, at, hole) {
+    if tips_blame(points, judged.limit, at, hole) {
       any retrial in judged.retrials {
         retrial.left_out == point and retrial.diagnosis.blames_another(hole)
       }
@@ -61,7 +61,7 @@ proof fn retrials_find_the_shifts(judged: Alignment, points: [Point], hole: Int)
   claim every retrial in judged.retrials {
     if retrial.diagnosis.blames_another(hole) {
       any at, point in points {
-        point == retrial.left_out and shifts_blame(points, judged.limit, at, hole)
+        point == retrial.left_out and tips_blame(points, judged.limit, at, hole)
       }
     }
   }

@@ -114,7 +114,7 @@ spec fn are_retried_before(
   require end <= points.size
 
   every at in 0..end {
-    if is_remaining(points, limit, whole, at) and shifts_blame(points, limit, at, hole) {
+    if is_remaining(points, limit, whole, at) and tips_blame(points, limit, at, hole) {
       any retrial in retrials { is_trial(retrial, points, limit, at) }
     }
   }
