@@ -15,9 +15,8 @@ pub data Alignment {
   layout: Layout,
   offsets: List<Offset>,
   diagnosis: Diagnosis,
-  trials: List<Trial>,
-  misread: List<Point>,  // With other values, any one of these would put the row in line.
-  retrials: List<Trial>,
+  trials: List<Trial>,  // These leave out the centers of the suspected holes.
+  clearings: List<Clearing>,
 }
 
 pub type Diagnosis =
@@ -108,13 +107,8 @@ pub spec fn is_judged(alignment: Alignment, points: [Point]) -> Bool {
     and is_diagnosed(alignment.diagnosis, points, alignment.limit)
     and alignment.diagnosis == diagnose(points, alignment.limit)
     and are_trials(alignment.trials, points, alignment.limit, alignment.diagnosis)
-    and are_sought(
-      alignment.misread, points, alignment.limit, alignment.layout, alignment.diagnosis,
-      alignment.trials,
-    )
-    and are_retrials(
-      alignment.retrials, points, alignment.limit, alignment.diagnosis, alignment.trials,
-      alignment.misread,
+    and are_first_clearings(
+      alignment.clearings, points, alignment.limit, alignment.layout, alignment.diagnosis,
     )
 }
 
@@ -178,15 +172,13 @@ fn judge_relative(points: [Point], limit: Limit, layout: Layout) -> Alignment {
   common = axis.fit(points)
   diagnosis = diagnose(points, limit)
   trials = try_suspected(points, limit, diagnosis)
-  misread = find_misread(points, limit, layout, diagnosis, trials)
   Alignment {
     limit,
     layout,
     offsets: points.map(point => common.offset(point)),
     diagnosis,
     trials,
-    misread,
-    retrials: try_remaining(points, limit, diagnosis, trials, misread),
+    clearings: clear_holes(points, limit, layout, diagnosis, trials),
   }
 }
 
@@ -268,10 +260,8 @@ pub type Standing =
   | in_line
   | doubtful(List<Offset>)
   | out_of_line(List<Offset>)
-  // It looks out of line, but wouldn't without any one of these centers, which may be other holes'.
-  | cleared_by(List<Point>)
-  // No center clears it that way, but the row may be in line if any one of these was misread.
-  | cleared_if_misread(List<Point>)
+  // It looks out of line, but any one of these centers clears it. They may be other holes'.
+  | cleared(way: Way, centers: List<Point>)
   // It's too far from the common axis, but it's another hole's centers that pull the axis away.
   | unsettled
 
@@ -279,7 +269,7 @@ pub type Standing =
 pub fn Standing.has_center_in_doubt(self) -> Bool {
   claim result == (self is not :in_line | :out_of_line(_) | :unsettled)
 
-  self is :doubtful(_) | :cleared_by(_) | :cleared_if_misread(_)
+  self is :doubtful(_) | :cleared(_, _)
 }
 
 pub fn Alignment.standing(self, hole: Int) -> Standing {
@@ -295,12 +285,8 @@ pub fn Alignment.standing(self, hole: Int) -> Standing {
       own = blamed.strays.filter(stray => stray.hole == hole)
       if own.size == 1 { return :doubtful(own) }
       if own.size > 1 {
-        clearing = @trials.filter(trial => not trial.diagnosis.names(hole))
-        if not clearing.is_empty() { return :cleared_by(clearing.map(trial => trial.left_out)) }
-        if not @misread.is_empty() { return :cleared_if_misread(@misread) }
-        shifting = @retrials.filter(retrial => retrial.diagnosis.blames_another(hole))
-        if shifting.is_empty() { return :out_of_line(own) }
-        return :cleared_by(shifting.map(retrial => retrial.left_out))
+        clearing = @clearings.first_where(one => one.hole == hole) else return :out_of_line(own)
+        return :cleared(clearing.way, clearing.centers)
       }
     }
   }
@@ -310,59 +296,28 @@ pub fn Alignment.standing(self, hole: Int) -> Standing {
 }
 
 // A hole is in line exactly when all its centers are near the common axis and none is named, so no
-// trial can make or stop a pass. It's out of line only in a misaligned row, on the word of at least
-// two centers, if every trial still names it, if no center may have been misread, and if no retrial
-// blames another hole in its place.
+// clearing can make or stop a pass. It's out of line only in a misaligned row, on the word of at
+// least two centers, and if nothing clears it.
 pub spec fn Alignment.supports(self, standing: Standing, hole: Int) -> Bool {
   is_near = every offset in @offsets {
     if offset.hole == hole { offset.distance <= @limit.units }
   }
 
   (standing is :in_line) == (is_near and not is_named(@diagnosis, hole))
-    and (standing is :out_of_line(_) | :cleared_by(_) | :cleared_if_misread(_))
+    and (standing is :out_of_line(_) | :cleared(_, _))
       == (@diagnosis is :misaligned(_) and named_centers(@diagnosis, hole).size >= 2)
     and match standing {
       :in_line => true
       :out_of_line(strays) => @diagnosis is :misaligned(_)
         and strays == named_centers(@diagnosis, hole)
         and strays.size >= 2
-        and @misread.is_empty()
-        and (every trial in @trials { is_named(trial.diagnosis, hole) })
-        and every retrial in @retrials { not retrial.diagnosis.blames_another(hole) }
-      :cleared_if_misread(centers) => centers.size > 0
-        and centers == @misread
-        and every trial in @trials { is_named(trial.diagnosis, hole) }
-      :cleared_by(centers) => centers.size > 0
-        and if any trial in @trials { not is_named(trial.diagnosis, hole) } {
-          @are_clearing(centers, hole)
-        } else {
-          @misread.is_empty() and @are_shifting(centers, hole)
-        }
+        and not is_cleared(hole, @clearings)
+      :cleared(way, centers) => any one in @clearings {
+        one.hole == hole and one.way == way and one.centers == centers
+      }
       :doubtful(suspects) =>
         is_named(@diagnosis, hole) and suspects == named_centers(@diagnosis, hole)
       :unsettled => not is_near and not is_named(@diagnosis, hole)
-    }
-}
-
-spec fn Alignment.are_clearing(self, centers: [Point], hole: Int) -> Bool {
-  (every trial in @trials {
-    is_named(trial.diagnosis, hole) or centers.has(trial.left_out)
-  })
-    and every center in centers {
-      any trial in @trials {
-        trial.left_out == center and not is_named(trial.diagnosis, hole)
-      }
-    }
-}
-
-spec fn Alignment.are_shifting(self, centers: [Point], hole: Int) -> Bool {
-  (every retrial in @retrials {
-    if retrial.diagnosis.blames_another(hole) { centers.has(retrial.left_out) }
-  })
-    and every center in centers {
-      any retrial in @retrials {
-        retrial.left_out == center and retrial.diagnosis.blames_another(hole)
-      }
     }
 }
 

@@ -33,8 +33,8 @@ fn summary(points: [Point]) -> Text {
     :unsettled => "unsettled"
     :out_of_line(_) => "out"
     :doubtful(suspects) => suspects.map(suspect => "{suspect.line}?").join("")
-    :cleared_by(centers) => centers.map(center => "({center.line}?)").join("")
-    :cleared_if_misread(centers) => centers.map(center => "[{center.line}?]").join("")
+    :cleared(:misread_center, centers) => centers.map(center => "[{center.line}?]").join("")
+    :cleared(_, centers) => centers.map(center => "({center.line}?)").join("")
   })
 
   words.join(" ")
@@ -197,9 +197,8 @@ fn model_clearing(points: [Point], hole: Int, of_suspected_holes: Bool) -> List<
     if repeats.any(repeat => (repeat.x.units - point.x.units).abs() <= 25_000) { return false }
 
     again = judged(others)
-    is_another_out = holes_of(points).any(
-      other => again.standing(other) is :out_of_line(_) | :cleared_by(_) | :cleared_if_misread(_)
-    )
+    is_another_out =
+      holes_of(points).any(other => again.standing(other) is :out_of_line(_) | :cleared(_, _))
     not is_suspected(again.standing(hole)) and (of_suspected_holes or is_another_out)
   })
 }
@@ -210,13 +209,22 @@ fn expect_model_clearing(points: [Point]) {
     standing = whole.standing(hole)
     if standing is :in_line | :doubtful(_) | :unsettled { continue }
 
+    var way = Way.suspected_center
     var expected = model_clearing(points, hole, of_suspected_holes: true)
-    if expected.is_empty() and standing is not :cleared_if_misread(_) {
+    if expected.is_empty() {
+      if standing is :cleared(:misread_center, _) { continue }
+      way = :remaining_center
       expected = model_clearing(points, hole, of_suspected_holes: false)
     }
 
-    centers: List<Point> = if standing is :cleared_by(clearing) { clearing } else { [] }
+    centers: List<Point> = if standing is :cleared(found, clearing) and found == way {
+      clearing
+    } else {
+      []
+    }
+
     expect centers.map(center => center.line) == expected.map(center => center.line)
+    expect (standing is :out_of_line(_)) == expected.is_empty()
   }
 }
 
@@ -270,9 +278,7 @@ test "if most holes are sound, they're blamed only where that leaves fewer holes
 
   points = row(offsets.map(offset => List.filled(3, offset)))
   whole = judged(points)
-  blamed = holes_of(points).filter(
-    hole => whole.standing(hole) is :out_of_line(_) | :cleared_by(_) | :cleared_if_misread(_)
-  )
+  blamed = holes_of(points).filter(hole => whole.standing(hole) is :out_of_line(_) | :cleared(_, _))
   expect blamed.all(hole => offsets[hole] != 0) or blamed.size < displaced
 }
 
@@ -307,9 +313,7 @@ test "repeats that agree leave no hole cleared" (first: Trouble, second: Trouble
   once = troubled_row(first, second, [third])
   twice = once + once.map(point => Point { ..point, line: point.line + once.size })
   whole = judged(twice)
-  for hole in 0..3 {
-    expect whole.standing(hole) is not :cleared_by(_) | :cleared_if_misread(_)
-  }
+  for hole in 0..3 { expect whole.standing(hole) is not :cleared(_, _) }
 }
 
 test "a repeat bears a center out if their distance rounds to the limit" {

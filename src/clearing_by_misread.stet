@@ -2,22 +2,20 @@
 // leaving it out clears nothing, so this tries other values for it.
 part of alignment
 
-// Returns the centers that would put the whole row in line if they had some other x and y, or
-// another of the sheet's depths, in the sheet's order. They're only looked for if the trials leave
-// a hole out of line.
-fn find_misread(
-  points: [Point],
-  limit: Limit,
-  layout: Layout,
-  diagnosis: Diagnosis,
-  trials: [Trial],
-) -> List<Point> {
-  claim are_sought(result, points, limit, layout, diagnosis, trials)
+// A center that would put the whole row in line clears every hole.
+fn clear_by_misread(holes: [Int], points: [Point], limit: Limit, layout: Layout) -> List<Clearing> {
+  claim are_clearings_by(:misread_center, result, holes, points, limit, layout)
 
-  :misaligned(blamed) = diagnosis else return []
-  if not blamed.strays.any(stray => is_left_out_of_line(stray.hole, diagnosis, trials)) {
-    return []
-  }
+  if holes.is_empty() { return [] }
+  centers = find_misread(points, limit, layout)
+  if centers.is_empty() { return [] }
+  holes.map(hole => Clearing { hole, way: :misread_center, centers })
+}
+
+// Returns the centers that would put the whole row in line if they had some other x and y, or
+// another of the sheet's depths, in the sheet's order.
+fn find_misread(points: [Point], limit: Limit, layout: Layout) -> List<Point> {
+  claim are_misread(result, points, limit, layout, points.size)
 
   furthest = find_furthest(points) else return []
   var misread = List<Point>()
@@ -59,23 +57,6 @@ fn lines_up_with(points: [Point], limit: Limit, at: Int, position: Span, furthes
   not is_beyond(axis.fit(moved).offset(moved[furthest]), limit) and lines_up(moved, limit)
 }
 
-fn is_left_out_of_line(hole: Int, diagnosis: Diagnosis, trials: [Trial]) -> Bool {
-  diagnosis.accuses(hole) and trials.all(trial => trial.diagnosis.names(hole))
-}
-
-spec fn are_sought(
-  misread: [Point],
-  points: [Point],
-  limit: Limit,
-  layout: Layout,
-  diagnosis: Diagnosis,
-  trials: [Trial],
-) -> Bool {
-  if any hole: Int { is_left_out_of_line(hole, diagnosis, trials) } {
-    are_misread(misread, points, limit, layout, points.size)
-  }
-}
-
 // Of the centers before `end` that aren't borne out, they're all that can put the row in line, and
 // none whose best value misses the limit by more than a micrometer.
 spec fn are_misread(
@@ -93,9 +74,8 @@ spec fn are_misread(
     and every center in misread {
       any at in 0..end {
         points[at] == center
-          and not is_borne_out(points, limit, at)
-          and (axis.can_line_up(points, at, limit.units + 1)
-            or may_be_misplaced(points, limit, layout, at))
+          and (may_be_misread(points, limit, layout, at)
+            or may_nearly_be_misread(points, limit, at))
       }
     }
 }
@@ -105,6 +85,12 @@ spec fn may_be_misread(points: [Point], limit: Limit, layout: Layout, at: Int) -
 
   not is_borne_out(points, limit, at)
     and (axis.can_line_up(points, at, limit.units) or may_be_misplaced(points, limit, layout, at))
+}
+
+spec fn may_nearly_be_misread(points: [Point], limit: Limit, at: Int) -> Bool {
+  require 0 <= at < points.size
+
+  not is_borne_out(points, limit, at) and axis.can_line_up(points, at, limit.units + 1)
 }
 
 // With its own x and y at one of the sheet's depths, the center would put the row in line.

@@ -2,45 +2,61 @@
 // this tries the centers of the holes that aren't suspected.
 part of alignment
 
-// Returns the retrials in the sheet's order. There are none unless the other clearing leaves a hole
-// out of line.
-fn try_remaining(
+fn clear_by_remaining(
+  holes: [Int],
   points: [Point],
   limit: Limit,
   diagnosis: Diagnosis,
-  trials: [Trial],
-  misread: [Point],
-) -> List<Trial> {
-  claim are_retrials(result, points, limit, diagnosis, trials, misread)
+) -> List<Clearing> {
+  proved require diagnosis == diagnose(points, limit)
+  claim every layout: Layout {
+    are_clearings_by(:remaining_center, result, holes, points, limit, layout)
+  }
 
-  :misaligned(blamed) = diagnosis else return []
-  if not misread.is_empty() { return [] }
-  out = blamed.strays.filter(stray => is_left_out_of_line(stray.hole, diagnosis, trials))
-  first = out.first() else return []
-  is_alone = out.all(stray => stray.hole == first.hole)
-
-  var retrials = List<Trial>()
-  for at, point in points {
-    invariant every hole: Int {
-      if is_left_out_of_line(hole, diagnosis, trials) {
-        are_retried_before(at, retrials, points, limit, diagnosis, hole)
-      }
+  if holes.is_empty() { return [] }
+  trials = try_remaining(holes, points, limit, diagnosis)
+  var clearings = List<Clearing>()
+  for at, hole in holes {
+    invariant every layout: Layout {
+      are_clearings_by(:remaining_center, clearings, holes[..at], points, limit, layout)
     }
+
+    centers =
+      trials.filter(trial => trial.diagnosis.blames_another(hole)).map(trial => trial.left_out)
+    prove every layout: Layout {
+      are_clearing(centers, :remaining_center, points, limit, layout, hole)
+    }
+
+    if not centers.is_empty() {
+      clearings.push(Clearing { hole, way: :remaining_center, centers })
+    }
+  }
+
+  clearings
+}
+
+// Returns the trials in the sheet's order, but may skip one that can't clear any of these holes.
+fn try_remaining(holes: [Int], points: [Point], limit: Limit, diagnosis: Diagnosis) -> List<Trial> {
+  claim are_remaining_tried(points.size, result, holes, points, limit, diagnosis)
+
+  var trials = List<Trial>()
+  for at, point in points {
+    invariant are_remaining_tried(at, trials, holes, points, limit, diagnosis)
 
     if diagnosis.names(point.hole) or has_agreeing_repeat(point, points, limit) { continue }
     var others = copy points
     _ = others.remove(at)
 
     // This is the usual case, and in a long row it's far quicker than judging the row again.
-    if is_alone and explains_alone(first.hole, others, limit) {
-      proof culprit_keeps_the_blame(first.hole, diagnose(others, limit), others, limit)
+    if holes is [lone] and explains_alone(lone, others, limit) {
+      proof culprit_keeps_the_blame(lone, diagnose(others, limit), others, limit)
       continue
     }
 
-    retrials.push(Trial { left_out: point, diagnosis: diagnose(others, limit) })
+    trials.push(Trial { left_out: point, diagnosis: diagnose(others, limit) })
   }
 
-  retrials
+  trials
 }
 
 // Setting this hole aside puts the row in line, and setting any other aside leaves this one out.
@@ -81,43 +97,41 @@ fn Diagnosis.blames_another(self, hole: Int) -> Bool {
     and blamed.strays.any(stray => @accuses(stray.hole))
 }
 
-// Every retrial is of a remaining center, and none is missed that clears a hole that's still out.
-spec fn are_retrials(
-  retrials: [Trial],
+// Every trial is of a remaining center, and none before `end` is missed that clears one of the
+// holes.
+spec fn are_remaining_tried(
+  end: Int,
+  trials: [Trial],
+  holes: [Int],
   points: [Point],
   limit: Limit,
   whole: Diagnosis,
-  trials: [Trial],
-  misread: [Point],
 ) -> Bool {
-  (every retrial in retrials {
+  require end <= points.size
+
+  (every trial in trials {
     any at in 0..points.size {
-      is_remaining(points, limit, whole, at) and is_trial(retrial, points, limit, at)
+      is_remaining(points, limit, whole, at) and is_trial(trial, points, limit, at)
     }
   })
-    and every hole: Int {
-      if misread.is_empty() and is_left_out_of_line(hole, whole, trials) {
-        are_retried_before(points.size, retrials, points, limit, whole, hole)
+    and every hole in holes {
+      every at in 0..end {
+        if is_remaining(points, limit, whole, at) and tips_blame(points, limit, at, hole) {
+          any trial in trials { is_trial(trial, points, limit, at) }
+        }
       }
     }
 }
 
-// There's a retrial for each remaining center before `end` that shifts the blame from this hole.
-spec fn are_retried_before(
-  end: Int,
-  retrials: [Trial],
-  points: [Point],
-  limit: Limit,
-  whole: Diagnosis,
-  hole: Int,
-) -> Bool {
-  require end <= points.size
+// The center at `at` isn't borne out, and without it another hole is out of line and none of this
+// hole's centers is named.
+pub spec fn tips_blame(points: [Point], limit: Limit, at: Int, hole: Int) -> Bool {
+  require 0 <= at < points.size
 
-  every at in 0..end {
-    if is_remaining(points, limit, whole, at) and tips_blame(points, limit, at, hole) {
-      any retrial in retrials { is_trial(retrial, points, limit, at) }
-    }
-  }
+  again = diagnose(points.without(at), limit)
+  not is_borne_out(points, limit, at)
+    and not is_named(again, hole)
+    and any other: Int { again.accuses(other) }
 }
 
 spec fn is_remaining(points: [Point], limit: Limit, whole: Diagnosis, at: Int) -> Bool {

@@ -2,6 +2,40 @@
 // out each center of the holes that are suspected.
 part of alignment
 
+// The trials have all that it needs. The row is passed so that the claim can speak of it.
+fn clear_by_suspected(
+  holes: [Int],
+  points: [Point],
+  limit: Limit,
+  diagnosis: Diagnosis,
+  trials: [Trial],
+) -> List<Clearing> {
+  proved require diagnosis == diagnose(points, limit)
+    and are_trials(trials, points, limit, diagnosis)
+  proved require every hole in holes { diagnosis.accuses(hole) }
+  claim every layout: Layout {
+    are_clearings_by(:suspected_center, result, holes, points, limit, layout)
+  }
+
+  var clearings = List<Clearing>()
+  for at, hole in holes {
+    invariant every layout: Layout {
+      are_clearings_by(:suspected_center, clearings, holes[..at], points, limit, layout)
+    }
+
+    centers = trials.filter(trial => not trial.diagnosis.names(hole)).map(trial => trial.left_out)
+    prove every layout: Layout {
+      are_clearing(centers, :suspected_center, points, limit, layout, hole)
+    }
+
+    if not centers.is_empty() {
+      clearings.push(Clearing { hole, way: :suspected_center, centers })
+    }
+  }
+
+  clearings
+}
+
 // Returns the trials in the sheet's order. Each costs as much as judging the row, so there are none
 // unless a hole looks out of line.
 fn try_suspected(points: [Point], limit: Limit, diagnosis: Diagnosis) -> List<Trial> {

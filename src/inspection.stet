@@ -97,7 +97,7 @@ pub proof fn there_is_something_to_do(job: Sheet) {
   claim if inspect(job) returns inspected
       and alignment.from_first(alignment.points_of(job.holes)) returns points {
     alignment.is_straight(points, job.alignment) or any findings in inspected.holes {
-      findings.standing is :doubtful(_) | :out_of_line(_) | :cleared_by(_) | :cleared_if_misread(_)
+      findings.standing is :doubtful(_) | :out_of_line(_) | :cleared(_, _)
     }
   }
 
@@ -138,6 +138,17 @@ pub proof fn no_one_center_tips_the_blame(job: Sheet, index: Int, at: Int) {
     if 0 <= at < points.size and alignment.tips_blame(points, job.alignment, at, index) {
       inspected.holes[index].standing is not :out_of_line(_)
     }
+  }
+
+  if inspect(job) returns inspected
+      and alignment.from_first(alignment.points_of(job.holes)) returns points {
+    alignment.nothing_tips_the_blame(
+      inspected.holes[index].standing,
+      points,
+      job.alignment,
+      inspected.alignment.layout,
+      index,
+    )
   }
 }
 

@@ -87,7 +87,7 @@ fn own_remedy(findings: Findings) -> Remedy {
           :out_of_line(strays) => every stray in strays {
             reading.size.units + 2 * stray.distance <= size.units
           }
-          :doubtful(_) | :cleared_by(_) | :cleared_if_misread(_) | :unsettled => false
+          :doubtful(_) | :cleared(_, _) | :unsettled => false
         }
       }
   }
@@ -134,7 +134,7 @@ fn own_remedy(findings: Findings) -> Remedy {
   strays: List<Offset> = match findings.standing {
     :in_line => []
     :out_of_line(own) => own
-    :doubtful(_) | :cleared_by(_) | :cleared_if_misread(_) | :unsettled => return :measure_first
+    :doubtful(_) | :cleared(_, _) | :unsettled => return :measure_first
   }
 
   needed = cleanup_size(findings.readings, strays) else return :measure_first

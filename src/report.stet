@@ -172,11 +172,11 @@ fn standing_doubts(findings: Findings, inspected: Inspection) -> List<Doubt> {
       line: suspect.line,
       text: "{describe_center(suspect, hole)} from the axis of {reference(inspected)}",
     })
-    :cleared_by(centers) => centers.map(center => Doubt {
+    :cleared(:suspected_center | :remaining_center, centers) => centers.map(center => Doubt {
       line: center.line,
       text: "{name_center(center, inspected)}: without it, {hole.name} wouldn't be out of line",
     })
-    :cleared_if_misread(centers) => centers.map(center => Doubt {
+    :cleared(:misread_center, centers) => centers.map(center => Doubt {
       line: center.line,
       text: "{name_center(center, inspected)}: if it was misread, the row may be in line",
     })
@@ -201,7 +201,7 @@ pub spec fn has_no_doubts(findings: Findings) -> Bool {
     and (every fault in findings.faults { fault.is_confirmed() })
     and match findings.standing {
       :doubtful(suspects) => suspects.is_empty()
-      :cleared_by(centers) | :cleared_if_misread(centers) => centers.is_empty()
+      :cleared(_, centers) => centers.is_empty()
       :in_line | :out_of_line(_) | :unsettled => true
     }
 }

@@ -21,49 +21,24 @@ pub proof fn standing_is_checked(
 ) {
   require is_judged(judged, points), judged.supports(standing, hole)
   claim is_checked(standing, points, judged.limit, judged.layout, hole)
-
-  spec limit = judged.limit
-  if standing is not :out_of_line(_) | :cleared_by(_) | :cleared_if_misread(_) { return }
-
-  prove judged.diagnosis.accuses(hole)
-  if any trial in judged.trials { not is_named(trial.diagnosis, hole) } {
-    if standing is :cleared_by(centers) {
-      prove any at in 0..points.size { clears(points, limit, at, hole) }
-      prove every at, point in points {
-        if clears(points, limit, at, hole) { centers.has(point) }
-      } by {
-        prove any trial in judged.trials { is_trial(trial, points, limit, at) }
-      }
-    }
-  } else {
-    prove is_left_out_of_line(hole, judged.diagnosis, judged.trials)
-    prove are_misread(judged.misread, points, limit, judged.layout, points.size)
-    prove every at in 0..points.size { not clears(points, limit, at, hole) }
-    if judged.misread.is_empty() { retrials_find_the_shifts(judged, points, hole) }
-  }
 }
 
-// If no suspected center clears the hole, the retrials have just the centers that shift its blame.
-proof fn retrials_find_the_shifts(judged: Alignment, points: [Point], hole: Int) {
-  require is_judged(judged, points), judged.misread.is_empty()
-  require is_left_out_of_line(hole, judged.diagnosis, judged.trials)
-  require every at in 0..points.size { not clears(points, judged.limit, at, hole) }
-  claim every at, point in points {
-    if tips_blame(points, judged.limit, at, hole) {
-      any retrial in judged.retrials {
-        retrial.left_out == point and retrial.diagnosis.blames_another(hole)
-      }
-    }
+// A center that tips the blame clears the hole, whether or not its own hole is suspected.
+pub proof fn nothing_tips_the_blame(
+  standing: Standing,
+  points: [Point],
+  limit: Limit,
+  layout: Layout,
+  hole: Int,
+) {
+  require is_checked(standing, points, limit, layout, hole)
+  claim every at in 0..points.size {
+    if standing is :out_of_line(_) { not tips_blame(points, limit, at, hole) }
   } by {
-    prove is_remaining(points, judged.limit, judged.diagnosis, at)
-  }
-
-  claim every retrial in judged.retrials {
-    if retrial.diagnosis.blames_another(hole) {
-      any at, point in points {
-        point == retrial.left_out and tips_blame(points, judged.limit, at, hole)
-      }
-    }
+    prove not can_clear(:suspected_center, points, limit, layout, hole)
+    prove not can_clear(:remaining_center, points, limit, layout, hole)
+    prove not clears(:suspected_center, points, limit, layout, at, hole)
+    prove not clears(:remaining_center, points, limit, layout, at, hole)
   }
 }
 
