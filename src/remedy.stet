@@ -1,4 +1,5 @@
-// Decides whether a failed hole has enough metal left to be cut again.
+// Decides whether a failed hole has enough metal left to be cut again. The advice that's printed is
+// that of `advise_row`, in waiting.stet, which starts from the drafts here.
 part waiting
 
 import ./alignment
@@ -24,44 +25,33 @@ pub type Remedy =
   | wait_for(holes: List<Text>)
   | measure_first
 
-// `row` is the findings on every hole. What their own advice asks for isn't weighed yet.
-fn advise(findings: Findings, row: [Findings]) -> Remedy {
-  // Nothing is said of a hole's metal while one of its temperatures is in doubt.
-  claim are_sizes_known(findings) or result is :measure_first
+fn Remedy.is_about_a_cut(self) -> Bool {
+  claim result == (self is :recut(_) | :too_far_off(_))
 
-  // No metal is cut, or welded for being off the axis, while any hole has a center in doubt.
-  claim if result is :recut(_) | :too_far_off(_) {
-    every other in row { other.standing is :in_line | :out_of_line(_) | :unsettled }
-  }
+  self is :recut(_) | :too_far_off(_)
+}
 
-  // Nor does that rest on any one center of another hole.
-  claim every refit in findings.other_refits {
-    is_short_without = is_short(findings.readings, refit.strays, findings.hole.limits.max)
-    (if result is :recut(_) { not is_short_without })
-      and if result is :too_far_off(_) { is_short_without }
-  }
-
-  // Other holes only hold such advice back, and only for those two reasons.
+// The hole's own remedy, unless that's a cut or a weld which one center of another hole would
+// reverse. It's only a draft, since `advise_row` may hold it back.
+fn draft_advice(findings: Findings, row: [Findings]) -> Remedy {
+  claim result is not :wait_for(_)
   claim if own_remedy(findings) returns own {
-    doubted = row.filter(other => other.standing.has_center_in_doubt())
-    if own is not :recut(_) | :too_far_off(_) {
+    if not own.is_about_a_cut() or any other in row { other.standing.has_center_in_doubt() } {
       result == own
-    } else if doubted.size > 0 {
-      result is :wait_for(names) and names == doubted.map(other => other.hole.name)
     } else {
       match result {
         :check_stock(lines) => own is :too_far_off(_) and are_reversals(lines, findings, true)
         :check_spare(lines) => own is :recut(_) and are_reversals(lines, findings, false)
-        else => result == own
+        else => result == own and is_unreversed(result, findings)
       }
     }
   }
 
   remedy = own_remedy(findings)
-  if remedy is not :recut(_) | :too_far_off(_) { return remedy }
+  if not remedy.is_about_a_cut() { return remedy }
 
-  doubted = row.filter(other => other.standing.has_center_in_doubt())
-  if not doubted.is_empty() { return :wait_for(doubted.map(other => other.hole.name)) }
+  // The cut will wait for any center that's already in doubt, so there's no need to ask for more.
+  if row.any(other => other.standing.has_center_in_doubt()) { return remedy }
 
   is_too_far_off = remedy is :too_far_off(_)
   lines = findings.other_refits
@@ -203,34 +193,6 @@ fn lacks_metal(readings: [Reading], strays: [Offset], max_size: Rounded) -> Bool
   cleanup_size(readings, strays) is some(size) and size > max_size.units
 }
 
-// What the advice means for a hole that has been examined, in terms of its readings alone.
-pub proof fn advice_follows_the_readings(findings: Findings, row: [Findings]) {
-  require inspection.is_examined(findings)
-
-  spec limits = findings.hole.limits
-  spec readings = findings.readings
-
-  // It's called oversize exactly when two of its diameters are over the max, and no temperature is
-  // in doubt.
-  claim if advise(findings, row) returns remedy {
-    (remedy is :oversize)
-      == (are_sizes_known(findings) and any i, a in readings {
-        any j, b in readings { i != j and a.size > limits.max and b.size > limits.max }
-      })
-  }
-
-  // It isn't recut until it's fully measured, and no fault rests on one diameter.
-  claim if advise(findings, row) returns remedy {
-    if remedy is :recut(_) {
-      coverage.is_fully_measured(findings.hole, findings.mistyped) and every check: Check {
-        sizes.meets(check, limits, readings) or sizes.is_borne_out(check, limits, readings)
-      }
-    }
-  }
-
-  sizes.oversize_takes_two(limits, readings)
-}
-
 spec fn are_sizes_known(findings: Findings) -> Bool { findings.doubtful_temperatures.size == 0 }
 
 spec fn is_oversize(findings: Findings) -> Bool {
@@ -284,6 +246,15 @@ spec fn causes_shortage(line: Int, findings: Findings, moves: [Offset]) -> Bool 
   match findings.own_refits.first_where(refit => refit.line == line) {
     some(refit) => not is_short(readings, refit.strays, max_size)
     none => not is_short(readings, moves.filter(move => move.line != line), max_size)
+  }
+}
+
+// No one center of another hole would turn a recut into a weld, or a weld into a recut.
+spec fn is_unreversed(advice: Remedy, findings: Findings) -> Bool {
+  every refit in findings.other_refits {
+    is_short_without = is_short(findings.readings, refit.strays, findings.hole.limits.max)
+    (if advice is :recut(_) { not is_short_without })
+      and if advice is :too_far_off(_) { is_short_without }
   }
 }
 

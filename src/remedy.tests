@@ -37,8 +37,7 @@ test "one reading doesn't send a hole to be welded" {
 fn for_b_of(holes: Int, changes: [(Int, Text)]) -> Remedy {
   var job = reader.read(sheet_with(changes))
   job.holes.truncate(holes)
-  row = inspection.inspect(job).holes
-  advise(row[1], row)
+  advise_row(inspection.inspect(job))[1] else panic("B fails")
 }
 
 test "a slip that drags the axis of two holes doesn't send its own hole to be welded" {
@@ -154,8 +153,10 @@ test "a hole isn't recut while a reading is in doubt or missing" {
 test "one mistyped temperature neither condemns a good hole nor passes a bad one" {
   expect inspect_with([(13, "temperature part=27 gauge=20")]).verdict() == :passed
   expect inspect_with([(13, "temperature part=72 gauge=20")]).verdict() == :recheck
-  expect for_b([(13, "temperature part=72 gauge=20")]) == :measure_first
-  expect for_b([(13, "temperature part=20 gauge=72")]) == :measure_first
+
+  doubted =
+    inspect_with([(13, each("temperature part=72 gauge=20", "temperature part=20 gauge=72"))])
+  expect own_remedy(doubted.holes[1]) == :measure_first and advise_row(doubted)[1] is none
 
   large = b_sized(["100.09", "100.09", "100.09", "100.09"])
   expect for_b(large + [(13, "temperature part=27 gauge=20")]) == :oversize
