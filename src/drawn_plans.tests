@@ -3,11 +3,8 @@ import random { Rng }
 import ./alignment
 import ./inspection
 import ./plan_model { expected_plan, lines_under, missing_places, open_centers, split_mistyped }
-import ./proposal
-import ./reader
-import ./report
-import ./samples { bore, job_of }
-import ./sheet { Bar, Center, Diameter, Limits, Sheet }
+import ./samples { bar_of, bore, job_of, parsed, plan_for, report_on }
+import ./sheet { Center, Diameter, Limits, Sheet }
 import ./units { Millimeters, Rounded }
 import ./wording { listed, millimeters, plain }
 
@@ -55,14 +52,7 @@ fn drawn_row(seed: u64) -> Sheet {
     }
   }
 
-  reader.read(text) catch e { panic("a drawn sheet is a proper one: {e.message}") }
-}
-
-fn bar_of(job: Sheet) -> Bar { job.bar else panic("a drawn sheet has a bar") }
-
-fn plan_for(job: Sheet) -> Text {
-  inspected = inspection.inspect(job)
-  proposal.propose(inspected, bar_of(job)).write(inspected, bar_of(job))
+  parsed(text)
 }
 
 test "a plan is what the model says" (seed: u64) {
@@ -102,8 +92,6 @@ fn mistyped_row(seed: u64) -> Sheet {
 
   job
 }
-
-fn report_on(job: Sheet) -> Text { report.write(inspection.inspect(job)) }
 
 test "a plan for a row with mistyped diameters is what the model says" (seed: u64) {
   job = mistyped_row(seed)
@@ -203,7 +191,7 @@ fn slipped_row(seed: u64) -> Sheet {
     holes.push(bore(name, apart * index, millimeters(size), "{millimeters(x)} 0"))
   }
 
-  var job = reader.read(job_of(holes)) catch e { panic("it's a proper sheet: {e.message}") }
+  var job = job_of(holes)
   edit centers = job.holes[rng.below(job.holes.size)].centers
   at = rng.below(centers.size)
   sound = copy centers[at]

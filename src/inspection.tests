@@ -1,5 +1,5 @@
 import random
-import ./samples { b_moved_to, inspect_with, sheet_with }
+import ./samples { b_moved_to, inspect_with, sheet_with, sized }
 import ./units { Celsius, Millimeters }
 import ./wording { millimeters }
 
@@ -113,8 +113,7 @@ test "a hole is only rechecked, whatever its size, if one temperature is far fro
   set_time_limit(120s)
   wrong = Celsius(22) + apart * each(1, -1)
   figures = each("part={wrong} gauge=22", "part=22 gauge={wrong}")
-  var changes =
-    List.filled_by(4, at => (14 + at, "diameter {10 + at / 2 * 80} {at % 2 * 90} {size}"))
+  var changes = sized("B", "{size}")
 
   // The line is above all of B's diameters, some of them or none.
   above = each(14, 16, 18)

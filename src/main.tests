@@ -1,6 +1,6 @@
 // These tests run the real main on a simulated machine.
 import server/scenarios { CommandResult, run_command, write_file }
-import ./samples { b_moved_to, bore, fine_bar, job_of, sheet_with }
+import ./samples { b_moved_to, bore, fine_bar, sheet_of, sheet_with }
 
 fn with_tool(scene: fn()) { scenarios.run(main, autostart: false, scene) }
 
@@ -44,10 +44,10 @@ test "a bar and a bush don't change the report" with scenarios {
 
 test "each answer to --plan has its exit code" with scenarios {
   with_tool(() => {
-    write_file("sheet", job_of([bore("A", 0), bore("B", 600)]))
+    write_file("sheet", sheet_of([bore("A", 0), bore("B", 600)]))
     expect run_command("--plan sheet") == CommandResult { stdout: "PLAN: nothing to cut\n" }
 
-    rough = job_of([bore("A", 0), bore("B", 600, "129.5")])
+    rough = sheet_of([bore("A", 0), bore("B", 600, "129.5")])
     planned = run_command("--plan", input: rough)
     expect planned.exit_code == 1 and planned.stdout.starts_with("PLAN: 1 to leave, 1 to cut")
 
@@ -67,17 +67,17 @@ test "--plan refuses a sheet with no bar, even if it passes" with scenarios {
 test "--plan takes twelve holes, and refuses thirteen" with scenarios {
   with_tool(() => {
     holes = List.filled_by(13, hole => bore("H{hole}", 100 * hole))
-    expect run_command("--plan", input: job_of(holes[..12])).exit_code == 0
-    expect run_command("", input: job_of(holes)).exit_code == 0
+    expect run_command("--plan", input: sheet_of(holes[..12])).exit_code == 0
+    expect run_command("", input: sheet_of(holes)).exit_code == 0
 
     stderr = "bores: --plan takes at most 12 holes, but there are 13\n"
-    expect run_command("--plan", input: job_of(holes)) == CommandResult { exit_code: 2, stderr }
+    expect run_command("--plan", input: sheet_of(holes)) == CommandResult { exit_code: 2, stderr }
   })
 }
 
 test "a sheet with a mistyped diameter never exits as if it had passed" with scenarios {
   with_tool(() => {
-    sheet = job_of([bore("A", 0), bore("B", 600)]) + "diameter 10 0 13.003\n"
+    sheet = sheet_of([bore("A", 0), bore("B", 600)]) + "diameter 10 0 13.003\n"
     answer = run_command(each("", "--plan"), input: sheet)
     expect answer.exit_code == 3
     expect answer.stdout.ends_with(
@@ -89,7 +89,7 @@ test "a sheet with a mistyped diameter never exits as if it had passed" with sce
 test "a size that can't be read is refused, and not left out as mistyped" with scenarios {
   with_tool(() => {
     size = each("0", "-130.030", "1000000.001", "5.1193001", "130,030")
-    answer = run_command(each("", "--plan"), input: job_of([bore("A", 0, size)]))
+    answer = run_command(each("", "--plan"), input: sheet_of([bore("A", 0, size)]))
     expect answer.exit_code == 2 and answer.stdout == ""
     expect answer.stderr.starts_with("bores: line 6: the size")
   })
@@ -115,7 +115,7 @@ test "a row whose rounded sizes are on their limits passes" with scenarios {
 
     """
 
-  expect_answer("", job_of([a, b]), CommandResult { stdout })
+  expect_answer("", sheet_of([a, b]), CommandResult { stdout })
 }
 
 test "tapered and oval holes are recut, and an oversize one isn't" with scenarios {
@@ -147,7 +147,7 @@ test "tapered and oval holes are recut, and an oversize one isn't" with scenario
 
     """
 
-  expect_answer("", job_of([a, b, c]), CommandResult { exit_code: 1, stdout })
+  expect_answer("", sheet_of([a, b, c]), CommandResult { exit_code: 1, stdout })
 }
 
 test "one hole waits for the axis, and another for a center that a recut needs" with scenarios {
@@ -181,7 +181,7 @@ test "one hole waits for the axis, and another for a center that a recut needs" 
 
     """
 
-  expect_answer("", job_of(holes), CommandResult { exit_code: 1, stdout })
+  expect_answer("", sheet_of(holes), CommandResult { exit_code: 1, stdout })
 }
 
 test "of two holes that are displaced together, only the one with metal to spare is recut"
@@ -223,7 +223,7 @@ test "of two holes that are displaced together, only the one with metal to spare
 
     """
 
-  expect_answer("", job_of(sound[..] + displaced), CommandResult { exit_code: 1, stdout })
+  expect_answer("", sheet_of(sound[..] + displaced), CommandResult { exit_code: 1, stdout })
 }
 
 test "a hole that has hardly been measured is told what's missing" with scenarios {
@@ -243,7 +243,7 @@ test "a hole that has hardly been measured is told what's missing" with scenario
 
     """
 
-  expect_answer("", job_of([a]), CommandResult { exit_code: 3, stdout })
+  expect_answer("", sheet_of([a]), CommandResult { exit_code: 3, stdout })
 }
 
 test "there's no plan for a row that only a mistyped diameter keeps from passing" with scenarios {
@@ -256,7 +256,7 @@ test "there's no plan for a row that only a mistyped diameter keeps from passing
 
     """
 
-  expect_answer("--plan", job_of(holes, fine_bar), CommandResult { exit_code: 3, stdout })
+  expect_answer("--plan", sheet_of(holes, fine_bar), CommandResult { exit_code: 3, stdout })
 }
 
 test "there's no plan to weld a hole that isn't oversize while a diameter is in doubt"
@@ -271,15 +271,16 @@ test "there's no plan to weld a hole that isn't oversize while a diameter is in 
 
     """
 
-  expect_answer("--plan", job_of([a, bore("B", 300), bore("C", 600), d], fine_bar), CommandResult {
-    exit_code: 3,
-    stdout,
-  })
+  expect_answer(
+    "--plan",
+    sheet_of([a, bore("B", 300), bore("C", 600), d], fine_bar),
+    CommandResult { exit_code: 3, stdout },
+  )
 }
 
 test "a misspelled line refuses the sheet" with scenarios {
   a = bore("A", 0).replace("diameter 80 0", "diamter 80 0")
   stderr = "bores: line 8: \"diamter\" isn't alignment, expansion, bar, hole, bush, temperature,"
     + " diameter or center\n"
-  expect_answer("", job_of([a, bore("B", 600)]), CommandResult { exit_code: 2, stderr })
+  expect_answer("", sheet_of([a, bore("B", 600)]), CommandResult { exit_code: 2, stderr })
 }

@@ -1,4 +1,3 @@
-import ./reader
 import ./samples { bore, job_of }
 
 // The hole's limits are 130.000 and 130.063, and its first diameter has this size.
@@ -7,7 +6,7 @@ fn hole_with(size: Str, bushes: Int = 0) -> Text {
 }
 
 fn mistyped_in(hole: Text) -> Text {
-  find_mistyped(reader.read(job_of([hole])).holes[0]).map(reading => "{reading.size}").join(" ")
+  find_mistyped(job_of([hole]).holes[0]).map(reading => "{reading.size}").join(" ")
 }
 
 test "a size exactly on either bound isn't mistyped" {
@@ -41,7 +40,7 @@ test "bushes don't move the bounds" {
 }
 
 test "without its mistyped diameter, a hole is as if that line were blank" {
-  typed = reader.read(job_of([hole_with(each("5.1193", "1300.30"), bushes: 1)]))
-  blank = reader.read(job_of([hole_with("1", bushes: 1).replace("diameter 10 0 1\n", "\n")]))
+  typed = job_of([hole_with(each("5.1193", "1300.30"), bushes: 1)])
+  blank = job_of([hole_with("1", bushes: 1).replace("diameter 10 0 1\n", "\n")])
   expect without_mistyped(typed.holes[0]) == blank.holes[0]
 }

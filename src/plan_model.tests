@@ -1,6 +1,7 @@
-// A slow model of --plan, from the ticket's words. It shares no arithmetic with the program, and
-// takes only the report's text from it. It's for sheets at 20 °C whose sizes and offsets are whole
-// micrometers, and whose positions are multiples of 5 mm, which is its unit along the row.
+// A slow model of --plan, from the rules in README.md and NOTES.md. It shares no arithmetic with
+// the program, and takes only the report's text from it. It's for sheets at 20 °C whose sizes and
+// offsets are whole micrometers, and whose positions are multiples of 5 mm, which is its unit along
+// the row.
 import ./inspection
 import ./report
 import ./sheet { Bar, Center, Hole, Sheet }
@@ -10,7 +11,7 @@ import ./wording { millimeters, plain }
 data Spot { hole: Int, z: i128, x: i128, y: i128 }
 data Fit { x: i128, x_slope: i128, y: i128, y_slope: i128, divisor: i128 }
 
-// `number` is the ticket's number for the step.
+// `number` is 1 to leave a hole, 2 to cut it, 3 to bush it and 4 to weld it.
 data Work { number: Int, bush: Int = 0, words: Text }
 
 fn spots_of(job: Sheet) -> List<Spot> {

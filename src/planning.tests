@@ -1,7 +1,6 @@
-import ./reader
 import ./samples { bore, job_of }
 
-fn row_with(holes: [Text]) -> Row { row_of(inspection.inspect(reader.read(job_of(holes))), 0.02) }
+fn row_with(holes: [Text]) -> Row { row_of(inspection.inspect(job_of(holes)), 0.02) }
 
 test "of two sets, the one with the first hole that the other lacks is tried first" {
   expect "{sets_of(0, 3)}" == "[[0, 1, 2], [0, 1], [0, 2], [0], [1, 2], [1], [2]]"

@@ -1,34 +1,28 @@
 import ./reader
-import ./samples { b_moved_to, inspect_with, sheet_with }
+import ./samples { b_moved_to, inspect_with, sheet_with, sized }
 import ./units { Millimeters }
 import ./wording { millimeters }
 
 fn for_b(changes: [(Int, Text)]) -> Remedy { for_b_of(4, changes) }
 
-// The changes that set B's four diameters.
-fn b_sized(sizes: [Str]) -> List<(Int, Text)> {
-  places = ["10 0", "10 90", "90 0", "90 90"]
-  [0, 1, 2, 3].map(at => (14 + at, "diameter {places[at]} {sizes[at]}"))
-}
-
-const rough: [Str; 4] = ["99.9", "99.9", "99.9", "99.9"]
+const rough = "99.9"
 
 test "a hole with metal to spare is recut" {
-  expect for_b(b_sized(rough)) == :recut(100)
-  expect for_b(b_sized(["100.02", "100.02", "100.05", "100.05"])) == :recut(100.05)
+  expect for_b(sized("B", rough)) == :recut(100)
+  expect for_b(sized("B", "100.02 100.02 100.05 100.05")) == :recut(100.05)
 }
 
 test "an oversize hole is built up" {
-  expect for_b(b_sized(["100.055", "100.055", "100.05", "100.05"])) == :oversize
+  expect for_b(sized("B", "100.055 100.055 100.05 100.05")) == :oversize
 }
 
 test "moving a hole takes twice the move out of it" {
-  expect for_b(b_sized(rough) + b_moved_to("0.077")) == :recut(100.054)
-  expect for_b(b_sized(rough) + b_moved_to("0.078")) == :too_far_off(100_056)
+  expect for_b(sized("B", rough) + b_moved_to("0.077")) == :recut(100.054)
+  expect for_b(sized("B", rough) + b_moved_to("0.078")) == :too_far_off(100_056)
 }
 
 test "one reading doesn't send a hole to be welded" {
-  moved = b_sized(rough) + b_moved_to("0.07")
+  moved = sized("B", rough) + b_moved_to("0.07")
   expect for_b(moved + [(19, "center 50 0.7 0")]) == :check_stock([19])
   expect for_b(moved + [(15, "diameter 10 90 99.915")]) == :check_stock([15])
 }
@@ -41,7 +35,7 @@ fn for_b_of(holes: Int, changes: [(Int, Text)]) -> Remedy {
 }
 
 test "a slip that drags the axis of two holes doesn't send its own hole to be welded" {
-  askew = b_sized(rough) + [(18, "center 10 -0.06 0"), (20, "center 90 0.06 0")]
+  askew = sized("B", rough) + [(18, "center 10 -0.06 0"), (20, "center 90 0.06 0")]
   expect for_b_of(2, askew) is :recut(_)
   expect for_b_of(2, askew + [(19, "center 50 0 0.9")]) == :check_stock([19])
 
@@ -64,7 +58,7 @@ test "no slip in a hole that has the metal to be recut sends it to be welded" (
   slip: (Slip, Slip),
 ) {
   set_time_limit(120s)
-  var changes = b_sized(["99", "99", "99", "99"])
+  var changes = sized("B", "99")
   misread = each(0..3)
   for at in 0..3 {
     (x, y) = if at == misread { slip } else { (shift + tilt * (at - 1), Millimeters(0)) }
@@ -75,7 +69,7 @@ test "no slip in a hole that has the metal to be recut sends it to be welded" (
 }
 
 test "another hole's center decides the cut once a repeat bears it out" {
-  moved = b_sized(rough) + b_moved_to("0.078")
+  moved = sized("B", rough) + b_moved_to("0.078")
   expect for_b(moved + [(9, "center 10 0.02 0")]) == :check_spare([9])
   expect for_b(moved + [(9, "center 10 0.02 0\ncenter 10 0.02 0")]) is :recut(_)
 }
@@ -92,7 +86,7 @@ test "whatever one center of another hole reads, a cut that's advised is the rig
   spare = each(-1, 0)
   size = millimeters(100_054 - 2 * displacement - spare)
   (line, depth) = each((9, 10), (10, 50), (11, 90), (27, 10), (28, 50), (29, 90))
-  changes = b_sized([size, size, size, size]) + b_moved_to(millimeters(displacement))
+  changes = sized("B", size) + b_moved_to(millimeters(displacement))
 
   // A small slip stays in the axis, and a large one is doubted.
   x = millimeters(slip * each(1, 20))
@@ -109,14 +103,13 @@ const askew_near_middle: List<(Int, Text)> = [
 ]
 
 test "an askew hole isn't recut if it wouldn't clean up at a diameter beyond its centers" {
-  askew = b_sized(rough) + askew_near_middle
+  askew = sized("B", rough) + askew_near_middle
   expect for_b(askew) == :needs_centers([10, 90])
   expect for_b(askew + [(19, "center 10 -0.094 0\ncenter 90 0.094 0")]) == :too_far_off(100_088)
 }
 
 test "a hole with metal to spare is recut without centers as far out as its diameters" {
-  expect for_b(b_sized(["99.865", "99.865", "99.865", "99.865"]) + askew_near_middle)
-    == :recut(100.054)
+  expect for_b(sized("B", "99.865") + askew_near_middle) == :recut(100.054)
 }
 
 type Inset = Int where 0 <= it <= 33
@@ -130,7 +123,7 @@ test "a recut on the axis reaches the wall at every diameter, wherever the cente
 ) {
   set_time_limit(120s)
   tilt = each(-3..=3)  // In micrometers for each millimeter.
-  var changes = b_sized(["99.7", "99.7", "99.7", "99.7"]) + [(20, "")]
+  var changes = sized("B", "99.7") + [(20, "")]
   for at, depth in [insets.0, 100 - insets.1] {
     x = Millimeters.units(1000 * (shift + tilt * (depth - 50)))
     changes.push((18 + at, "center {depth} {x} 0"))
@@ -147,7 +140,7 @@ test "a recut on the axis reaches the wall at every diameter, wherever the cente
 test "a hole isn't recut while a reading is in doubt or missing" {
   change: (Int, Text) =
     each((14, "diameter 10 0 100.9"), (14, "diameter 10 0 99"), (14, ""), (19, "center 50 1 0"))
-  expect for_b(b_sized(rough) + [change]) == :measure_first
+  expect for_b(sized("B", rough) + [change]) == :measure_first
 }
 
 test "one mistyped temperature neither condemns a good hole nor passes a bad one" {
@@ -158,7 +151,7 @@ test "one mistyped temperature neither condemns a good hole nor passes a bad one
     inspect_with([(13, each("temperature part=72 gauge=20", "temperature part=20 gauge=72"))])
   expect own_remedy(doubted.holes[1]) == :measure_first and advise_row(doubted)[1] is none
 
-  large = b_sized(["100.09", "100.09", "100.09", "100.09"])
+  large = sized("B", "100.09")
   expect for_b(large + [(13, "temperature part=27 gauge=20")]) == :oversize
   expect inspect_with(large + [(13, "temperature part=72 gauge=20")]).verdict() == :recheck
 }

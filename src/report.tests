@@ -1,4 +1,4 @@
-import ./samples { b_moved_to, inspect_with }
+import ./samples { b_moved_to, inspect_with, sized, sound_holes }
 
 // Returns the lines of one section, without their indent.
 fn lines_under(title: Str, changes: [(Int, Text)]) -> List<Text> {
@@ -75,13 +75,8 @@ test "a hole within its limits can still be too far off to save" {
     == ["B: boring it on the axis takes it to 100.160, and the max is 100.054"]
 }
 
-// The changes that give this size to four diameters, from this line on.
-fn sized(line: Int, size: Str) -> List<(Int, Text)> {
-  List.filled_by(4, at => (line + at, "diameter {10 + at / 2 * 80} {at % 2 * 90} {size}"))
-}
-
 test "a recut gives its sizes and its center" {
-  small = sized(14, "99.905")
+  small = sized("B", "99.905")
   expect lines_under("Can be recut", small)
     == ["B: to between 100.000 and 100.054, on its present center"]
   expect lines_under("Can be recut", small + b_moved_to("0.07")) == [
@@ -92,7 +87,7 @@ test "a recut gives its sizes and its center" {
 }
 
 test "a recut that may not clean up waits for a center at the outermost diameter" {
-  changes = sized(14, "99.905") + [(20, "center 70 0.07 0")]
+  changes = sized("B", "99.905") + [(20, "center 70 0.07 0")]
   expect lines_under("Not measured yet", b_moved_to("0.07") + changes)
     == ["B: a center at depth 90, to see if a recut would clean up there"]
   expect lines_under("Can be recut", b_moved_to("0.07") + changes).is_empty()
@@ -138,7 +133,7 @@ test "a cleared hole that's oversize has still lost too much metal" {
 
 test "a cleared hole gets no line about having enough metal to recut" {
   // At 98.905, A is so small that only the slip would take it over its max.
-  expect about_a("Measure again", sized(5, "98.905"))
+  expect about_a("Measure again", sized("A", "98.905"))
     == ["A: the center at depth 10 of A (line 9): without it, A wouldn't be out of line"]
 }
 
@@ -175,9 +170,9 @@ test "a doubtful temperature comes before a hole's centers, and in place of its 
 test "a hole with a doubtful temperature is told what's missing, and nothing about its metal" {
   // With a sound temperature, these ask for a center for a recut, a diameter, and welding.
   hole = each(
-    sized(14, "99.905") + [(20, "center 70 0.07 0")],
-    sized(14, "99.905") + [(15, "diameter 10 90 100.2")],
-    sized(14, "100.2"),
+    sized("B", "99.905") + [(20, "center 70 0.07 0")],
+    sized("B", "99.905") + [(15, "diameter 10 90 100.2")],
+    sized("B", "100.2"),
   )
   changes = b_moved_to("0.07") + hole + [(13, "temperature part=20 gauge=40.01")]
   expect lines_under("Out of tolerance", changes).all(line => line.starts_with("B: out of line"))
@@ -202,7 +197,7 @@ test "the axis that's given for a recut is the one that the sound holes are on" 
 ) {
   set_time_limit(120s)
   displaced = each(0..4)
-  var changes = sized(5 + 9 * displaced, "99")
+  var changes = sized(sound_holes[displaced], "99")
   for at in 0..12 {
     (hole, depth) = (at / 3, 10 + at % 3 * 40)
     x = shift.0 + tilt.0 * (500 * hole + depth) + if hole == displaced { displacement } else { 0 }
@@ -221,7 +216,7 @@ test "the axis that's given for a recut is the one that the sound holes are on" 
 test "a recut on an axis that the hole itself is part of gives that axis too" {
   askew: List<(Int, Text)> = [(18, "center 10 -0.06 0"), (20, "center 90 0.06 0")]
   no_other_holes = List.filled_by(18, at => (21 + at, Text("")))
-  expect lines_under("Can be recut", sized(14, "99.9") + askew + no_other_holes) == [
+  expect lines_under("Can be recut", sized("B", "99.9") + askew + no_other_holes) == [
     "B: to between 100.026 and 100.054, on the axis of A and B, from x=0.003 y=0.000 at 500 to x=0.004 y=0.000 at 600",
   ]
 }

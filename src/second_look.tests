@@ -1,9 +1,8 @@
-import ./reader
 import ./samples { bore, job_of }
 
 // Returns the costly lines of each hole, for the plan that's best.
 fn lines_in(holes: [Text]) -> Text {
-  inspected = inspection.inspect(reader.read(job_of(holes)))
+  inspected = inspection.inspect(job_of(holes))
   row = planning.row_of(inspected, 0.02)
   plan = row.best_plan()
   "{List.filled_by(holes.size, hole => costly_lines(hole, inspected.holes[hole], row, plan))}"
@@ -37,7 +36,7 @@ test "diameters and centers are listed together, in the sheet's order" {
 
 test "a center is listed under its own hole if it moves the axis away from another" {
   tilted = bore("A", 0, "128").replace("center 10 0 0", "center 10 0.1 0")
-  inspected = inspection.inspect(reader.read(job_of([tilted, bore("B", 500, bushes: 2)])))
+  inspected = inspection.inspect(job_of([tilted, bore("B", 500, bushes: 2)]))
   row = planning.row_of(inspected, 0.02)
   plan = Plan { ..row.best_plan(), reference: [0] }
   expect costly_lines(0, inspected.holes[0], row, plan) == [10]
@@ -47,14 +46,14 @@ test "a center is listed under its own hole if it moves the axis away from anoth
 test "the axis stays as it is if only one depth is left" {
   // A level axis through either of A's centers would let B be left.
   tilted = bore("A", 0, "128").replace("center 45 0 0\n", "").replace("80 0 0", "80 0.02 0")
-  inspected = inspection.inspect(reader.read(job_of([tilted, bore("B", 500, bushes: 2)])))
+  inspected = inspection.inspect(job_of([tilted, bore("B", 500, bushes: 2)]))
   row = planning.row_of(inspected, 0.02)
   expect costly_lines(0, inspected.holes[0], row, Plan { ..row.best_plan(), reference: [0] }) == []
 }
 
 test "a cut or a bush needs centers at the outermost diameters" {
   hole = bore("A", 0).replace("diameter 10", "diameter 5").replace("diameter 80", "diameter 85")
-  findings = inspection.inspect(reader.read(job_of([hole]))).holes[0]
+  findings = inspection.inspect(job_of([hole])).holes[0]
   expect centers_needed(findings, each(Step.cut(130), Step.bush(0, 131))) == [5, 85]
   expect centers_needed(findings, each(Step.leave, Step.weld(1))) == []
 }

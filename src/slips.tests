@@ -1,39 +1,19 @@
 // Whole reports on rows that have a misread center or temperature, and often another trouble too.
-import ./inspection
-import ./reader
-import ./report
-
-// A hole with a center at depths 10, 45 and 80 takes 9 lines, so A's centers are on lines 9 to 11.
-fn hole(
-  name: Str,
-  at: Int,
-  centers: [Str],
-  size: Str = "130.030",
-  heat: Str = "part=20 gauge=20",
-) -> Text {
-  var text = "hole {name} at={at} length=90 min=130.000 max=130.063 taper=0.025 ovality=0.020\n"
-  text.add("temperature {heat}\n")
-  for place in ["10 0", "10 90", "80 0", "80 90"] { text.add("diameter {place} {size}\n") }
-  for center in centers { text.add("center {center}\n") }
-  text
-}
-
-fn report_on(holes: [Text]) -> Text {
-  job = reader.read("alignment 0.030\nexpansion part=11.7 gauge=11.5\n" + holes.join(""))
-  report.write(inspection.inspect(job)).trim_suffix("\n")
-}
-
-const sound: [Str; 3] = ["10 0 0", "45 0 0", "80 0 0"]
-const displaced: [Str; 3] = ["10 0 0.150", "45 0 0.150", "80 0 0.150"]
+import ./samples { bore, job_without_bar, report_on }
 
 // A and B are sound, C has these centers, and D is displaced.
 fn beside_displaced(centers: [Str]) -> List<Text> {
-  [hole("A", 0, sound), hole("B", 260, sound), hole("C", 900, centers), hole("D", 1160, displaced)]
+  [
+    bore("A", 0),
+    bore("B", 260),
+    bore("C", 900, centers: centers),
+    bore("D", 1160, center: "0 0.150"),
+  ]
 }
 
 test "a slip beside a displaced hole is measured again" {
   holes = beside_displaced(["10 0 0", "45 0.300 0", "80 0 0"])
-  expect report_on(holes) == """
+  expect report_on(job_without_bar(holes)) == """
     RECHECK: 2 passed, 0 failed, 2 to recheck
 
     Hole  Verdict  Smallest  Largest  Taper  Ovality  Off axis
@@ -51,12 +31,13 @@ test "a slip beside a displaced hole is measured again" {
 
     Waiting on other holes
       D: off the common axis, which may have been pulled away by C
+
     """
 }
 
 test "with the slip taken out, the displaced hole fails" {
   holes = beside_displaced(["10 0 0", "80 0 0"])
-  expect report_on(holes) == """
+  expect report_on(job_without_bar(holes)) == """
     FAIL: 2 passed, 1 failed, 1 to recheck
 
     Hole  Verdict  Smallest  Largest  Taper  Ovality  Off axis
@@ -77,12 +58,13 @@ test "with the slip taken out, the displaced hole fails" {
 
     Waiting on other holes
       C: off the common axis, which may have been pulled away by D
+
     """
 }
 
 test "a repeat that disagrees leaves the doubt standing" {
   holes = beside_displaced(["10 0 0", "45 0.300 0", "45 0 0", "80 0 0"])
-  expect report_on(holes) == """
+  expect report_on(job_without_bar(holes)) == """
     RECHECK: 2 passed, 0 failed, 2 to recheck
 
     Hole  Verdict  Smallest  Largest  Taper  Ovality  Off axis
@@ -100,12 +82,13 @@ test "a repeat that disagrees leaves the doubt standing" {
 
     Waiting on other holes
       D: off the common axis, which may have been pulled away by C
+
     """
 }
 
 test "a repeat that agrees settles the doubt" {
   holes = beside_displaced(["10 0 0", "45 0.300 0", "45 0.302 0", "80 0 0"])
-  expect report_on(holes) == """
+  expect report_on(job_without_bar(holes)) == """
     FAIL: 2 passed, 1 failed, 1 to recheck
 
     Hole  Verdict  Smallest  Largest  Taper  Ovality  Off axis
@@ -127,16 +110,17 @@ test "a repeat that agrees settles the doubt" {
 
     Waiting on other holes
       D: off the common axis, which may have been pulled away by C
+
     """
 }
 
 test "two sound holes with a slip each are both measured again" {
   holes = [
-    hole("A", 0, ["10 0.300 0", "45 0 0", "80 0 0"]),
-    hole("B", 600, ["10 0 0", "45 0 0", "80 0 0.300"]),
+    bore("A", 0, centers: ["10 0.300 0", "45 0 0", "80 0 0"]),
+    bore("B", 600, centers: ["10 0 0", "45 0 0", "80 0 0.300"]),
   ]
 
-  expect report_on(holes) == """
+  expect report_on(job_without_bar(holes)) == """
     RECHECK: 0 passed, 0 failed, 2 to recheck
 
     Hole  Verdict  Smallest  Largest  Taper  Ovality  Off axis
@@ -150,17 +134,18 @@ test "two sound holes with a slip each are both measured again" {
       B: the center at depth 80 of B (line 20): without it, B wouldn't be out of line
       Add each new reading as another line. If it bears out a fault, the hole fails. If it shows
       that the old reading was a slip, take that line out yourself, as the checker never will.
+
     """
 }
 
 test "a hole can be cleared by the centers of other holes" {
   holes = [
-    hole("A", 0, ["10 3 0", "45 0 0", "80 0 0"]),
-    hole("B", 500, sound),
-    hole("C", 1000, ["10 0 2", "45 0 0", "80 0 0"]),
+    bore("A", 0, centers: ["10 3 0", "45 0 0", "80 0 0"]),
+    bore("B", 500),
+    bore("C", 1000, centers: ["10 0 2", "45 0 0", "80 0 0"]),
   ]
 
-  expect report_on(holes) == """
+  expect report_on(job_without_bar(holes)) == """
     RECHECK: 0 passed, 0 failed, 3 to recheck
 
     Hole  Verdict  Smallest  Largest  Taper  Ovality  Off axis
@@ -177,17 +162,18 @@ test "a hole can be cleared by the centers of other holes" {
       C: the center at depth 10 of C (line 27): without it, C wouldn't be out of line
       Add each new reading as another line. If it bears out a fault, the hole fails. If it shows
       that the old reading was a slip, take that line out yourself, as the checker never will.
+
     """
 }
 
 test "a cleared hole still fails on its diameters, and isn't recut yet" {
   holes = [
-    hole("A", 0, ["10 0.300 0", "45 0 0", "80 0 0"], size: "129.000"),
-    hole("B", 500, displaced),
-    hole("C", 1000, sound),
+    bore("A", 0, "129.000", centers: ["10 0.300 0", "45 0 0", "80 0 0"]),
+    bore("B", 500, center: "0 0.150"),
+    bore("C", 1000),
   ]
 
-  expect report_on(holes) == """
+  expect report_on(job_without_bar(holes)) == """
     FAIL: 0 passed, 1 failed, 2 to recheck
 
     Hole  Verdict  Smallest  Largest  Taper  Ovality  Off axis
@@ -208,17 +194,18 @@ test "a cleared hole still fails on its diameters, and isn't recut yet" {
     Waiting on other holes
       B: off the common axis, which may have been pulled away by A
       C: off the common axis, which may have been pulled away by A
+
     """
 }
 
 test "a displaced hole fails once the center that would clear it is borne out" {
   holes = [
-    hole("A", 0, ["10 -0.003 0", "45 -0.003 0", "80 0 0"]),
-    hole("B", 500, ["10 0.150 0", "10 0.158 0", "45 0.153 0", "80 0.144 0"]),
-    hole("C", 1000, ["10 0.006 0", "45 -0.006 0", "80 -0.006 0"]),
+    bore("A", 0, centers: ["10 -0.003 0", "45 -0.003 0", "80 0 0"]),
+    bore("B", 500, centers: ["10 0.150 0", "10 0.158 0", "45 0.153 0", "80 0.144 0"]),
+    bore("C", 1000, centers: ["10 0.006 0", "45 -0.006 0", "80 -0.006 0"]),
   ]
 
-  expect report_on(holes) == """
+  expect report_on(job_without_bar(holes)) == """
     FAIL: 0 passed, 1 failed, 2 to recheck
 
     Hole  Verdict  Smallest  Largest  Taper  Ovality  Off axis
@@ -240,18 +227,19 @@ test "a displaced hole fails once the center that would clear it is borne out" {
     Waiting on other holes
       A: off the common axis, which may have been pulled away by B
       C: off the common axis, which may have been pulled away by B
+
     """
 }
 
 test "a slip in a row that only lines up with that center is measured again" {
   holes = [
-    hole("A", 0, ["10 0.015 0", "45 0.020 0", "80 0.020 0"]),
-    hole("B", 260, ["10 0.020 0", "45 0.300 0", "80 -0.020 0"]),
-    hole("C", 900, ["10 0.005 0", "45 0.020 0", "80 0.000 0"]),
-    hole("D", 1160, ["10 0.015 0", "45 -0.005 0", "80 -0.020 0"]),
+    bore("A", 0, centers: ["10 0.015 0", "45 0.020 0", "80 0.020 0"]),
+    bore("B", 260, centers: ["10 0.020 0", "45 0.300 0", "80 -0.020 0"]),
+    bore("C", 900, centers: ["10 0.005 0", "45 0.020 0", "80 0.000 0"]),
+    bore("D", 1160, centers: ["10 0.015 0", "45 -0.005 0", "80 -0.020 0"]),
   ]
 
-  expect report_on(holes) == """
+  expect report_on(job_without_bar(holes)) == """
     RECHECK: 2 passed, 0 failed, 2 to recheck
 
     Hole  Verdict  Smallest  Largest  Taper  Ovality  Off axis
@@ -269,18 +257,19 @@ test "a slip in a row that only lines up with that center is measured again" {
 
     Waiting on other holes
       A: off the common axis, which may have been pulled away by B
+
     """
 }
 
 test "each center that may have been misread is named, unless it's borne out" {
   holes = [
-    hole("A", 0, ["10 0.005 0", "45 -0.005 0", "80 0.000 0"]),
-    hole("B", 260, ["10 0.015 0", "45 0.005 0", "80 0.010 0"]),
-    hole("C", 900, ["10 0.000 0", "45 0.010 0", "80 -0.005 0"]),
-    hole("D", 1160, ["10 0.055 0", "45 0.055 0", "80 0.055 0", "80 0.055 0"]),
+    bore("A", 0, centers: ["10 0.005 0", "45 -0.005 0", "80 0.000 0"]),
+    bore("B", 260, centers: ["10 0.015 0", "45 0.005 0", "80 0.010 0"]),
+    bore("C", 900, centers: ["10 0.000 0", "45 0.010 0", "80 -0.005 0"]),
+    bore("D", 1160, centers: ["10 0.055 0", "45 0.055 0", "80 0.055 0", "80 0.055 0"]),
   ]
 
-  expect report_on(holes) == """
+  expect report_on(job_without_bar(holes)) == """
     RECHECK: 3 passed, 0 failed, 1 to recheck
 
     Hole  Verdict  Smallest  Largest  Taper  Ovality  Off axis
@@ -297,19 +286,18 @@ test "each center that may have been misread is named, unless it's borne out" {
       C: the center at depth 45 of D (line 37): if it was misread, the row may be in line
       Add each new reading as another line. If it bears out a fault, the hole fails. If it shows
       that the old reading was a slip, take that line out yourself, as the checker never will.
+
     """
 }
 
-const moved_in_x: [Str; 3] = ["10 0.150 0", "45 0.150 0", "80 0.150 0"]
-
 test "a hole isn't recut on its present center while another hole has a center in doubt" {
   holes = [
-    hole("A", 0, ["10 0 0", "45 -0.300 0", "80 0 0"]),
-    hole("B", 500, sound),
-    hole("C", 1000, moved_in_x, size: "129.600"),
+    bore("A", 0, centers: ["10 0 0", "45 -0.300 0", "80 0 0"]),
+    bore("B", 500),
+    bore("C", 1000, "129.600", center: "0.150 0"),
   ]
 
-  expect report_on(holes) == """
+  expect report_on(job_without_bar(holes)) == """
     FAIL: 1 passed, 1 failed, 1 to recheck
 
     Hole  Verdict  Smallest  Largest  Taper  Ovality  Off axis
@@ -329,18 +317,19 @@ test "a hole isn't recut on its present center while another hole has a center i
 
     Waiting on other holes
       C: no advice on cutting it while there's a doubt about A
+
     """
 }
 
 test "another hole's center doesn't turn a recut into welding" {
   holes = [
-    hole("A", 0, sound),
-    hole("B", 260, sound),
-    hole("C", 900, ["10 0 0", "45 0 0", "80 -0.035 0"]),
-    hole("D", 1160, moved_in_x, size: "129.750"),
+    bore("A", 0),
+    bore("B", 260),
+    bore("C", 900, centers: ["10 0 0", "45 0 0", "80 -0.035 0"]),
+    bore("D", 1160, "129.750", center: "0.150 0"),
   ]
 
-  expect report_on(holes) == """
+  expect report_on(job_without_bar(holes)) == """
     FAIL: 2 passed, 1 failed, 1 to recheck
 
     Hole  Verdict  Smallest  Largest  Taper  Ovality  Off axis
@@ -364,18 +353,19 @@ test "another hole's center doesn't turn a recut into welding" {
 
     Waiting on other holes
       C: off the common axis, which may have been pulled away by D
+
     """
 }
 
 test "another hole's center doesn't turn welding into a recut" {
   holes = [
-    hole("A", 0, sound),
-    hole("B", 260, sound),
-    hole("C", 900, ["10 0 0", "45 0 0", "80 0.035 0"]),
-    hole("D", 1160, moved_in_x, size: "129.780"),
+    bore("A", 0),
+    bore("B", 260),
+    bore("C", 900, centers: ["10 0 0", "45 0 0", "80 0.035 0"]),
+    bore("D", 1160, "129.780", center: "0.150 0"),
   ]
 
-  expect report_on(holes) == """
+  expect report_on(job_without_bar(holes)) == """
     FAIL: 2 passed, 1 failed, 1 to recheck
 
     Hole  Verdict  Smallest  Largest  Taper  Ovality  Off axis
@@ -399,17 +389,18 @@ test "another hole's center doesn't turn welding into a recut" {
 
     Waiting on other holes
       C: off the common axis, which may have been pulled away by D
+
     """
 }
 
 test "a mistyped temperature neither condemns a good hole nor passes a bad one" {
   holes = [
-    hole("A", 0, sound, size: "130.039", heat: "part=72 gauge=21"),
-    hole("B", 500, sound, size: "130.120", heat: "part=72 gauge=21"),
-    hole("C", 1000, sound, heat: "part=27.5 gauge=72"),
+    bore("A", 0, "130.039", heat: "part=72 gauge=21"),
+    bore("B", 500, "130.120", heat: "part=72 gauge=21"),
+    bore("C", 1000, heat: "part=27.5 gauge=72"),
   ]
 
-  expect report_on(holes) == """
+  expect report_on(job_without_bar(holes)) == """
     RECHECK: 0 passed, 0 failed, 3 to recheck
 
     Hole  Verdict  Smallest  Largest  Taper  Ovality  Off axis
@@ -425,24 +416,19 @@ test "a mistyped temperature neither condemns a good hole nor passes a bad one" 
       C: the part and gauge temperatures (line 22) are 44.5 °C apart
       Add each new reading as another line. If it bears out a fault, the hole fails. If it shows
       that the old reading was a slip, take that line out yourself, as the checker never will.
+
     """
 }
 
 test "temperatures that are far apart are believed if another line of the hole agrees" {
   holes = [
-    hole("A", 0, sound, size: "130.060", heat: "part=40 gauge=20"),
-    hole("B", 260, sound, size: "130.080", heat: "part=55 gauge=21\ntemperature part=52 gauge=20"),
-    hole(
-      "C",
-      900,
-      sound,
-      size: "130.080",
-      heat: "part=55.5 gauge=21\ntemperature part=52 gauge=20",
-    ),
-    hole("D", 1160, moved_in_x, size: "129.700", heat: "part=72 gauge=21"),
+    bore("A", 0, "130.060", heat: "part=40 gauge=20"),
+    bore("B", 260, "130.080", heat: "part=55 gauge=21\ntemperature part=52 gauge=20"),
+    bore("C", 900, "130.080", heat: "part=55.5 gauge=21\ntemperature part=52 gauge=20"),
+    bore("D", 1160, "129.700", center: "0.150 0", heat: "part=72 gauge=21"),
   ]
 
-  expect report_on(holes) == """
+  expect report_on(job_without_bar(holes)) == """
     FAIL: 2 passed, 1 failed, 1 to recheck
 
     Hole  Verdict  Smallest  Largest  Taper  Ovality  Off axis
@@ -467,18 +453,19 @@ test "temperatures that are far apart are believed if another line of the hole a
 
     Waiting on other holes
       C: off the common axis, which may have been pulled away by D
+
     """
 }
 
 test "a recut on other holes' axis gives that axis at the hole's faces" {
   holes = [
-    hole("A", 0, ["10 0.1010 -0.052", "45 0.1045 -0.059", "80 0.1080 -0.066"]),
-    hole("B", 260, ["10 0.1270 -0.104", "45 0.1305 -0.111", "80 0.1340 -0.118"]),
-    hole("C", 900, ["10 0.1910 0.068", "45 0.1945 0.061", "80 0.1980 0.054"], size: "129.300"),
-    hole("D", 1160, ["10 0.2170 -0.284", "45 0.2205 -0.291", "80 0.2240 -0.298"]),
+    bore("A", 0, centers: ["10 0.1010 -0.052", "45 0.1045 -0.059", "80 0.1080 -0.066"]),
+    bore("B", 260, centers: ["10 0.1270 -0.104", "45 0.1305 -0.111", "80 0.1340 -0.118"]),
+    bore("C", 900, "129.300", centers: ["10 0.1910 0.068", "45 0.1945 0.061", "80 0.1980 0.054"]),
+    bore("D", 1160, centers: ["10 0.2170 -0.284", "45 0.2205 -0.291", "80 0.2240 -0.298"]),
   ]
 
-  expect report_on(holes) == """
+  expect report_on(job_without_bar(holes)) == """
     FAIL: 1 passed, 1 failed, 2 to recheck
 
     Hole  Verdict  Smallest  Largest  Taper  Ovality  Off axis
@@ -501,5 +488,6 @@ test "a recut on other holes' axis gives that axis at the hole's faces" {
     Waiting on other holes
       B: off the common axis, which may have been pulled away by C
       D: off the common axis, which may have been pulled away by C
+
     """
 }

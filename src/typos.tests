@@ -1,41 +1,13 @@
 // Whole reports and plans for sheets that have mistyped diameters.
-import ./inspection
-import ./proposal
-import ./reader
-import ./report
-import ./samples { job_of }
-
-// The sizes are at depths 10 and 80, each at 0° and 90°. `repeats` are any further diameters.
-fn hole(name: Str, at: Int, sizes: Str, repeats: [Str] = [], part: Int = 20) -> Text {
-  var text = "hole {name} at={at} length=90 min=130.000 max=130.063 taper=0.025 ovality=0.020\n"
-  text.add("temperature part={part} gauge=20\n")
-  for index, size in sizes.words().list() {
-    text.add("diameter {10 + index / 2 * 70} {index % 2 * 90} {size}\n")
-  }
-
-  for repeat in repeats { text.add("diameter {repeat}\n") }
-  for depth in [10, 45, 80] { text.add("center {depth} 0.000 0.000\n") }
-  text
-}
+import ./samples { bore, job_of, job_without_bar, plan_for, report_on }
 
 const sound = "130.030 130.034 130.028 130.031"
 const rough = "129.840 129.846 129.838 129.843"
-
-fn report_on(holes: [Text]) -> Text {
-  job = reader.read("alignment 0.030\nexpansion part=11.7 gauge=11.5\n" + holes.join(""))
-  report.write(inspection.inspect(job)).trim_suffix("\n")
-}
-
-fn plan_for(holes: [Text]) -> Text {
-  job = reader.read(job_of(holes, "front=-150 back=850 skim=0.020"))
-  bar = job.bar else panic("every job has a bar")
-  inspected = inspection.inspect(job)
-  proposal.propose(inspected, bar).write(inspected, bar).trim_suffix("\n")
-}
+const short_bar = "front=-150 back=850 skim=0.020"
 
 test "a misplaced decimal point doesn't hide the hole's real figures" {
-  holes = [hole("A", 0, "130.030 13.034 130.028 130.031"), hole("B", 600, sound)]
-  expect report_on(holes) == """
+  holes = [bore("A", 0, "130.030 13.034 130.028 130.031"), bore("B", 600, sound)]
+  expect report_on(job_without_bar(holes)) == """
     RECHECK: 1 passed, 0 failed, 1 to recheck
 
     Hole  Verdict  Smallest  Largest  Taper  Ovality  Off axis
@@ -49,12 +21,13 @@ test "a misplaced decimal point doesn't hide the hole's real figures" {
 
     Left out as mistyped
       A: 13.034 at depth 10, 90° (line 6)
+
     """
 }
 
 test "two mistyped diameters don't fail a hole" {
-  holes = [hole("A", 0, sound), hole("B", 600, "1300.30 130.034 130.028 1300.31")]
-  expect report_on(holes) == """
+  holes = [bore("A", 0, sound), bore("B", 600, "1300.30 130.034 130.028 1300.31")]
+  expect report_on(job_without_bar(holes)) == """
     RECHECK: 1 passed, 0 failed, 1 to recheck
 
     Hole  Verdict  Smallest  Largest  Taper  Ovality  Off axis
@@ -70,16 +43,17 @@ test "two mistyped diameters don't fail a hole" {
     Left out as mistyped
       B: 1300.300 at depth 10, 0° (line 14)
       B: 1300.310 at depth 80, 90° (line 17)
+
     """
 }
 
 test "a hole in inches isn't recut, and a doubtful temperature hides no mistyped diameter" {
   holes = [
-    hole("A", 0, "5.1193 5.1194 5.1192 5.1193"),
-    hole("B", 600, "130.030 130.034 1300.28 130.031", part: 48),
+    bore("A", 0, "5.1193 5.1194 5.1192 5.1193"),
+    bore("B", 600, "130.030 130.034 1300.28 130.031", heat: "part=48 gauge=20"),
   ]
 
-  expect report_on(holes) == """
+  expect report_on(job_without_bar(holes)) == """
     RECHECK: 0 passed, 0 failed, 2 to recheck
 
     Hole  Verdict  Smallest  Largest  Taper  Ovality  Off axis
@@ -109,12 +83,16 @@ test "a hole in inches isn't recut, and a doubtful temperature hides no mistyped
       A: 5.119 at depth 80, 0° (line 7)
       A: 5.119 at depth 80, 90° (line 8)
       B: 1299.854 at depth 80, 0° (line 16)
+
     """
 }
 
 test "a hole fails, and is recut, on its other diameters" {
-  holes = [hole("A", 0, "129.840 129.846 1298.38 129.843", ["80 0 129.838"]), hole("B", 600, sound)]
-  expect report_on(holes) == """
+  holes = [
+    bore("A", 0, "129.840 129.846 1298.38 129.843", more_diameters: ["80 0 129.838"]),
+    bore("B", 600, sound),
+  ]
+  expect report_on(job_without_bar(holes)) == """
     FAIL: 1 passed, 1 failed, 0 to recheck
 
     Hole  Verdict  Smallest  Largest  Taper  Ovality  Off axis
@@ -131,18 +109,19 @@ test "a hole fails, and is recut, on its other diameters" {
 
     Left out as mistyped
       A: 1298.380 at depth 80, 0° (line 7)
+
     """
 }
 
 test "a size on a bound is still taken for a reading" {
   holes = [
-    hole("A", 0, "26.000 130.034 130.028 130.031"),
-    hole("B", 200, "26.001 130.049 130.043 130.046", part: 26),
-    hole("C", 400, "130.030 130.034 130.028 650.315"),
-    hole("D", 600, "130.030 130.034 130.028 650.316"),
+    bore("A", 0, "26.000 130.034 130.028 130.031"),
+    bore("B", 200, "26.001 130.049 130.043 130.046", heat: "part=26 gauge=20"),
+    bore("C", 400, "130.030 130.034 130.028 650.315"),
+    bore("D", 600, "130.030 130.034 130.028 650.316"),
   ]
 
-  expect report_on(holes) == """
+  expect report_on(job_without_bar(holes)) == """
     RECHECK: 0 passed, 0 failed, 4 to recheck
 
     Hole  Verdict  Smallest  Largest    Taper  Ovality  Off axis
@@ -166,12 +145,13 @@ test "a size on a bound is still taken for a reading" {
     Left out as mistyped
       B: 25.999 at depth 10, 0° (line 14)
       D: 650.316 at depth 80, 90° (line 35)
+
     """
 }
 
 test "a plan asks for the places that have only a mistyped diameter" {
-  holes = [hole("A", 0, rough), hole("B", 600, "1298.40 129.846 129.838 1298.43")]
-  expect plan_for(holes) == """
+  holes = [bore("A", 0, rough), bore("B", 600, "1298.40 129.846 129.838 1298.43")]
+  expect plan_for(job_of(holes, short_bar)) == """
     NO PLAN: measure first
 
       B: the diameter at depth 10, 0°
@@ -180,12 +160,14 @@ test "a plan asks for the places that have only a mistyped diameter" {
     Left out as mistyped
       B: 1298.400 at depth 10, 0° (line 15)
       B: 1298.430 at depth 80, 90° (line 18)
+
     """
 }
 
 test "a plan works from the other diameters" {
-  b = hole("B", 600, "1298.40 129.846 129.838 1298.43", ["10 0 129.840", "80 90 129.843"])
-  expect plan_for([hole("A", 0, rough), b]) == """
+  repeats: List<Str> = ["10 0 129.840", "80 90 129.843"]
+  b = bore("B", 600, "1298.40 129.846 129.838 1298.43", more_diameters: repeats)
+  expect plan_for(job_of([bore("A", 0, rough), b], short_bar)) == """
     PLAN: 0 to leave, 2 to cut, 0 to bush, 0 to weld
 
     Set the bar to x=0.000 y=0.000 at -150 and x=0.000 y=0.000 at 850.
@@ -195,12 +177,13 @@ test "a plan works from the other diameters" {
     Left out as mistyped
       B: 1298.400 at depth 10, 0° (line 15)
       B: 1298.430 at depth 80, 90° (line 18)
+
     """
 }
 
 test "leaving a diameter out doesn't make a hole pass" {
-  holes = [hole("A", 0, sound, ["10 90 13.034"]), hole("B", 600, sound)]
-  expect report_on(holes) == """
+  holes = [bore("A", 0, sound, more_diameters: ["10 90 13.034"]), bore("B", 600, sound)]
+  expect report_on(job_without_bar(holes)) == """
     RECHECK: 1 passed, 0 failed, 1 to recheck
 
     Hole  Verdict  Smallest  Largest  Taper  Ovality  Off axis
@@ -211,11 +194,13 @@ test "leaving a diameter out doesn't make a hole pass" {
 
     Left out as mistyped
       A: 13.034 at depth 10, 90° (line 9)
+
     """
 }
 
 test "a depth that has only mistyped diameters is asked for, and the hole doesn't pass" {
-  printed = report_on([hole("A", 0, sound, ["45 0 5.1193", "45 90 5.1194"])])
+  a = bore("A", 0, sound, more_diameters: ["45 0 5.1193", "45 90 5.1194"])
+  printed = report_on(job_without_bar([a]))
   expect printed.starts_with("RECHECK")
   expect printed.contains("""
     Not measured yet
@@ -226,16 +211,19 @@ test "a depth that has only mistyped diameters is asked for, and the hole doesn'
 }
 
 test "a row that only a mistyped diameter keeps from passing is neither passed nor cut" {
-  expect plan_for([hole("A", 0, sound, ["10 90 13.034"]), hole("B", 600, sound)]) == """
+  holes = [bore("A", 0, sound, more_diameters: ["10 90 13.034"]), bore("B", 600, sound)]
+  expect plan_for(job_of(holes, short_bar)) == """
     NO PLAN: measure first
 
     Left out as mistyped
       A: 13.034 at depth 10, 90° (line 10)
+
     """
 }
 
 test "a plan leaves a hole whose other diameters are good" {
-  expect plan_for([hole("A", 0, sound, ["10 90 13.034"]), hole("B", 600, rough)]) == """
+  holes = [bore("A", 0, sound, more_diameters: ["10 90 13.034"]), bore("B", 600, rough)]
+  expect plan_for(job_of(holes, short_bar)) == """
     PLAN: 1 to leave, 1 to cut, 0 to bush, 0 to weld
 
     Set the bar to x=0.000 y=0.000 at -150 and x=0.000 y=0.000 at 850.
@@ -244,5 +232,6 @@ test "a plan leaves a hole whose other diameters are good" {
 
     Left out as mistyped
       A: 13.034 at depth 10, 90° (line 10)
+
     """
 }

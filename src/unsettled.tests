@@ -1,20 +1,5 @@
 // Whole reports and plans for rows in which a reading is still in doubt, or missing.
-import ./inspection
-import ./proposal
-import ./reader
-import ./report
-import ./samples { bore, job_of }
-
-fn report_on(holes: [Text]) -> Text {
-  report.write(inspection.inspect(reader.read(job_of(holes)))).trim_suffix("\n")
-}
-
-fn plan_for(holes: [Text]) -> Text {
-  job = reader.read(job_of(holes, "front=-150 back=1400 skim=0.005"))
-  bar = job.bar else panic("every job has a bar")
-  inspected = inspection.inspect(job)
-  proposal.propose(inspected, bar).write(inspected, bar).trim_suffix("\n")
-}
+import ./samples { bore, fine_bar, job_of, plan_for, report_on }
 
 // Its last center, on line 12, has 1.200 for 0.
 fn worn_with_slip() -> Text {
@@ -22,20 +7,23 @@ fn worn_with_slip() -> Text {
 }
 
 test "the bar isn't set by a doubted center, even in a worn hole" {
-  expect plan_for([worn_with_slip(), bore("B", 600, "130.500")]) == """
+  expect plan_for(job_of([worn_with_slip(), bore("B", 600, "130.500")], fine_bar)) == """
     NO PLAN: measure first
 
       A: the center at depth 80 (line 12) is 1.200 (x=1.200 y=0.000) from the axis of the other centers
+
     """
 }
 
 test "a repeat that agrees lets the plan go ahead" {
-  expect plan_for([worn_with_slip() + "center 80 1.2 0\n", bore("B", 600, "130.500")]) == """
+  holes = [worn_with_slip() + "center 80 1.2 0\n", bore("B", 600, "130.500")]
+  expect plan_for(job_of(holes, fine_bar)) == """
     PLAN: 0 to leave, 0 to cut, 0 to bush, 2 to weld
 
     Set the bar to x=0.755 y=0.000 at -150 and x=-0.642 y=0.000 at 1400.
       A: weld on 0.908 or more, then cut to between 130.000 and 130.063
       B: weld on 0.325 or more, then cut to between 130.000 and 130.063
+
     """
 }
 
@@ -45,22 +33,21 @@ test "a rough hole's open centers join the first list in the report's order, but
     .replace("80 0 129.5", "80 0 129.6")
     .replace("center 45 0 0", "center 45 0.9 0")
   c = bore("C", 800).replace("part=20", "part=72").replace("center 80 0 0\n", "")
-  expect plan_for([a, b, c]) == """
+  expect plan_for(job_of([a, b, c], fine_bar)) == """
     NO PLAN: measure first
 
       A: the part and gauge temperatures (line 5) are 52 °C apart
       B: the center at depth 45 (line 20) is 0.900 (x=0.900 y=0.000) from the axis of the other centers
       C: the part and gauge temperatures (line 23) are 52 °C apart
       C: a center in the back third
+
     """
 }
 
-fn without_centers(hole: Str) -> Text { hole.cut_text("center").0 }
-
 test "a hole isn't recut before the other holes have their centers" {
   a = bore("A", 0, "129.950", "0.100 0")
-  holes = [a, without_centers(bore("B", 420)), bore("C", 900), bore("D", 1320)]
-  expect report_on(holes) == """
+  holes = [a, bore("B", 420, centers: []), bore("C", 900), bore("D", 1320)]
+  expect report_on(job_of(holes)) == """
     FAIL: 2 passed, 1 failed, 1 to recheck
 
     Hole  Verdict  Smallest  Largest  Taper  Ovality  Off axis
@@ -80,6 +67,7 @@ test "a hole isn't recut before the other holes have their centers" {
 
     Waiting on other holes
       A: no advice on cutting it while there's a doubt about B
+
     """
 }
 
@@ -89,7 +77,7 @@ fn rough_with_slip() -> Text {
 }
 
 test "a hole isn't recut while another's metal rests on one center" {
-  expect report_on([rough_with_slip(), bore("B", 120, "129.950")]) == """
+  expect report_on(job_of([rough_with_slip(), bore("B", 120, "129.950")])) == """
     FAIL: 0 passed, 2 failed, 0 to recheck
 
     Hole  Verdict  Smallest  Largest  Taper  Ovality  Off axis
@@ -112,21 +100,23 @@ test "a hole isn't recut while another's metal rests on one center" {
 
     Waiting on other holes
       B: no advice on cutting it while there's a doubt about A
+
     """
 }
 
 test "a hole isn't called too far off before the other holes have their centers" {
   b = bore("B", 420, center: "0.150 0")
-  printed = report_on([bore("A", 0), b, bore("C", 900), without_centers(bore("D", 1320))])
+  printed = report_on(job_of([bore("A", 0), b, bore("C", 900), bore("D", 1320, centers: [])]))
   expect printed.contains("  B: no advice on cutting it while there's a doubt about D\n")
   expect not printed.contains("Too much metal gone")
 }
 
 test "a hole isn't recut while another needs a center at its outermost diameter" {
   b = bore("B", 420, "129.820", "0.120 0").replace("center 80", "center 60")
-  printed = report_on([bore("A", 0), b, bore("C", 900), bore("D", 1320, "129.9"), bore("E", 1700)])
+  holes = [bore("A", 0), b, bore("C", 900), bore("D", 1320, "129.9"), bore("E", 1700)]
+  printed = report_on(job_of(holes))
   expect printed.contains("  B: a center at depth 80, to see if a recut would clean up there\n")
-  expect printed.ends_with("  D: no advice on cutting it while there's a doubt about B")
+  expect printed.ends_with("  D: no advice on cutting it while there's a doubt about B\n")
 }
 
 test "a hole that already waits names them all, in the sheet's order" {
@@ -134,16 +124,16 @@ test "a hole that already waits names them all, in the sheet's order" {
     bore("A", 0).replace("center 80 0 0\n", ""),
     bore("B", 300, "129.900"),
     bore("C", 600).replace("center 45 0 0", "center 45 0.06 0"),
-    without_centers(bore("D", 900)),
+    bore("D", 900, centers: []),
   ]
 
-  expect report_on(holes)
-    .ends_with("  B: no advice on cutting it while there's a doubt about A, C and D")
+  expect report_on(job_of(holes))
+    .ends_with("  B: no advice on cutting it while there's a doubt about A, C and D\n")
 }
 
 test "a missing center doesn't hold back the advice on its own hole, or on one that's oversize" {
   b = bore("B", 420, center: "0.150 0").replace("center 80", "center 50")
-  printed = report_on([bore("A", 0, "130.1"), b, bore("C", 900), bore("D", 1320)])
+  printed = report_on(job_of([bore("A", 0, "130.1"), b, bore("C", 900), bore("D", 1320)]))
   expect printed.contains("  B: a center in the back third\n")
   expect printed.contains("  B: boring it on the axis takes it to 130.330")
   expect printed.contains("  A: 130.100 at depth 10, 0° (line 6) is 0.037 over the max\n")
@@ -152,17 +142,15 @@ test "a missing center doesn't hold back the advice on its own hole, or on one t
 test "another hole's doubtful or missing diameter doesn't hold back a recut" {
   b = bore("B", 420, "129.820", "0.100 0").replace("80 0 129.820", "80 0 129.900")
   c = bore("C", 900).replace("diameter 80 90 130.030\n", "")
-  printed = report_on([bore("A", 0), b, c, bore("D", 1320, "129.9"), bore("E", 1700)])
+  printed = report_on(job_of([bore("A", 0), b, c, bore("D", 1320, "129.9"), bore("E", 1700)]))
   expect printed.contains("  B: line 17: without it, there'd be enough metal to recut\n")
   expect printed.contains("  D: to between 130.000 and 130.063, on its present center\n")
 }
 
-// Adds these lines to a hole, after its diameters.
-fn with_diameters(hole: Str, lines: Str) -> Text { hole.replace("center 10", "{lines}center 10") }
-
 test "a plan doesn't leave a hole that has a depth with only mistyped diameters" {
-  a = with_diameters(bore("A", 0, center: "0.1 0"), "diameter 45 0 13.030\ndiameter 45 90 13.031\n")
-  expect plan_for([a, bore("B", 400, "129.800", "0.1 0"), bore("C", 800, center: "0.1 0")]) == """
+  a = bore("A", 0, center: "0.1 0", more_diameters: ["45 0 13.030", "45 90 13.031"])
+  holes = [a, bore("B", 400, "129.800", "0.1 0"), bore("C", 800, center: "0.1 0")]
+  expect plan_for(job_of(holes, fine_bar)) == """
     NO PLAN: measure first
 
       A: the diameter at depth 45, 0°
@@ -171,12 +159,13 @@ test "a plan doesn't leave a hole that has a depth with only mistyped diameters"
     Left out as mistyped
       A: 13.030 at depth 45, 0° (line 10)
       A: 13.031 at depth 45, 90° (line 11)
+
     """
 }
 
 test "a hole isn't recut while it has a depth with only mistyped diameters" {
-  a = with_diameters(bore("A", 0, "129.900"), "diameter 45 0 1302.500\ndiameter 45 90 1302.600\n")
-  expect report_on([a, bore("B", 600)]) == """
+  a = bore("A", 0, "129.900", more_diameters: ["45 0 1302.500", "45 90 1302.600"])
+  expect report_on(job_of([a, bore("B", 600)])) == """
     FAIL: 1 passed, 1 failed, 0 to recheck
 
     Hole  Verdict  Smallest  Largest  Taper  Ovality  Off axis
@@ -195,12 +184,13 @@ test "a hole isn't recut while it has a depth with only mistyped diameters" {
     Left out as mistyped
       A: 1302.500 at depth 45, 0° (line 10)
       A: 1302.600 at depth 45, 90° (line 11)
+
     """
 }
 
 test "a mistyped diameter's depth and angle are each needed throughout, in the sheet's order" {
   a = bore("A", 0).replace("diameter 10 0", "diameter 45 30 13.030\ndiameter 10 0")
-  expect plan_for([a, bore("B", 600, "129.9")]) == """
+  expect plan_for(job_of([a, bore("B", 600, "129.9")], fine_bar)) == """
     NO PLAN: measure first
 
       A: the diameter at depth 45, 30°
@@ -211,22 +201,18 @@ test "a mistyped diameter's depth and angle are each needed throughout, in the s
 
     Left out as mistyped
       A: 13.030 at depth 45, 30° (line 6)
-    """
-}
 
-// A hole with its diameters at depths 10 and 80, and a center for each depth and x.
-fn centered(name: Str, at: Int, centers: [Str]) -> Text {
-  without_centers(bore(name, at)) + centers.map(center => "center {center} 0\n").join("")
+    """
 }
 
 test "a center's mistyped depth is measured again" {
   // The row only just passes with B's middle center at depth 45.
   holes = [
-    centered("A", 0, ["10 0.010", "45 0.013", "80 0.052"]),
-    centered("B", 120, ["10 0.153", "4.5 0.188", "80 0.167"]),
+    bore("A", 0, centers: ["10 0.010 0", "45 0.013 0", "80 0.052 0"]),
+    bore("B", 120, centers: ["10 0.153 0", "4.5 0.188 0", "80 0.167 0"]),
   ]
 
-  expect report_on(holes) == """
+  expect report_on(job_of(holes)) == """
     RECHECK: 1 passed, 0 failed, 1 to recheck
 
     Hole  Verdict  Smallest  Largest  Taper  Ovality  Off axis
@@ -239,26 +225,28 @@ test "a center's mistyped depth is measured again" {
       B: the center at depth 4.5 of B (line 20): if it was misread, the row may be in line
       Add each new reading as another line. If it bears out a fault, the hole fails. If it shows
       that the old reading was a slip, take that line out yourself, as the checker never will.
+
     """
 
-  expect plan_for(holes).starts_with("NO PLAN")
+  expect plan_for(job_of(holes, fine_bar)).starts_with("NO PLAN")
 }
 
 test "a center that's typed at the wrong end of its hole is measured again" {
-  a = centered("A", 0, ["10 -0.018", "45 0.074", "80 0.107"])
-  b = centered("B", 120, ["10 0.127", "45 0.149", "8 0.228"])
-  expect report_on([a, b]).contains("the center at depth 8 of B (line 21): if it was misread")
+  a = bore("A", 0, centers: ["10 -0.018 0", "45 0.074 0", "80 0.107 0"])
+  b = bore("B", 120, centers: ["10 0.127 0", "45 0.149 0", "8 0.228 0"])
+  expect report_on(job_of([a, b]))
+    .contains("the center at depth 8 of B (line 21): if it was misread")
 }
 
 test "a center is tried at the depth of any diameter, and at no depth that the sheet lacks" {
   // The row passes with B's middle center at depth 46 or 48.
-  a = centered("A", 0, ["10 0.010", "44 0.013", "80 0.052"])
-  b = centered("B", 120, ["10 0.153", "2 0.188", "80 0.167"])
-  expect report_on([a, b]).starts_with("FAIL")
+  a = bore("A", 0, centers: ["10 0.010 0", "44 0.013 0", "80 0.052 0"])
+  b = bore("B", 120, centers: ["10 0.153 0", "2 0.188 0", "80 0.167 0"])
+  expect report_on(job_of([a, b])).starts_with("FAIL")
 
   size = each("130.030", "13.003")
-  c = without_centers(bore("C", 600)) + "diameter 46 0 {size}\ndiameter 48 0 {size}\n"
-  printed = report_on([a, b, c])
+  c = bore("C", 600, centers: []) + "diameter 46 0 {size}\ndiameter 48 0 {size}\n"
+  printed = report_on(job_of([a, b, c]))
   expect printed.starts_with("RECHECK")
   expect printed.lines().count(line => line.contains("of B (line 20): if it was misread")) == 1
 }
@@ -270,7 +258,7 @@ fn displaced_with_slip() -> List<Text> {
 }
 
 test "a slip in a hole that isn't suspected doesn't get a sound hole welded" {
-  expect report_on(displaced_with_slip()) == """
+  expect report_on(job_of(displaced_with_slip())) == """
     RECHECK: 2 passed, 0 failed, 2 to recheck
 
     Hole  Verdict  Smallest  Largest  Taper  Ovality  Off axis
@@ -288,7 +276,8 @@ test "a slip in a hole that isn't suspected doesn't get a sound hole welded" {
 
     Waiting on other holes
       B: off the common axis, which may have been pulled away by A
+
     """
 
-  expect plan_for(displaced_with_slip()).starts_with("NO PLAN")
+  expect plan_for(job_of(displaced_with_slip(), fine_bar)).starts_with("NO PLAN")
 }
