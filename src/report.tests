@@ -1,4 +1,4 @@
-import ./samples { b_moved_to, inspect_with, sized, sound_holes }
+import ./samples { b_moved_to, bore, inspect_with, job_without_bar, report_on, sized, sound_holes }
 
 // Returns the lines of one section, without their indent.
 fn lines_under(title: Str, changes: [(Int, Text)]) -> List<Text> {
@@ -182,6 +182,41 @@ test "a hole with a doubtful temperature is told what's missing, and nothing abo
     .is_empty()
   expect lines_under("Not measured yet", changes + [(16, "")])
     == ["B: the diameter at depth 90, 0°"]
+}
+
+test "a recut on other holes' axis gives that axis at the hole's faces" {
+  holes = [
+    bore("A", 0, centers: ["10 0.1010 -0.052", "45 0.1045 -0.059", "80 0.1080 -0.066"]),
+    bore("B", 260, centers: ["10 0.1270 -0.104", "45 0.1305 -0.111", "80 0.1340 -0.118"]),
+    bore("C", 900, "129.300", centers: ["10 0.1910 0.068", "45 0.1945 0.061", "80 0.1980 0.054"]),
+    bore("D", 1160, centers: ["10 0.2170 -0.284", "45 0.2205 -0.291", "80 0.2240 -0.298"]),
+  ]
+
+  expect report_on(job_without_bar(holes)) == """
+    FAIL: 1 passed, 1 failed, 2 to recheck
+
+    Hole  Verdict  Smallest  Largest  Taper  Ovality  Off axis
+    A     PASS      130.030  130.030  0.000    0.000     0.016
+    B     RECHECK   130.030  130.030  0.000    0.000     0.044
+    C     FAIL      129.300  129.300  0.000    0.000     0.194
+    D     RECHECK   130.030  130.030  0.000    0.000     0.142
+
+    Sizes are in mm at 20 °C. The common axis runs from x=0.101 y=-0.044 at 10 to x=0.224 y=-0.156 at 1240.
+
+    Out of tolerance
+      C: undersize, min 130.000: 129.300 at depth 10, 0° (line 23)
+      C: out of line, limit 0.030: the center at depth 10 (line 27) is 0.300 (x=0.000 y=0.300) from the axis of A, B and D
+      C: out of line, limit 0.030: the center at depth 45 (line 28) is 0.300 (x=0.000 y=0.300) from the axis of A, B and D
+      C: out of line, limit 0.030: the center at depth 80 (line 29) is 0.300 (x=0.000 y=0.300) from the axis of A, B and D
+
+    Can be recut
+      C: to between 130.000 and 130.063, on the axis of A, B and D, from x=0.190 y=-0.230 at 900 to x=0.199 y=-0.248 at 990
+
+    Waiting on other holes
+      B: off the common axis, which may have been pulled away by C
+      D: off the common axis, which may have been pulled away by C
+
+    """
 }
 
 type Shift = Int where -900_000 <= it <= 900_000

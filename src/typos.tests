@@ -1,5 +1,5 @@
 // Whole reports and plans for sheets that have mistyped diameters.
-import ./samples { bore, job_of, job_without_bar, plan_for, report_on }
+import ./samples { bore, fine_bar, job_of, job_without_bar, plan_for, report_on }
 
 const sound = "130.030 130.034 130.028 130.031"
 const rough = "129.840 129.846 129.838 129.843"
@@ -232,6 +232,64 @@ test "a plan leaves a hole whose other diameters are good" {
 
     Left out as mistyped
       A: 13.034 at depth 10, 90° (line 10)
+
+    """
+}
+
+test "a plan doesn't leave a hole that has a depth with only mistyped diameters" {
+  a = bore("A", 0, center: "0.1 0", more_diameters: ["45 0 13.030", "45 90 13.031"])
+  holes = [a, bore("B", 400, "129.800", "0.1 0"), bore("C", 800, center: "0.1 0")]
+  expect plan_for(job_of(holes, fine_bar)) == """
+    NO PLAN: measure first
+
+      A: the diameter at depth 45, 0°
+      A: the diameter at depth 45, 90°
+
+    Left out as mistyped
+      A: 13.030 at depth 45, 0° (line 10)
+      A: 13.031 at depth 45, 90° (line 11)
+
+    """
+}
+
+test "a hole isn't recut while it has a depth with only mistyped diameters" {
+  a = bore("A", 0, "129.900", more_diameters: ["45 0 1302.500", "45 90 1302.600"])
+  expect report_on(job_of([a, bore("B", 600)])) == """
+    FAIL: 1 passed, 1 failed, 0 to recheck
+
+    Hole  Verdict  Smallest  Largest  Taper  Ovality  Off axis
+    A     FAIL      129.900  129.900  0.000    0.000     0.000
+    B     PASS      130.030  130.030  0.000    0.000     0.000
+
+    Sizes are in mm at 20 °C. The common axis runs from x=0.000 y=0.000 at 10 to x=0.000 y=0.000 at 680.
+
+    Out of tolerance
+      A: undersize, min 130.000: 129.900 at depth 10, 0° (line 6)
+
+    Not measured yet
+      A: the diameter at depth 45, 0°
+      A: the diameter at depth 45, 90°
+
+    Left out as mistyped
+      A: 1302.500 at depth 45, 0° (line 10)
+      A: 1302.600 at depth 45, 90° (line 11)
+
+    """
+}
+
+test "a mistyped diameter's depth and angle are each needed throughout, in the sheet's order" {
+  a = bore("A", 0).replace("diameter 10 0", "diameter 45 30 13.030\ndiameter 10 0")
+  expect plan_for(job_of([a, bore("B", 600, "129.9")], fine_bar)) == """
+    NO PLAN: measure first
+
+      A: the diameter at depth 45, 30°
+      A: the diameter at depth 45, 0°
+      A: the diameter at depth 45, 90°
+      A: the diameter at depth 10, 30°
+      A: the diameter at depth 80, 30°
+
+    Left out as mistyped
+      A: 13.030 at depth 45, 30° (line 6)
 
     """
 }
