@@ -8,6 +8,7 @@ import ./mistyping
 import ./planning { Plan, Row }
 import ./remedy { Remedy }
 import ./report
+import ./requests
 import ./second_look
 import ./sheet { Bar, Diameter, Hole, Sheet }
 import ./sizes
@@ -43,8 +44,8 @@ pub fn propose(inspected: Inspection, bar: Bar) -> Proposal {
       and inspected.points() returns points
       and remedy.advise_row(inspected) returns remedies {
     every hole, findings in inspected.holes {
-      every doubt in report.doubts(findings, remedies[hole], inspected) {
-        not alignment.is_lone_center(doubt.line, points, inspected.alignment.limit)
+      every doubt in requests.doubts(findings, remedies[hole]) {
+        not alignment.is_lone_center(doubt.line(), points, inspected.alignment.limit)
       }
     }
   }
@@ -82,13 +83,13 @@ pub fn propose(inspected: Inspection, bar: Bar) -> Proposal {
 fn pressing_doubts(inspected: Inspection, advice: [Remedy?]) -> List<Text> {
   require advice.size == inspected.holes.size
   claim if result.is_empty() {
-    every findings in inspected.holes { is_rough(findings) or report.has_no_doubts(findings) }
+    every findings in inspected.holes { is_rough(findings) or requests.has_no_doubts(findings) }
   }
 
   claim if result.is_empty() and inspected.points() returns centers {
     every hole, findings in inspected.holes {
-      every doubt in report.doubts(findings, advice[hole], inspected) {
-        not alignment.is_lone_center(doubt.line, centers, inspected.alignment.limit)
+      every doubt in requests.doubts(findings, advice[hole]) {
+        not alignment.is_lone_center(doubt.line(), centers, inspected.alignment.limit)
       }
     }
   }
@@ -107,24 +108,27 @@ fn pressing_doubts_about(
   inspected: Inspection,
   points: [Point],
 ) -> List<Text> {
-  claim if result.is_empty() { is_rough(findings) or report.has_no_doubts(findings) }
+  claim if result.is_empty() { is_rough(findings) or requests.has_no_doubts(findings) }
 
-  var doubts = report.doubts(findings, advice, inspected)
+  var doubts = requests.doubts(findings, advice)
   if is_rough(findings) {
-    doubts.retain(doubt => alignment.is_lone_center(doubt.line, points, inspected.alignment.limit))
+    doubts.retain(
+      doubt => alignment.is_lone_center(doubt.line(), points, inspected.alignment.limit)
+    )
   }
 
-  doubts.map(doubt => doubt.text)
+  doubts.map(doubt => report.describe_doubt(doubt, findings.hole, inspected))
 }
 
 // The report's lines under "Measure again".
 fn all_doubts(inspected: Inspection, advice: [Remedy?]) -> List<Text> {
   claim if result.is_empty() {
-    every findings in inspected.holes { report.has_no_doubts(findings) }
+    every findings in inspected.holes { requests.has_no_doubts(findings) }
   }
 
   report.by_hole(inspected, (at, findings) => {
-    report.doubts(findings, advice[at], inspected).map(doubt => doubt.text)
+    requests.doubts(findings, advice[at])
+      .map(doubt => report.describe_doubt(doubt, findings.hole, inspected))
   })
 }
 
@@ -134,7 +138,11 @@ fn missing(inspected: Inspection, advice: [Remedy?]) -> List<Text> {
     every findings in inspected.holes { findings.gaps.is_empty() }
   }
 
-  report.by_hole(inspected, (at, findings) => report.missing(findings, advice[at]))
+  report.by_hole(
+    inspected,
+    (at, findings) => requests.missing(findings, advice[at])
+      .map(one => report.describe_missing(one)),
+  )
 }
 
 // It fails on size, taper or ovality.
@@ -157,25 +165,25 @@ fn own_requests(inspected: Inspection, row: Row, plan: Plan) -> List<Text> {
     }
   }
 
-  var requests = List<Text>()
+  var lines = List<Text>()
   for hole, findings in inspected.holes {
     for line in second_look.costly_lines(hole, findings, row, plan) {
-      requests.push(report.entry(findings, "line {line}: without it, there'd be less work"))
+      lines.push(report.entry(findings, "line {line}: without it, there'd be less work"))
     }
 
     for depth in second_look.centers_needed(findings, plan.steps[hole]) {
-      requests.push(report.entry(findings, report.ask_for_center(depth)))
+      lines.push(report.entry(findings, report.describe_missing(:center_at(depth))))
     }
   }
 
-  requests
+  lines
 }
 
 pub fn Proposal.write(self, inspected: Inspection, bar: Bar) -> Text {
   answer: Text = match self {
     :nothing_to_cut => "PLAN: nothing to cut\n"
     :measure_first([]) => "NO PLAN: measure first\n"
-    :measure_first(requests) => "NO PLAN: measure first\n\n{requests.join("")}"
+    :measure_first(lines) => "NO PLAN: measure first\n\n{lines.join("")}"
     :cut(plan) => write_plan(plan, inspected, bar)
   }
 

@@ -2,7 +2,7 @@
 part of proposal
 
 spec fn is_settled(findings: Findings) -> Bool {
-  findings.gaps.is_empty() and (is_rough(findings) or report.has_no_doubts(findings))
+  findings.gaps.is_empty() and (is_rough(findings) or requests.has_no_doubts(findings))
 }
 
 // A row is only cut if it fails, which one wrong reading can't make it do.

@@ -5,9 +5,9 @@ import ./heat { Temperatures }
 import ./inspection { Findings, Inspection }
 import ./overview
 import ./remedy { Remedy }
+import ./requests { Doubt, Missing }
 import ./sheet { Hole, Limits }
-import ./sizes { Fault, Reading }
-import ./units { Coordinate }
+import ./sizes { Fault }
 import ./wording { course, listed, located, millimeters, place, plain }
 
 const how_to_repeat = """
@@ -24,10 +24,10 @@ pub fn write(inspected: Inspection) -> Text {
     + section(
       "Measure again",
       inspected,
-      (at, findings) => doubts(findings, advice[at], inspected).map(doubt => doubt.text),
+      (at, findings) => measure_again(findings, advice[at], inspected),
       footer: how_to_repeat,
     )
-    + section("Not measured yet", inspected, (at, findings) => missing(findings, advice[at]))
+    + section("Not measured yet", inspected, (at, findings) => not_measured(findings, advice[at]))
     + section(
       "Waiting on other holes",
       inspected,
@@ -148,62 +148,28 @@ fn reference_at_faces(hole: Hole, inspected: Inspection) -> Text {
   course(fitted, hole.position, hole.position + hole.length)
 }
 
-// An item under "Measure again", and the line of the sheet that it asks about.
-pub data Doubt { line: Int, text: Text }
-
-pub fn doubts(findings: Findings, advice: Remedy?, inspected: Inspection) -> List<Doubt> {
-  claim if result.is_empty() { has_no_doubts(findings) }
-
-  var items = findings.doubtful_temperatures.map(taken => {
-    Doubt { line: taken.line, text: describe_temperatures(taken) }
-  })
-
-  for reading in sizes.doubtful_readings(findings.faults) {
-    items.push(Doubt { line: reading.line, text: describe_doubt(reading, findings.faults) })
-  }
-
-  items + standing_doubts(findings, inspected) + metal_doubts(advice)
+fn measure_again(findings: Findings, advice: Remedy?, inspected: Inspection) -> List<Text> {
+  requests.doubts(findings, advice).map(doubt => describe_doubt(doubt, findings.hole, inspected))
 }
 
-fn standing_doubts(findings: Findings, inspected: Inspection) -> List<Doubt> {
-  hole = findings.hole
-  match findings.standing {
-    :doubtful(suspects) => suspects.map(suspect => Doubt {
-      line: suspect.line,
-      text: "{describe_center(suspect, hole)} from the axis of {reference(inspected)}",
-    })
-    :cleared(:suspected_center | :remaining_center, centers) => centers.map(center => Doubt {
-      line: center.line,
-      text: "{name_center(center, inspected)}: without it, {hole.name} wouldn't be out of line",
-    })
-    :cleared(:misread_center, centers) => centers.map(center => Doubt {
-      line: center.line,
-      text: "{name_center(center, inspected)}: if it was misread, the row may be in line",
-    })
-    :in_line | :out_of_line(_) | :unsettled => []
-  }
-}
-
-fn metal_doubts(advice: Remedy?) -> List<Doubt> {
-  match advice {
-    some(:check_stock(lines)) => lines.map(line => {
-      Doubt { line, text: "line {line}: without it, there'd be enough metal to recut" }
-    })
-    some(:check_spare(lines)) => lines.map(line => {
-      Doubt { line, text: "line {line}: without it, there'd be too little metal to recut" }
-    })
-    else => []
-  }
-}
-
-pub spec fn has_no_doubts(findings: Findings) -> Bool {
-  findings.doubtful_temperatures.is_empty()
-    and (every fault in findings.faults { fault.is_confirmed() })
-    and match findings.standing {
-      :doubtful(suspects) => suspects.is_empty()
-      :cleared(_, centers) => centers.is_empty()
-      :in_line | :out_of_line(_) | :unsettled => true
+// `hole` is the one that it's listed under.
+pub fn describe_doubt(doubt: Doubt, hole: Hole, inspected: Inspection) -> Text {
+  match doubt {
+    :temperatures(taken) => describe_temperatures(taken)
+    :diameter(reading, checks) => {
+      names = checks.map(check => Text(check.name))
+      "{located(reading)}: without it, there'd be no {listed(names, "or")}"
     }
+    :suspected_center(offset) =>
+      "{describe_center(offset, hole)} from the axis of {reference(inspected)}"
+    :clearing_center(:suspected_center | :remaining_center, center) =>
+      "{name_center(center, inspected)}: without it, {hole.name} wouldn't be out of line"
+    :clearing_center(:misread_center, center) =>
+      "{name_center(center, inspected)}: if it was misread, the row may be in line"
+    :enough_metal_without(line) => "line {line}: without it, there'd be enough metal to recut"
+    :too_little_metal_without(line) =>
+      "line {line}: without it, there'd be too little metal to recut"
+  }
 }
 
 fn describe_temperatures(taken: Temperatures) -> Text {
@@ -211,29 +177,20 @@ fn describe_temperatures(taken: Temperatures) -> Text {
   "the part and gauge temperatures (line {taken.line}) are {apart} °C apart"
 }
 
-fn describe_doubt(reading: Reading, faults: [Fault]) -> Text {
-  checks = faults.filter(fault => fault.suspects.has(reading)).map(fault => Text(fault.check.name))
-  "{located(reading)}: without it, there'd be no {listed(checks, "or")}"
-}
-
 fn name_center(center: Point, inspected: Inspection) -> Text {
   owner = inspected.holes[center.hole].hole
   "the center at depth {depth_of(owner, center.line)} of {owner.name} (line {center.line})"
 }
 
-pub fn missing(findings: Findings, advice: Remedy?) -> List<Text> {
-  claim if result.is_empty() { findings.gaps.is_empty() }
-
-  var items = findings.gaps.map(gap => describe_gap(gap))
-  if advice is some(:needs_centers(depths)) {
-    for depth in depths { items.push(ask_for_center(depth)) }
-  }
-
-  items
+fn not_measured(findings: Findings, advice: Remedy?) -> List<Text> {
+  requests.missing(findings, advice).map(missing => describe_missing(missing))
 }
 
-pub fn ask_for_center(depth: Coordinate) -> Text {
-  "a center at depth {plain(depth)}, to see if a recut would clean up there"
+pub fn describe_missing(missing: Missing) -> Text {
+  match missing {
+    :gap(gap) => describe_gap(gap)
+    :center_at(depth) => "a center at depth {plain(depth)}, to see if a recut would clean up there"
+  }
 }
 
 fn describe_gap(gap: Gap) -> Text {
