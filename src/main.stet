@@ -3,6 +3,7 @@ import cli
 import io
 import system
 import ./inspection { Verdict }
+import ./plan_report
 import ./planning
 import ./proposal { Proposal }
 import ./report
@@ -28,6 +29,7 @@ table exit_code(verdict: Verdict) -> u8 {
 table plan_exit_code(proposed: Proposal) -> u8 {
   :nothing_to_cut   => 0
   :cut(_)           => 1
+  :only_mistyped    => 3
   :measure_first(_) => 3
 }
 
@@ -55,7 +57,7 @@ fn main() -> u8 {
     result == 2 or match proposed {
       :nothing_to_cut => result == 0
       :cut(_) => result == 1
-      :measure_first(_) => result == 3
+      :only_mistyped | :measure_first(_) => result == 3
     }
   }
 
@@ -83,7 +85,7 @@ fn print_plan(job: Sheet) -> u8 {
 
   inspected = inspection.inspect(job)
   proposed = proposal.propose(inspected, bar)
-  io.write_stdout(proposed.write(inspected, bar)) catch e {
+  io.write_stdout(plan_report.write(proposed, inspected, bar)) catch e {
     return refuse("the plan was lost: {e}")
   }
 

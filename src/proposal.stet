@@ -7,16 +7,24 @@ import ./inspection { Findings, Inspection }
 import ./mistyping
 import ./planning { Plan, Row }
 import ./remedy { Remedy }
-import ./report
-import ./requests
+import ./requests { Doubt, Missing }
 import ./second_look
 import ./sheet { Bar, Diameter, Hole, Sheet }
 import ./sizes
 import ./units { Limit, Rounded }
-import ./wording { coordinates, millimeters }
 import ./work { Step }
 
-pub type Proposal = nothing_to_cut | measure_first(requests: List<Text>) | cut(Plan)
+pub type Proposal =
+  | nothing_to_cut
+  // Nothing but its mistyped diameters keeps the row from passing, so those are to be put right.
+  | only_mistyped
+  | measure_first(List<Request>)
+  | cut(Plan)
+
+// A reading that's needed before there can be a plan, and the hole that it's listed under.
+pub data Request { hole: Int, need: Need }
+
+pub type Need = doubt(Doubt) | missing(Missing) | less_work_without(line: Int)
 
 pub fn propose(inspected: Inspection, bar: Bar) -> Proposal {
   claim (result is :nothing_to_cut) == (inspected.verdict() is :passed)
@@ -25,7 +33,8 @@ pub fn propose(inspected: Inspection, bar: Bar) -> Proposal {
   }
 
   // If there's no plan, there's a reading to take or a mistyped diameter to put right.
-  claim if result is :measure_first([]) {
+  claim if result is :measure_first(requested) { requested.size > 0 }
+  claim if result is :only_mistyped {
     any findings in inspected.holes { not findings.mistyped.is_empty() }
   }
 
@@ -60,12 +69,10 @@ pub fn propose(inspected: Inspection, bar: Bar) -> Proposal {
   }
 
   if inspected.verdict() is :passed { return :nothing_to_cut }
-
-  // Only mistyped diameters keep the row from passing, and every answer ends by listing those.
-  if inspected.holes.all(findings => findings.is_otherwise_good()) { return :measure_first([]) }
+  if inspected.holes.all(findings => findings.is_otherwise_good()) { return :only_mistyped }
 
   advice = remedy.advise_row(inspected)
-  before_planning = pressing_doubts(inspected, advice) + missing(inspected, advice)
+  before_planning = pressing_doubts(inspected, advice) + all_missing(inspected, advice)
   if not before_planning.is_empty() { return :measure_first(before_planning) }
 
   row = planning.row_of(inspected, bar.skim)
@@ -79,8 +86,8 @@ pub fn propose(inspected: Inspection, bar: Bar) -> Proposal {
   if before_cutting.is_empty() { :cut(plan) } else { :measure_first(before_cutting) }
 }
 
-// The report's lines under "Measure again" that stop any plan.
-fn pressing_doubts(inspected: Inspection, advice: [Remedy?]) -> List<Text> {
+// The doubts that stop any plan.
+fn pressing_doubts(inspected: Inspection, advice: [Remedy?]) -> List<Request> {
   require advice.size == inspected.holes.size
   claim if result.is_empty() {
     every findings in inspected.holes { is_rough(findings) or requests.has_no_doubts(findings) }
@@ -95,8 +102,8 @@ fn pressing_doubts(inspected: Inspection, advice: [Remedy?]) -> List<Text> {
   }
 
   points = inspected.points()
-  report.by_hole(inspected, (at, findings) => {
-    pressing_doubts_about(findings, advice[at], inspected, points)
+  by_hole(inspected, (at, findings) => {
+    pressing_doubts_about(findings, advice[at], points, inspected.alignment.limit)
   })
 }
 
@@ -105,44 +112,50 @@ fn pressing_doubts(inspected: Inspection, advice: [Remedy?]) -> List<Text> {
 fn pressing_doubts_about(
   findings: Findings,
   advice: Remedy?,
-  inspected: Inspection,
   points: [Point],
-) -> List<Text> {
+  limit: Limit,
+) -> List<Need> {
   claim if result.is_empty() { is_rough(findings) or requests.has_no_doubts(findings) }
 
   var doubts = requests.doubts(findings, advice)
   if is_rough(findings) {
-    doubts.retain(
-      doubt => alignment.is_lone_center(doubt.line(), points, inspected.alignment.limit)
-    )
+    doubts.retain(doubt => alignment.is_lone_center(doubt.line(), points, limit))
   }
 
-  doubts.map(doubt => report.describe_doubt(doubt, findings.hole, inspected))
+  doubts.map(doubt => Need.doubt(doubt))
 }
 
-// The report's lines under "Measure again".
-fn all_doubts(inspected: Inspection, advice: [Remedy?]) -> List<Text> {
+fn all_doubts(inspected: Inspection, advice: [Remedy?]) -> List<Request> {
   claim if result.is_empty() {
     every findings in inspected.holes { requests.has_no_doubts(findings) }
   }
 
-  report.by_hole(inspected, (at, findings) => {
-    requests.doubts(findings, advice[at])
-      .map(doubt => report.describe_doubt(doubt, findings.hole, inspected))
+  by_hole(inspected, (at, findings) => {
+    requests.doubts(findings, advice[at]).map(doubt => Need.doubt(doubt))
   })
 }
 
-// The report's lines under "Not measured yet".
-fn missing(inspected: Inspection, advice: [Remedy?]) -> List<Text> {
+fn all_missing(inspected: Inspection, advice: [Remedy?]) -> List<Request> {
   claim if result.is_empty() {
     every findings in inspected.holes { findings.gaps.is_empty() }
   }
 
-  report.by_hole(
-    inspected,
-    (at, findings) => requests.missing(findings, advice[at])
-      .map(one => report.describe_missing(one)),
-  )
+  by_hole(inspected, (at, findings) => {
+    requests.missing(findings, advice[at]).map(missing => Need.missing(missing))
+  })
+}
+
+fn by_hole(inspected: Inspection, needs: fn(Int, Findings) -> List<Need>) -> List<Request> {
+  claim if result.is_empty() {
+    every hole, findings in inspected.holes { needs(hole, findings).is_empty() }
+  }
+
+  var requested = List<Request>()
+  for hole, findings in inspected.holes {
+    for need in needs(hole, findings) { requested.push(Request { hole, need }) }
+  }
+
+  requested
 }
 
 // It fails on size, taper or ovality.
@@ -156,7 +169,7 @@ fn welds_a_hole_with_metal(plan: Plan, inspected: Inspection) -> Bool {
   false
 }
 
-fn own_requests(inspected: Inspection, row: Row, plan: Plan) -> List<Text> {
+fn own_requests(inspected: Inspection, row: Row, plan: Plan) -> List<Request> {
   claim if result.is_empty() {
     every hole, findings in inspected.holes {
       if plan.steps.get(hole) is some(:cut(_) | :bush(_, _)) {
@@ -165,52 +178,10 @@ fn own_requests(inspected: Inspection, row: Row, plan: Plan) -> List<Text> {
     }
   }
 
-  var lines = List<Text>()
-  for hole, findings in inspected.holes {
-    for line in second_look.costly_lines(hole, findings, row, plan) {
-      lines.push(report.entry(findings, "line {line}: without it, there'd be less work"))
-    }
-
-    for depth in second_look.centers_needed(findings, plan.steps[hole]) {
-      lines.push(report.entry(findings, report.describe_missing(:center_at(depth))))
-    }
-  }
-
-  lines
-}
-
-pub fn Proposal.write(self, inspected: Inspection, bar: Bar) -> Text {
-  answer: Text = match self {
-    :nothing_to_cut => "PLAN: nothing to cut\n"
-    :measure_first([]) => "NO PLAN: measure first\n"
-    :measure_first(lines) => "NO PLAN: measure first\n\n{lines.join("")}"
-    :cut(plan) => write_plan(plan, inspected, bar)
-  }
-
-  answer + report.left_out(inspected)
-}
-
-fn write_plan(plan: Plan, inspected: Inspection, bar: Bar) -> Text {
-  (welds, bushes, cuts) = plan.tally()
-  left = plan.steps.count(step => step is :leave)
-  var text = "PLAN: {left} to leave, {cuts} to cut, {bushes} to bush, {welds} to weld\n\n"
-
-  // This is in the crew's own coordinates.
-  fitted = axis.fit(plan.reference_points(inspected.points()))
-  text.add("Set the bar to {coordinates(fitted, bar.front)} and {coordinates(fitted, bar.back)}.\n")
-  for hole, findings in inspected.holes {
-    text.add(report.entry(findings, describe_step(plan.steps[hole], findings.hole)))
-  }
-
-  text
-}
-
-fn describe_step(step: Step, hole: Hole) -> Text {
-  match step {
-    :leave => "leave"
-    :cut(from) => "cut to between {from} and {hole.limits.max}"
-    :bush(index, from) => "cut for a bush to between {from} and {hole.bushes[index].max}"
-    :weld(thickness) => "weld on {millimeters(thickness)} or more,"
-      + " then cut to between {hole.limits.min} and {hole.limits.max}"
-  }
+  by_hole(inspected, (hole, findings) => {
+    lines = second_look.costly_lines(hole, findings, row, plan)
+    depths = second_look.centers_needed(findings, plan.steps[hole])
+    lines.map(line => Need.less_work_without(line))
+      + depths.map(depth => Need.missing(:center_at(depth)))
+  })
 }

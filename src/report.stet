@@ -52,24 +52,14 @@ fn section(
   items: fn(Int, Findings) -> List<Text>,
   footer: Str = "",
 ) -> Text {
-  var body = by_hole(inspected, items).join("")
+  var body = ""
+  for at, findings in inspected.holes {
+    for item in items(at, findings) { body.add(entry(findings, item)) }
+  }
+
   if body.is_empty() { return "" }
   for line in footer.lines() { body.add("  {line}\n") }
   "\n{title}\n{body}"
-}
-
-// Returns a line for each item of each hole.
-pub fn by_hole(inspected: Inspection, items: fn(Int, Findings) -> List<Text>) -> List<Text> {
-  claim if result.is_empty() {
-    every at, findings in inspected.holes { items(at, findings).is_empty() }
-  }
-
-  var lines = List<Text>()
-  for at, findings in inspected.holes {
-    for item in items(at, findings) { lines.push(entry(findings, item)) }
-  }
-
-  lines
 }
 
 pub fn entry(findings: Findings, item: Str) -> Text { "  {findings.hole.name}: {item}\n" }

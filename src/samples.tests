@@ -1,5 +1,6 @@
 // Builds sheets for the tests of other modules, and gets their reports and plans.
 import ./inspection { Inspection }
+import ./plan_report
 import ./proposal
 import ./reader
 import ./report
@@ -108,5 +109,5 @@ pub fn report_on(job: Sheet) -> Text { report.write(inspection.inspect(job)) }
 
 pub fn plan_for(job: Sheet) -> Text {
   inspected = inspection.inspect(job)
-  proposal.propose(inspected, bar_of(job)).write(inspected, bar_of(job))
+  plan_report.write(proposal.propose(inspected, bar_of(job)), inspected, bar_of(job))
 }
