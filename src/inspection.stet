@@ -1,5 +1,5 @@
 // Puts the checks together, and gives each hole and the whole row a verdict.
-part mistyping_proof
+part inspection_proof, mistyping_proof
 
 import ./alignment { Alignment, Refit, Standing }
 import ./axis { Line, Point, Span }
@@ -33,9 +33,10 @@ pub data Findings {
 }
 
 pub fn inspect(job: Sheet) -> Inspection {
+  spec points = relative_points(job)
   claim result.alignment.limit == job.alignment
+  claim alignment.is_judged(result.alignment, points)
   claim placing.is_layout(result.alignment.layout, job.holes)
-  claim alignment.is_judged(result.alignment, alignment.from_first(alignment.points_of(job.holes)))
   claim result.holes.size == job.holes.size
   claim every index, findings in result.holes {
     is_examined(findings) and result.alignment.supports(findings.standing, index)
@@ -46,7 +47,6 @@ pub fn inspect(job: Sheet) -> Inspection {
       and mistyping.are_mistyped(findings.mistyped, job.holes[index])
   }
 
-  spec points = alignment.from_first(alignment.points_of(job.holes))
   claim every index, findings in result.holes {
     result.alignment.are_own_refits(findings.own_refits, points, index, findings.standing)
       and result.alignment.are_other_refits(findings.other_refits, points, index, findings.standing)
@@ -77,7 +77,7 @@ pub fn inspect(job: Sheet) -> Inspection {
 
   aligned =
     alignment.judge(alignment.points_of(job.holes), job.alignment, placing.layout_of(job.holes))
-  relative = alignment.from_first(alignment.points_of(job.holes))
+  relative = relative_points(job)
   var holes = List<Findings>()
   for index, hole in job.holes {
     invariant holes.size == index
@@ -92,127 +92,13 @@ pub fn inspect(job: Sheet) -> Inspection {
   Inspection { alignment: aligned, holes }
 }
 
-// A row that's out always has a hole that's out of line, or a center to measure again.
-pub proof fn there_is_something_to_do(job: Sheet) {
-  claim if inspect(job) returns inspected
-      and alignment.from_first(alignment.points_of(job.holes)) returns points {
-    alignment.is_straight(points, job.alignment) or any findings in inspected.holes {
-      findings.standing is :doubtful(_) | :out_of_line(_) | :cleared(_, _)
-    }
+// The sheet's centers as they're judged, which is from the first one.
+fn relative_points(job: Sheet) -> List<Point> {
+  claim if alignment.points_of(job.holes) returns centers {
+    result == alignment.from_first(centers)
   }
 
-  if inspect(job) returns inspected
-      and alignment.from_first(alignment.points_of(job.holes)) returns points {
-    alignment.a_hole_is_suspected(inspected.alignment, points, job.holes.size)
-  }
-}
-
-// If just one hole explains a row that's out, no other is called out of line.
-pub proof fn no_other_hole_is_blamed(job: Sheet, culprit: Int, index: Int) {
-  require 0 <= index < job.holes.size, index != culprit
-  claim if inspect(job) returns inspected
-      and alignment.from_first(alignment.points_of(job.holes)) returns points {
-    if alignment.is_lone_culprit(culprit, points, job.alignment) {
-      inspected.holes[index].standing is not :out_of_line(_)
-    }
-  }
-
-  if inspect(job) returns inspected
-      and alignment.from_first(alignment.points_of(job.holes)) returns points {
-    alignment.only_the_culprit_is_out(
-      inspected.alignment,
-      points,
-      culprit,
-      index,
-      inspected.holes[index].standing,
-    )
-  }
-}
-
-// A hole isn't called out of line if, without any one center that isn't borne out, the readings
-// would point to another hole and not to it.
-pub proof fn no_one_center_tips_the_blame(job: Sheet, index: Int, at: Int) {
-  require 0 <= index < job.holes.size
-  claim if inspect(job) returns inspected
-      and alignment.from_first(alignment.points_of(job.holes)) returns points {
-    if 0 <= at < points.size and alignment.tips_blame(points, job.alignment, at, index) {
-      inspected.holes[index].standing is not :out_of_line(_)
-    }
-  }
-
-  if inspect(job) returns inspected
-      and alignment.from_first(alignment.points_of(job.holes)) returns points {
-    alignment.nothing_tips_the_blame(
-      inspected.holes[index].standing,
-      points,
-      job.alignment,
-      inspected.alignment.layout,
-      index,
-    )
-  }
-}
-
-// If the other centers line up without it, one center can't put any hole out of line.
-pub proof fn one_wrong_center_fails_nothing(job: Sheet, at: Int) {
-  claim if inspect(job) returns inspected
-      and alignment.from_first(alignment.points_of(job.holes)) returns points {
-    if 0 <= at < points.size and alignment.is_straight(points.without(at), job.alignment) {
-      every findings in inspected.holes { findings.standing is not :out_of_line(_) }
-    }
-  }
-}
-
-// If the row would be in line with the true value of one center, misreading that center can't put
-// any hole out of line, unless a repeat bears it out.
-pub proof fn one_misread_center_fails_nothing(job: Sheet, at: Int, true_x: Span, true_y: Span) {
-  claim if inspect(job) returns inspected
-      and alignment.from_first(alignment.points_of(job.holes)) returns points {
-    if 0 <= at < points.size
-        and alignment.is_straight(axis.with_value(points, at, true_x, true_y), job.alignment)
-        and not alignment.is_borne_out(points, job.alignment, at) {
-      every findings in inspected.holes { findings.standing is not :out_of_line(_) }
-    }
-  }
-}
-
-// Nor can mistyping its depth, so long as some line of the sheet gives the true one.
-pub proof fn one_mistyped_depth_fails_nothing(job: Sheet, at: Int, true_depth: Coordinate) {
-  require placing.gives_depth(job.holes, true_depth)
-  claim if inspect(job) returns inspected
-      and alignment.from_first(alignment.points_of(job.holes)) returns points {
-    if points.get(at) is some(typed) and job.holes.get(typed.hole) is some(hole) {
-      meant = Point { ..typed, position: hole.position + true_depth }
-      if true_depth <= hole.length
-          and alignment.is_straight(points.with_item_at(at, meant), job.alignment)
-          and not alignment.is_borne_out(points, job.alignment, at) {
-        every findings in inspected.holes { findings.standing is not :out_of_line(_) }
-      }
-    }
-  }
-
-  if inspect(job) returns inspected
-      and alignment.from_first(alignment.points_of(job.holes)) returns points {
-    if points.get(at) is some(typed) and job.holes.get(typed.hole) is some(hole) {
-      layout = inspected.alignment.layout
-      meant = Point { ..typed, position: hole.position + true_depth }
-      if true_depth <= hole.length
-          and alignment.is_straight(points.with_item_at(at, meant), job.alignment) {
-        prove layout.allows(typed.hole, meant.position)
-        prove alignment.may_be_misplaced(points, job.alignment, layout, at)
-      }
-    }
-  }
-}
-
-// A hole with a doubtful temperature never passes, and fails only for being out of line.
-pub proof fn a_doubtful_temperature_decides_nothing(job: Sheet, index: Int, taken: Temperatures) {
-  require 0 <= index < job.holes.size
-  require job.holes[index].temperatures.has(taken)
-  require heat.is_doubtful(taken, job.holes[index].temperatures)
-  claim if inspect(job) returns inspected {
-    findings = inspected.holes[index]
-    findings.verdict() == if findings.standing is :out_of_line(_) { :failed } else { :recheck }
-  }
+  alignment.from_first(alignment.points_of(job.holes))
 }
 
 // Every diameter is corrected. The hole passes exactly when it's fully measured, in line and within

@@ -15,9 +15,15 @@ pub proof fn only_a_failed_row_is_cut(job: Sheet, bar: Bar) {
   if inspection.inspect(job) returns inspected and propose(inspected, bar) returns :cut(_) {
     if inspected.verdict() is not :failed {
       prove every findings in inspected.holes { not is_rough(findings) }
+      prove every findings in inspected.holes { requests.has_no_doubts(findings) }
+      prove every findings in inspected.holes { findings.standing is not :out_of_line(_) }
       prove every findings in inspected.holes { findings.standing is :in_line | :unsettled }
       prove inspected.alignment.diagnosis is :aligned
       prove every findings in inspected.holes { findings.standing is :in_line }
+      prove every findings in inspected.holes { findings.faults.is_empty() } by {
+        if findings.faults.size > 0 { prove findings.faults[0].is_confirmed() }
+      }
+
       prove every findings in inspected.holes { findings.is_otherwise_good() }
     }
   }
