@@ -263,11 +263,11 @@ pub type Standing =
   // It looks out of line, but any one of these centers clears it. They may be other holes'.
   | cleared(way: Way, centers: List<Point>)
   // It's too far from the common axis, but it's another hole's centers that pull the axis away.
-  | unsettled
+  | pulled_off_axis
 
 // The report lists a center under this hole, to be measured again.
 pub fn Standing.has_center_in_doubt(self) -> Bool {
-  claim result == (self is not :in_line | :out_of_line(_) | :unsettled)
+  claim result == (self is not :in_line | :out_of_line(_) | :pulled_off_axis)
 
   self is :doubtful(_) | :cleared(_, _)
 }
@@ -292,7 +292,7 @@ pub fn Alignment.standing(self, hole: Int) -> Standing {
   }
 
   is_off = @offsets.any(offset => offset.hole == hole and is_beyond(offset, @limit))
-  if is_off { :unsettled } else { :in_line }
+  if is_off { :pulled_off_axis } else { :in_line }
 }
 
 // A hole is in line exactly when all its centers are near the common axis and none is named, so no
@@ -317,7 +317,7 @@ pub spec fn Alignment.supports(self, standing: Standing, hole: Int) -> Bool {
       }
       :doubtful(suspects) =>
         is_named(@diagnosis, hole) and suspects == named_centers(@diagnosis, hole)
-      :unsettled => not is_near and not is_named(@diagnosis, hole)
+      :pulled_off_axis => not is_near and not is_named(@diagnosis, hole)
     }
 }
 

@@ -30,7 +30,7 @@ fn summary(points: [Point]) -> Text {
   alignment = judged(points)
   words = holes_of(points).map(hole => match alignment.standing(hole) {
     :in_line => "ok"
-    :unsettled => "unsettled"
+    :pulled_off_axis => "pulled"
     :out_of_line(_) => "out"
     :doubtful(suspects) => suspects.map(suspect => "{suspect.line}?").join("")
     :cleared(:misread_center, centers) => centers.map(center => "[{center.line}?]").join("")
@@ -54,7 +54,7 @@ test "a center that's exactly on the limit is in line" {
 }
 
 test "a wild center is measured again, and no hole passes by leaving it out" {
-  expect summary(row([[0, 0, 0], [0, 900, 0], [0, 0, 0]])) == "unsettled 5? unsettled"
+  expect summary(row([[0, 0, 0], [0, 900, 0], [0, 0, 0]])) == "pulled 5? pulled"
 }
 
 test "a repeat that agrees confirms a center, and one that disagrees doesn't clear it" {
@@ -74,20 +74,20 @@ test "a hole that's askew is out of line" {
 
 test "a displaced end hole is blamed, though its neighbor is further from the common axis" {
   points = row([[0, 0, 0], [0, 0, 0], [0, 0, 0], [200, 200, 200]])
-  expect summary(points) == "unsettled ok unsettled out"
+  expect summary(points) == "pulled ok pulled out"
   expect judged(points).diagnosis is :misaligned(blamed)
     and blamed.reference == [0, 1, 2]
     and blamed.strays.map(stray => stray.x) == [200, 200, 200]
 }
 
 test "of three holes, the one that leaves the others straightest is blamed" {
-  expect summary(row([[300, 300, 300], [0, 0, 0], [0, 0, 0]])) == "out unsettled unsettled"
-  expect summary(row([[0, 0, 0], [300, 300, 300], [0, 0, 0]])) == "unsettled out unsettled"
+  expect summary(row([[300, 300, 300], [0, 0, 0], [0, 0, 0]])) == "out pulled pulled"
+  expect summary(row([[0, 0, 0], [300, 300, 300], [0, 0, 0]])) == "pulled out pulled"
 }
 
 test "two displaced holes are both found" {
   expect summary(row([[0, 0], [90, 90], [0, 0], [0, 0], [-80, -80], [0, 0]]))
-    == "unsettled out ok ok out unsettled"
+    == "pulled out ok ok out pulled"
 }
 
 test "two neighbors that are displaced together are blamed, and not the four that line up" {
@@ -100,12 +100,11 @@ test "two neighbors that are displaced together are blamed, and not the four tha
 
 test "a wild center and a displaced hole are told apart" {
   expect summary(row([[0, 0, 0], [0, 5000, 0], [0, 0, 0], [90, 90, 90], [0, 0, 0]]))
-    == "unsettled 5? unsettled out unsettled"
+    == "pulled 5? pulled out pulled"
 }
 
 test "two wild centers in different holes are both measured again" {
-  expect summary(row([[0, 0, 0], [0, 400, 0], [0, 0, 0], [0, -400, 0]]))
-    == "unsettled 5? unsettled 11?"
+  expect summary(row([[0, 0, 0], [0, 400, 0], [0, 0, 0], [0, -400, 0]])) == "pulled 5? pulled 11?"
 }
 
 test "two holes are measured from the axis that they share" {
@@ -123,7 +122,7 @@ type ScatteredRow = List<(Scatter, Scatter)> where it.size <= 40
 test "a row that's out always gives the crew something to do" (holes: ScatteredRow) {
   set_time_limit(120s)
   words = summary(row(holes.map(((front, back)) => [front, back])))
-  if words.contains("unsettled") { expect words.contains("out") or words.contains("?") }
+  if words.contains("pulled") { expect words.contains("out") or words.contains("?") }
 }
 
 type Shift = Millimeters where -900_000 <= it <= 900_000
@@ -166,7 +165,7 @@ fn troubled_row(first: Trouble, second: Trouble, rest: [Trouble]) -> List<Point>
   }))
 }
 
-fn is_suspected(standing: Standing) -> Bool { standing is not :in_line | :unsettled }
+fn is_suspected(standing: Standing) -> Bool { standing is not :in_line | :pulled_off_axis }
 
 test "a hole that's out of line is still suspected without any one suspected center" (
   first: Trouble,
@@ -207,7 +206,7 @@ fn expect_model_clearing(points: [Point]) {
   whole = judged(points)
   for hole in holes_of(points) {
     standing = whole.standing(hole)
-    if standing is :in_line | :doubtful(_) | :unsettled { continue }
+    if standing is :in_line | :doubtful(_) | :pulled_off_axis { continue }
 
     var way = Way.suspected_center
     var expected = model_clearing(points, hole, of_suspected_holes: true)

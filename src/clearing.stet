@@ -83,7 +83,7 @@ pub spec fn is_checked(
     :cleared(way, centers) => centers.size > 0
       and are_clearing(centers, way, points, limit, layout, hole)
       and is_first_to_clear(way, points, limit, layout, hole)
-    :in_line | :doubtful(_) | :unsettled => true
+    :in_line | :doubtful(_) | :pulled_off_axis => true
   }
 }
 

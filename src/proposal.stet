@@ -45,7 +45,7 @@ pub fn propose(inspected: Inspection, bar: Bar) -> Proposal {
 
   // Nothing is cut while a reading is missing, or is in doubt in a hole that may be sound.
   claim if result is :cut(_) {
-    every findings in inspected.holes { is_settled(findings) }
+    every findings in inspected.holes { is_ready_to_plan(findings) }
   }
 
   // Nor while any center is open, whichever hole it's listed under.

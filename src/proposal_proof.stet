@@ -1,7 +1,7 @@
 // Proves the rules that every plan must keep, for any sheet.
 part of proposal
 
-spec fn is_settled(findings: Findings) -> Bool {
+spec fn is_ready_to_plan(findings: Findings) -> Bool {
   findings.gaps.is_empty() and (is_rough(findings) or requests.has_no_doubts(findings))
 }
 
@@ -17,7 +17,7 @@ pub proof fn only_a_failed_row_is_cut(job: Sheet, bar: Bar) {
       prove every findings in inspected.holes { not is_rough(findings) }
       prove every findings in inspected.holes { requests.has_no_doubts(findings) }
       prove every findings in inspected.holes { findings.standing is not :out_of_line(_) }
-      prove every findings in inspected.holes { findings.standing is :in_line | :unsettled }
+      prove every findings in inspected.holes { findings.standing is :in_line | :pulled_off_axis }
       prove inspected.alignment.diagnosis is :aligned
       prove every findings in inspected.holes { findings.standing is :in_line }
       prove every findings in inspected.holes { findings.faults.is_empty() } by {

@@ -16,9 +16,9 @@ pub type Remedy =
   // It's within its limits, but moving it to the axis would take it to this many micrometers.
   | too_far_off(size: i128)
   // It looks too far off, but wouldn't without any one of these lines.
-  | check_stock(lines: List<Int>)
+  | enough_metal_without(lines: List<Int>)
   // It looks as if it can be recut, but would be too far off without any one of these lines.
-  | check_spare(lines: List<Int>)
+  | too_little_metal_without(lines: List<Int>)
   // There's enough metal at its centers, but it takes one at each of these depths to be sure of it.
   | needs_centers(depths: List<Coordinate>)
   // These other holes have a center in doubt or missing, which may move the axis.
@@ -40,8 +40,10 @@ fn draft_advice(findings: Findings, row: [Findings]) -> Remedy {
       result == own
     } else {
       match result {
-        :check_stock(lines) => own is :too_far_off(_) and are_reversals(lines, findings, true)
-        :check_spare(lines) => own is :recut(_) and are_reversals(lines, findings, false)
+        :enough_metal_without(lines) =>
+          own is :too_far_off(_) and are_reversals(lines, findings, true)
+        :too_little_metal_without(lines) =>
+          own is :recut(_) and are_reversals(lines, findings, false)
         else => result == own and is_unreversed(result, findings)
       }
     }
@@ -61,7 +63,7 @@ fn draft_advice(findings: Findings, row: [Findings]) -> Remedy {
     )
     .map(refit => refit.line)
   if lines.is_empty() { return remedy }
-  if is_too_far_off { :check_stock(lines) } else { :check_spare(lines) }
+  if is_too_far_off { :enough_metal_without(lines) } else { :too_little_metal_without(lines) }
 }
 
 // The advice if no other hole's center was misread.
@@ -77,7 +79,7 @@ fn own_remedy(findings: Findings) -> Remedy {
           :out_of_line(strays) => every stray in strays {
             reading.size.units + 2 * stray.distance <= size.units
           }
-          :doubtful(_) | :cleared(_, _) | :unsettled => false
+          :doubtful(_) | :cleared(_, _) | :pulled_off_axis => false
         }
       }
   }
@@ -88,7 +90,7 @@ fn own_remedy(findings: Findings) -> Remedy {
   // Otherwise, a hole that's short of metal is too far off exactly when no one line is the cause.
   spec moves = moves_of(findings)
   spec max_size = findings.hole.limits.max
-  claim (result is :too_far_off(_) | :check_stock(_))
+  claim (result is :too_far_off(_) | :enough_metal_without(_))
     == (are_sizes_known(findings)
       and not is_oversize(findings)
       and moves.size > 0
@@ -98,14 +100,14 @@ fn own_remedy(findings: Findings) -> Remedy {
       and every line: Int { not causes_shortage(line, findings, moves) }
   }
 
-  claim if result is :check_stock(lines) {
+  claim if result is :enough_metal_without(lines) {
     lines.size > 0 and every line: Int { lines.has(line) == causes_shortage(line, findings, moves) }
   }
 
   // A recut is advised whenever nothing's in doubt and there's sure to be enough metal, from the
   // least size that's sure to do.
   claim (result is :recut(_) | :needs_centers(_))
-    == (is_settled(findings)
+    == (is_ready_to_recut(findings)
       and not is_oversize(findings)
       and findings.hole.limits.min <= max_size
       and not is_short(findings.readings, moves, max_size))
@@ -124,13 +126,13 @@ fn own_remedy(findings: Findings) -> Remedy {
   strays: List<Offset> = match findings.standing {
     :in_line => []
     :out_of_line(own) => own
-    :doubtful(_) | :cleared(_, _) | :unsettled => return :measure_first
+    :doubtful(_) | :cleared(_, _) | :pulled_off_axis => return :measure_first
   }
 
   needed = cleanup_size(findings.readings, strays) else return :measure_first
   if needed > limits.max.units and not strays.is_empty() {
     lines = lines_behind_shortage(findings, strays)
-    return if lines.is_empty() { :too_far_off(needed) } else { :check_stock(lines) }
+    return if lines.is_empty() { :too_far_off(needed) } else { :enough_metal_without(lines) }
   }
 
   size = max(needed, limits.min.units)
@@ -200,7 +202,7 @@ spec fn is_oversize(findings: Findings) -> Bool {
 }
 
 // No reading is missing or in doubt, and the hole isn't waiting on another.
-spec fn is_settled(findings: Findings) -> Bool {
+spec fn is_ready_to_recut(findings: Findings) -> Bool {
   findings.standing is :in_line | :out_of_line(_)
     and are_sizes_known(findings)
     and findings.readings.size > 0

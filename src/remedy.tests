@@ -23,8 +23,8 @@ test "moving a hole takes twice the move out of it" {
 
 test "one reading doesn't send a hole to be welded" {
   moved = sized("B", rough) + b_moved_to("0.07")
-  expect for_b(moved + [(19, "center 50 0.7 0")]) == :check_stock([19])
-  expect for_b(moved + [(15, "diameter 10 90 99.915")]) == :check_stock([15])
+  expect for_b(moved + [(19, "center 50 0.7 0")]) == :enough_metal_without([19])
+  expect for_b(moved + [(15, "diameter 10 90 99.915")]) == :enough_metal_without([15])
 }
 
 // The same, in a row that ends after this many holes.
@@ -37,7 +37,7 @@ fn for_b_of(holes: Int, changes: [(Int, Text)]) -> Remedy {
 test "a slip that drags the axis of two holes doesn't send its own hole to be welded" {
   askew = sized("B", rough) + [(18, "center 10 -0.06 0"), (20, "center 90 0.06 0")]
   expect for_b_of(2, askew) is :recut(_)
-  expect for_b_of(2, askew + [(19, "center 50 0 0.9")]) == :check_stock([19])
+  expect for_b_of(2, askew + [(19, "center 50 0 0.9")]) == :enough_metal_without([19])
 
   // A repeat that agrees settles it, once A's centers, which it puts in doubt, are repeated too.
   repeated = askew + [(19, "center 50 0 0.9\ncenter 50 0 0.9")]
@@ -70,7 +70,7 @@ test "no slip in a hole that has the metal to be recut sends it to be welded" (
 
 test "another hole's center decides the cut once a repeat bears it out" {
   moved = sized("B", rough) + b_moved_to("0.078")
-  expect for_b(moved + [(9, "center 10 0.02 0")]) == :check_spare([9])
+  expect for_b(moved + [(9, "center 10 0.02 0")]) == :too_little_metal_without([9])
   expect for_b(moved + [(9, "center 10 0.02 0\ncenter 10 0.02 0")]) is :recut(_)
 }
 

@@ -197,7 +197,7 @@ fn waiting(findings: Findings, advice: Remedy?, inspected: Inspection) -> List<T
     return ["no advice on cutting it while there's a doubt about {listed(doubted, "and")}"]
   }
 
-  if findings.standing is not :unsettled { return [] }
+  if findings.standing is not :pulled_off_axis { return [] }
   suspects = inspected.holes.filter(
     other => other.standing is :out_of_line(_) or other.standing.has_center_in_doubt()
   )

@@ -158,10 +158,10 @@ test "a hole that waits on a doubtful center names its hole" {
     == "A: off the common axis, which may have been pulled away by B"
 }
 
-const mistyped: List<(Int, Text)> = [(4, "temperature part=72 gauge=22")]
+const doubtful_temperature: List<(Int, Text)> = [(4, "temperature part=72 gauge=22")]
 
 test "a doubtful temperature comes before a hole's centers, and in place of its diameters" {
-  expect about_a("Measure again", mistyped + [(7, "diameter 90 0 100.200")]) == [
+  expect about_a("Measure again", doubtful_temperature + [(7, "diameter 90 0 100.200")]) == [
     "A: the part and gauge temperatures (line 4) are 50 °C apart",
     "A: the center at depth 10 of A (line 9): without it, A wouldn't be out of line",
   ]

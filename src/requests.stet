@@ -51,14 +51,15 @@ fn center_doubts(standing: Standing) -> List<Doubt> {
   match standing {
     :doubtful(suspects) => suspects.map(suspect => Doubt.suspected_center(suspect))
     :cleared(way, centers) => centers.map(center => Doubt.clearing_center(way, center))
-    :in_line | :out_of_line(_) | :unsettled => []
+    :in_line | :out_of_line(_) | :pulled_off_axis => []
   }
 }
 
 fn metal_doubts(advice: Remedy?) -> List<Doubt> {
   match advice {
-    some(:check_stock(lines)) => lines.map(line => Doubt.enough_metal_without(line))
-    some(:check_spare(lines)) => lines.map(line => Doubt.too_little_metal_without(line))
+    some(:enough_metal_without(lines)) => lines.map(line => Doubt.enough_metal_without(line))
+    some(:too_little_metal_without(lines)) =>
+      lines.map(line => Doubt.too_little_metal_without(line))
     else => []
   }
 }
@@ -80,6 +81,6 @@ pub spec fn has_no_doubts(findings: Findings) -> Bool {
     and match findings.standing {
       :doubtful(suspects) => suspects.is_empty()
       :cleared(_, centers) => centers.is_empty()
-      :in_line | :out_of_line(_) | :unsettled => true
+      :in_line | :out_of_line(_) | :pulled_off_axis => true
     }
 }

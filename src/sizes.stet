@@ -1,4 +1,4 @@
-// Tests one hole's diameters against its limits, and tells a fault that several readings bear out
+// Tests one hole's diameters against its limits, and tells a fault that several readings confirm
 // from one that rests on a single reading.
 import ./heat
 import ./sheet { Diameter, Limits }
@@ -43,7 +43,7 @@ pub spec fn meets(check: Check, limits: Limits, readings: [Reading]) -> Bool {
 }
 
 // The check fails, and still does whichever one reading is left out.
-pub spec fn is_borne_out(check: Check, limits: Limits, readings: [Reading]) -> Bool {
+pub spec fn is_confirmed(check: Check, limits: Limits, readings: [Reading]) -> Bool {
   not meets(check, limits, readings)
     and every at in 0..readings.size { not meets(check, limits, readings.without(at)) }
 }
@@ -52,7 +52,7 @@ pub fn find_fault(check: Check, limits: Limits, readings: [Reading]) -> Fault? {
   // Every reading counts, however odd it looks.
   claim (result is none) == meets(check, limits, readings)
   claim if result is some(fault) {
-    fault.check == check and fault.is_confirmed() == is_borne_out(check, limits, readings)
+    fault.check == check and fault.is_confirmed() == is_confirmed(check, limits, readings)
   }
 
   (larger, smaller) = try worst_pair(check, limits, readings)
@@ -133,7 +133,7 @@ pub fn find_faults(limits: Limits, readings: [Reading]) -> List<Fault> {
   faults
 }
 
-// There's a fault for each check that isn't met, which is confirmed if it's borne out.
+// There's a fault for each check that isn't met, which says whether it's confirmed.
 pub spec fn are_faults(faults: [Fault], limits: Limits, readings: [Reading]) -> Bool {
   opaque
   (every check: Check {
@@ -141,7 +141,7 @@ pub spec fn are_faults(faults: [Fault], limits: Limits, readings: [Reading]) -> 
   })
     and every fault in faults {
       not meets(fault.check, limits, readings)
-        and fault.is_confirmed() == is_borne_out(fault.check, limits, readings)
+        and fault.is_confirmed() == is_confirmed(fault.check, limits, readings)
     }
 }
 
@@ -153,14 +153,14 @@ pub spec fn meets_all(limits: Limits, readings: [Reading]) -> Bool {
 }
 
 pub spec fn fails_for_sure(limits: Limits, readings: [Reading]) -> Bool {
-  is_borne_out(:oversize, limits, readings)
-    or is_borne_out(:undersize, limits, readings)
-    or is_borne_out(:taper, limits, readings)
-    or is_borne_out(:ovality, limits, readings)
+  is_confirmed(:oversize, limits, readings)
+    or is_confirmed(:undersize, limits, readings)
+    or is_confirmed(:taper, limits, readings)
+    or is_confirmed(:ovality, limits, readings)
 }
 
 pub proof fn oversize_takes_two(limits: Limits, readings: [Reading]) {
-  claim is_borne_out(:oversize, limits, readings) == any i, a in readings {
+  claim is_confirmed(:oversize, limits, readings) == any i, a in readings {
     any j, b in readings { i != j and a.size > limits.max and b.size > limits.max }
   }
 }

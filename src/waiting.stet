@@ -19,15 +19,16 @@ pub fn advise_row(inspected: Inspection) -> List<Remedy?> {
 
   // A hole isn't recut while one of its readings is missing or in doubt.
   claim every hole, advice in result {
-    if advice is some(:recut(_)) { is_settled(row[hole]) }
+    if advice is some(:recut(_)) { is_ready_to_recut(row[hole]) }
   }
 
   // No metal is cut, or welded for being off the axis, while any hole has a center in doubt. Nor
   // does that rest on any one center of another hole.
   claim every hole, advice in result {
     if advice is some(remedy) and remedy is :recut(_) | :too_far_off(_) {
-      (every other in row { other.standing is :in_line | :out_of_line(_) | :unsettled })
-        and is_unreversed(remedy, row[hole])
+      (every other in row {
+        other.standing is :in_line | :out_of_line(_) | :pulled_off_axis
+      }) and is_unreversed(remedy, row[hole])
     }
   }
 
@@ -97,7 +98,7 @@ fn asks_for_center(findings: Findings, advice: Remedy?, points: [Point], limit: 
     or findings.gaps.any(gap => gap is :center_near(_))
     or match advice {
       some(:needs_centers(_)) => true
-      some(:check_stock(lines) | :check_spare(lines)) =>
+      some(:enough_metal_without(lines) | :too_little_metal_without(lines)) =>
         lines.any(line => alignment.is_lone_center(line, points, limit))
       else => false
     }
@@ -124,7 +125,7 @@ pub proof fn advice_follows_the_readings(inspected: Inspection, hole: Int) {
   claim if advise_row(inspected) returns advice {
     if advice[hole] is some(:recut(_)) {
       coverage.is_fully_measured(findings.hole, findings.mistyped) and every check: Check {
-        sizes.meets(check, limits, readings) or sizes.is_borne_out(check, limits, readings)
+        sizes.meets(check, limits, readings) or sizes.is_confirmed(check, limits, readings)
       }
     }
   }
@@ -166,10 +167,11 @@ proof fn same_holes_are_awaited(
 
 // The hole has a center in doubt or missing, or its metal rests on one that isn't borne out.
 spec fn is_awaited(findings: Findings, advice: Remedy?, points: [Point], limit: Limit) -> Bool {
-  findings.standing is not :in_line | :out_of_line(_) | :unsettled
+  findings.standing is not :in_line | :out_of_line(_) | :pulled_off_axis
     or (any gap in findings.gaps { gap is :center_near(_) })
     or advice is some(:needs_centers(_))
-    or (advice is some(:check_stock(lines) | :check_spare(lines)) and any at, point in points {
-      lines.has(point.line) and not alignment.is_borne_out(points, limit, at)
-    })
+    or (advice is some(:enough_metal_without(lines) | :too_little_metal_without(lines))
+      and any at, point in points {
+        lines.has(point.line) and not alignment.is_borne_out(points, limit, at)
+      })
 }
