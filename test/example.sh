@@ -1,5 +1,5 @@
 #!/bin/sh
-# Runs the built program, $PROGRAM, on the README's example.
+# Runs the built program, $PROGRAM, on the longer example.
 set -eu
 
 tests=$(dirname "$0")
