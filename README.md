@@ -182,8 +182,8 @@ welds, then the fewest bushes, and then the fewest cuts.
 - Each hole's `at=`, the limits and the expansions are trusted.
 - A slip in a temperature goes unseen if it leaves the part and the gauge within 20 °C of each other.
   It moves all the diameters below it alike: `part=37` for 27 takes 0.012 off a 100 mm hole in steel.
-- A small typing slip, such as 103.034 for 130.034, is taken for a reading. In the other direction, a
-  real hole that's under a fifth of its min, such as a small pilot hole, is taken as mistyped.
+- A small typing slip, such as 103.034 for 130.034, is taken for a reading. And a real diameter that's
+  under a fifth of its hole's min is taken as mistyped, so a small pilot hole can't be planned.
 - A center's mistyped depth is only caught if some diameter or center line gives the true one. In a
   row that's only just in line, 4.7 for 47 can fail a sound hole and get it welded, unless another
   line has 47.
@@ -257,8 +257,9 @@ diameters are quoted or asked for again, and which missing readings are listed, 
 - Adding the same offset to every center changes nothing in the judgment of their alignment.
 - A row that's out always has a hole that's out of line or a center to measure again. If it lines up
   without one center, no hole is out of line.
-- The suspected centers are exactly those that the rule on *blame* gives. It's only tested that a better
-  group of holes is found, and which of two tied holes is set aside first.
+- The suspected centers are those that the rule on *blame* gives, with two gaps. Which of two tied holes
+  is set aside first is only tested. So is the choice of a group in place of the rest, though it's proved
+  that such a group lines up and is at least as large.
 - A hole with two or more suspected centers is out of line exactly when the rule on *clearing* doesn't
   clear it, and a cleared hole is given just the centers of the first way that does. Clearing never makes
   a hole pass, or stops one from passing.
