@@ -34,11 +34,6 @@ pub proof fn nothing_tips_the_blame(
   require is_checked(standing, points, limit, layout, hole)
   claim every at in 0..points.size {
     if standing is :out_of_line(_) { not tips_blame(points, limit, at, hole) }
-  } by {
-    prove not can_clear(:suspected_center, points, limit, layout, hole)
-    prove not can_clear(:remaining_center, points, limit, layout, hole)
-    prove not clears(:suspected_center, points, limit, layout, at, hole)
-    prove not clears(:remaining_center, points, limit, layout, at, hole)
   }
 }
 
